@@ -1,0 +1,27 @@
+# Notes
+
+## Open questions
+- **Who may register a log?** The spec doesn't say. Anyone may sign up and register one, and the
+  first to ask for a name keeps it. Quotas are for each account, so they don't stop someone who
+  opens many.
+- **May auditors read the segments?** The spec gives them heads and history, and an audit log's
+  records may be private. So only a log's owner may download its segments, unless the log was
+  registered with `public_segments`.
+- **May a log begin partway?** No. Its first segment starts at leaf 0, so that every pinned leaf has
+  been checked and kept. A long log catches up over several uploads.
+- **Is a late copy of an old upload a rewind?** Yes, since the spec calls any upload that shrinks
+  the tree one. An auditor can tell it from a fork, as the history has the same head accepted
+  earlier.
+- **Can a log's signing key change, or a log be deleted?** No, since either would let a publisher
+  start again under the same name. One who loses the key registers a new log.
+
+## Rules that must always hold
+1. A log's pinned tree size never decreases.
+2. A refused upload leaves the pinned size and root exactly as they were.
+3. An accepted upload's tree reproduces the previously pinned root from its first pinned-size
+   leaves.
+4. For every tree size n of at least 2, the function that splits a tree returns a power of two k
+   with k < n ≤ 2k.
+5. Every stored segment belongs to exactly one log and one accepted or refused upload, and that
+   record is never changed or removed.
+6. Nobody can move a log's pin, or have it blamed for a rewind, without its signature.
