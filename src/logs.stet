@@ -1,0 +1,50 @@
+// Registering a log, and looking one up.
+import codec
+import error
+import json { Json }
+import server/http { Anyone, Created, Reply, Request, Response, SignedIn }
+import server/verbs { Verbs }
+import ./hex
+import ./state { database, AuditLog, LogName }
+
+const max_logs_per_owner = 100
+
+pub fn add_routes(edit router: http.Router<Text>) {
+  router.write("POST /logs", register)
+  router.read("GET /logs/:name", show)
+}
+
+data LogView { name: Text, public_key: Text }
+LogView is Json { writes_null = true }
+
+fn LogView.of(name: Str, log: AuditLog) -> LogView {
+  LogView { name, public_key: codec.hex(log.public_key) }
+}
+
+data NewLog is Json { name: LogName, public_key: Text }
+
+fn register(caller: SignedIn<Text>, request: Request, new: NewLog) -> Response {
+  public_key = error.check_field(
+    "public_key",
+    hex.to_array<32>(new.public_key),
+    "must be an Ed25519 public key, as 64 hex digits",
+  )
+
+  database.write(request, caller, (state, tx) => {
+    if state.logs.has(new.name) {
+      fail error.conflict("that name is taken", code: "name_taken")
+    }
+
+    if state.logs.count_by(it => it.owner, tx.user_id) >= max_logs_per_owner {
+      fail error.conflict("you have too many logs", code: "too_many_logs")
+    }
+
+    log = AuditLog { owner: tx.user_id, public_key }
+    state.logs.insert(new.name, log)
+    Created(LogView.of(new.name, log)).respond()
+  })
+}
+
+fn show(_: Anyone, request: Request, name: Str) -> LogView {
+  database.read(request, state => LogView.of(name, error.found(state.logs.get(name))))
+}

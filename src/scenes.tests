@@ -1,0 +1,14 @@
+// What the scenario tests share: the real server, and the people who call it.
+import json
+import server/scenarios { Reply, TestClient, anonymous, as_user }
+import ./main
+
+pub fn with_server(scene: fn()) { scenarios.run(main.main, scene) }
+
+pub fn sign_up(name: Str) -> TestClient {
+  as_user(name).with_login(anonymous().post("/join", "name={name}&password={name}+password", :form))
+}
+
+pub fn add_log(owner: TestClient, name: Str, public_key: Str) -> Reply {
+  owner.post("/logs", json.object().put("name", name).put("public_key", public_key).finish())
+}
