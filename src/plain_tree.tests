@@ -16,4 +16,19 @@ pub fn root_of(records: [Text]) -> [u8; 32] {
   sha256.sha256(concat([[u8(1)], root_of(records[..k]), root_of(records[k..])]))
 }
 
+// The RFC's PROOF, from the first `m` records to all of them.
+pub fn path_from(m: Int, records: [Text]) -> List<[u8; 32]> {
+  if m == 0 or m >= records.size { [] } else { subproof(m, records, true) }
+}
+
+fn subproof(m: Int, records: [Text], is_known: Bool) -> List<[u8; 32]> {
+  if m == records.size { return if is_known { [] } else { [root_of(records)] } }
+  k = largest_power_below(records.size)
+  if m <= k {
+    subproof(m, records[..k], is_known) + [root_of(records[k..])]
+  } else {
+    subproof(m - k, records[k..], false) + [root_of(records[..k])]
+  }
+}
+
 pub fn numbered(count: Int) -> List<Text> { List.filled_by(count, i => "record {i}") }

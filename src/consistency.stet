@@ -1,0 +1,39 @@
+// Checks the consistency proofs of RFC 6962, section 2.1.2.
+import ./merkle { Hash }
+
+// What a publisher signs: how many leaves the tree has, and its root.
+pub data Head { size: Size, root: Hash }
+
+// Returns whether `path` shows that the tree of `later` begins with the tree of `earlier`. Every
+// tree begins with itself and with the empty tree, so those need no proof, and `path` is ignored.
+pub fn is_proved(earlier: Head, later: Head, path: [Hash]) -> Bool {
+  claim if result { earlier.size < later.size or earlier == later }
+
+  if later.size <= earlier.size { return later == earlier }
+  if earlier.size == 0 { return true }
+  roots_from(path, earlier.size, later.size, known: earlier.root) == (earlier.root, later.root)
+}
+
+// Runs the RFC's SUBPROOF backward. Returns the roots of a subtree's first `shared` leaves and of
+// all its `size` leaves, or none if `path` is too long or too short. A proof leaves out the earlier
+// root when that's a node of the later tree, so it's passed as `known` down the left edge.
+fn roots_from(path: [Hash], shared: Int, size: Int, known: Hash?) -> (Hash, Hash)? {
+  proved require 1 <= shared <= size
+
+  if shared == size {
+    return match (known, path) {
+      (some(root), []) | (none, [root]) => (root, root)
+      else => none
+    }
+  }
+
+  sibling = try path.last()
+  (rest, half) = (path[..path.size - 1], merkle.split(size))
+  if shared <= half {
+    (earlier, later) = try roots_from(rest, shared, half, known)
+    (earlier, merkle.node_hash(later, sibling))
+  } else {
+    (earlier, later) = try roots_from(rest, shared - half, size - half, known: none)
+    (merkle.node_hash(sibling, earlier), merkle.node_hash(sibling, later))
+  }
+}
