@@ -56,6 +56,12 @@ data Peak { size: Size, root: Hash }
 // That's enough to add leaves and to find the root, without the leaves themselves.
 pub type Frontier { peaks: List<Peak> = [] }
 
+pub fn Frontier.empty() -> Frontier {
+  claim result.stands_for(Tree { leaves: [] })
+
+  Frontier {}
+}
+
 // A whole tree, of any size. Only claims speak of one, since the server never holds all the leaves.
 pub spec data Tree { leaves: List<Hash> }
 

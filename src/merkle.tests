@@ -13,7 +13,7 @@ test "the roots are those of Certificate Transparency's reference tree" {
   ]
 
   leaves = records.map(record => leaf_hash(codec.from_hex(record) else panic("it's hex")))
-  roots = [0, 1, 3, 8].map(size => codec.hex(Frontier {}.extended(leaves[..size]).root()))
+  roots = [0, 1, 3, 8].map(size => codec.hex(Frontier.empty().extended(leaves[..size]).root()))
   expect roots == [
     "e3b0c44298fc1c149afbf4c8996fb92427ae41e4649b934ca495991b7852b855",
     "6e340b9cffb37a989ca544e6bb780a2c78901d3fb33738768511a30617afa01d",
@@ -24,7 +24,7 @@ test "the roots are those of Certificate Transparency's reference tree" {
 
 test "a frontier has the plain tree's root after every leaf" {
   records = numbered(130)
-  var frontier = Frontier {}
+  var frontier = Frontier.empty()
   for at, record in records {
     frontier.add(leaf_hash(record))
     expect frontier.root() == root_of(records[..at + 1])

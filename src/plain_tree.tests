@@ -22,7 +22,10 @@ pub fn path_from(m: Int, records: [Text]) -> List<[u8; 32]> {
 }
 
 fn subproof(m: Int, records: [Text], is_known: Bool) -> List<[u8; 32]> {
-  if m == records.size { return if is_known { [] } else { [root_of(records)] } }
+  if m == records.size {
+    return if is_known { [] } else { [root_of(records)] }
+  }
+
   k = largest_power_below(records.size)
   if m <= k {
     subproof(m, records[..k], is_known) + [root_of(records[k..])]

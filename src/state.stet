@@ -1,6 +1,7 @@
 // The stored data, and the rules that every change to it has to pass.
 import server/saved_state { Tx }
 import server/store
+import ./judging { PublicKey }
 
 const name_characters = ascii_set_where(c => c is 'a'..='z' | '0'..='9' | '-' | '_' | '.')
 
@@ -8,8 +9,6 @@ const name_characters = ascii_set_where(c => c is 'a'..='z' | '0'..='9' | '-' | 
 pub type LogName = Text
   where 1 <= it.size <= 100 and it.skip(0, name_characters) == it.size and not it.starts_with("."),
     "must be 1 to 100 of a-z, 0-9, '-', '_' and '.', and not start with '.'"
-
-pub type PublicKey = [u8; 32]
 
 // `owner` is the id of the member who registered it.
 pub data AuditLog { owner: Text, public_key: PublicKey }

@@ -1,0 +1,116 @@
+// Decides whether an upload is accepted, and if not, whether it's a rewind.
+import codec
+import verify
+import ./consistency { Head }
+import ./merkle { Frontier, Hash, Tree, tree_hash }
+
+pub type PublicKey = [u8; 32]
+pub type Signature = [u8; 64]
+
+// What an upload says. `leaves` are its segment's, which are the last ones in the tree of `head`.
+pub data Submission { head: Head, signature: Signature, path: List<Hash>, leaves: List<Hash> }
+
+// Where the segment starts in the tree. It's negative if the tree is too small to hold it.
+pub fn Submission.first_leaf(self) -> Int { @head.size - @leaves.size }
+
+pub table Refusal | is_rewind: Bool | explanation: Str {
+  bad_signature   | false           | "the log's key didn't sign this size and root"
+  shrunk          | true            | "the tree is smaller than the pinned one"
+  rewritten       | true            | "the tree doesn't begin with the pinned one"
+  bad_proof       | false           | "the proof doesn't lead from the pinned root to this one"
+  bad_segment     | false           | "the segment doesn't have the leaves that lead to this root"
+}
+
+// An accepted upload has its tree's frontier, which the next segment is added to.
+pub type Verdict = accepted(Frontier) | refused(Refusal)
+
+// The message names the log, so that a head can't be replayed at another log with the same key.
+pub fn is_signed(log_name: Str, key: PublicKey, head: Head, signature: Signature) -> Bool {
+  message = "log-root/v1\n{log_name}\n{head.size}\n{codec.hex(head.root)}\n"
+  verify.ed25519(key, message, signature)
+}
+
+// `base` is the frontier of the leaves that come before the segment, or none if the log was never
+// pinned at that size.
+//
+// The proof and the segment each show whether the tree extends the pinned one. An upload needs both
+// to be accepted, but either is enough to clear its publisher of a rewind.
+pub fn judge(upload: Submission, has_signature: Bool, pinned: Head?, base: Frontier?) -> Verdict {
+  spec is_rewind = result is :refused(reason) and reason.is_rewind
+  spec has_proof = proves(upload, pinned)
+
+  // Nobody moves a pin, or gets a log blamed, without its signature.
+  claim (result == :refused(:bad_signature)) == not has_signature
+
+  // A smaller tree is a rewind, and so is another tree of the same size.
+  claim if has_signature and pinned is some(pin) and upload.head.size < pin.size { is_rewind }
+  claim if result is :accepted(_) and pinned is some(pin) {
+    pin.size < upload.head.size or pin == upload.head
+  }
+
+  // The rest is in terms of all the tree's leaves, whatever the earlier ones were.
+  claim if result is :accepted(_) { base is not none }
+  claim every earlier: Tree {
+    if precedes(base, earlier, upload) {
+      is_honest = extends_pin(earlier, upload, pinned)
+      (result is :accepted(_)) == (has_signature and has_proof and is_honest)
+        and is_rewind == (has_signature and not has_proof and not is_honest)
+    }
+  }
+
+  claim every earlier: Tree {
+    if precedes(base, earlier, upload) and result is :accepted(frontier) {
+      frontier.stands_for(earlier.plus(upload.leaves))
+    }
+  }
+
+  if not has_signature { return :refused(:bad_signature) }
+  if pinned is some(pin) and upload.head.size < pin.size { return :refused(:shrunk) }
+  is_proved = match pinned {
+    some(pin) => consistency.is_proved(pin, upload.head, upload.path)
+    none => true
+  }
+
+  match (is_proved, grown(base, upload, pinned)) {
+    (true, some(frontier)) => :accepted(frontier)
+    (true, none) => :refused(:bad_segment)
+    (false, some(_)) => :refused(:bad_proof)
+    (false, none) => :refused(:rewritten)
+  }
+}
+
+// Adds the segment to `base`. Returns none unless that passes through the pinned root and ends at
+// the signed one. A segment repeats pinned leaves if its publisher missed an earlier reply.
+fn grown(base: Frontier?, upload: Submission, pinned: Head?) -> Frontier? {
+  var frontier = try base, repeated = 0
+  if pinned is some(pin) {
+    repeated = pin.size - upload.first_leaf()
+    if not (0 <= repeated <= upload.leaves.size) { return none }
+    frontier = frontier.extended(upload.leaves[..repeated])
+    if frontier.root() != pin.root { return none }
+  }
+
+  frontier = frontier.extended(upload.leaves[repeated..])
+  if frontier.root() == upload.head.root { frontier } else { none }
+}
+
+// Whether `base` stands for `earlier`, and that has all of the leaves before the segment.
+spec fn precedes(base: Frontier?, earlier: Tree, upload: Submission) -> Bool {
+  base is some(frontier)
+    and frontier.stands_for(earlier)
+    and earlier.leaves.size == upload.first_leaf()
+}
+
+spec fn proves(upload: Submission, pinned: Head?) -> Bool {
+  pin = pinned else return true
+  consistency.is_proved(pin, upload.head, upload.path)
+}
+
+// Whether `earlier` and the segment make a tree that has the signed root, and whose first
+// pinned-size leaves have the pinned root. The segment can't start beyond the pin.
+spec fn extends_pin(earlier: Tree, upload: Submission, pinned: Head?) -> Bool {
+  leaves = earlier.plus(upload.leaves).leaves
+  if tree_hash(leaves) != upload.head.root { return false }
+  pin = pinned else return true
+  earlier.leaves.size <= pin.size <= leaves.size and tree_hash(leaves[..pin.size]) == pin.root
+}
