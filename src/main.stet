@@ -9,12 +9,14 @@ import server/http
 import server/members
 import server/saved_state
 import ./accounts
+import ./log_keys
 import ./logs
 import ./state { database }
 
 fn add_routes(edit router: http.Router<Text>) {
   accounts.add_routes(edit router)
   logs.add_routes(edit router)
+  log_keys.add_routes(edit router)
   router.health("/healthz", () => true)
 }
 
