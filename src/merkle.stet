@@ -1,5 +1,6 @@
 // The Merkle tree of RFC 6962, section 2.1. A leaf is always given by its hash.
 import sha256
+import server/store
 
 pub type Hash = [u8; 32]
 
@@ -55,6 +56,7 @@ data Peak { size: Size, root: Hash }
 // The right edge of a tree: the largest complete subtrees that its leaves make, from left to right.
 // That's enough to add leaves and to find the root, without the leaves themselves.
 pub type Frontier { peaks: List<Peak> = [] }
+pub Frontier is store.Row
 
 pub fn Frontier.empty() -> Frontier {
   claim result.stands_for(Tree { leaves: [] })

@@ -1,7 +1,10 @@
 // The stored data, and the rules that every change to it has to pass.
+import server/attachments
 import server/saved_state { Tx }
 import server/store
-import ./judging { PublicKey }
+import ./consistency { Head }
+import ./judging { PublicKey, Signature, Verdict }
+import ./merkle { Hash }
 
 const name_characters = ascii_set_where(c => c is 'a'..='z' | '0'..='9' | '-' | '_' | '.')
 
@@ -10,8 +13,29 @@ pub type LogName = Text
   where 1 <= it.size <= 100 and it.skip(0, name_characters) == it.size and not it.starts_with("."),
     "must be 1 to 100 of a-z, 0-9, '-', '_' and '.', and not start with '.'"
 
+// A head that was pinned. `upload` is the number of the upload that first brought it.
+pub data Pin { head: Head, signature: Signature, upload: Int, pinned_at: Moment }
+
 // `owner` is the id of the member who registered it.
-pub data AuditLog { owner: Text, public_key: PublicKey }
+pub data AuditLog { owner: Text, public_key: PublicKey, pin: Pin? = none }
+
+// What was sent, what was pinned when it arrived, and what became of it.
+pub data Upload {
+  head: Head,
+  signature: Signature,
+  path: List<Hash>,
+  segment: attachments.File,
+  leaf_count: Size,
+  pinned_before: Head?,
+  verdict: Verdict,
+  received_at: Moment,
+}
+
+// The pin that this upload set, if any. One that repeats the pinned head sets none.
+pub fn Upload.pin(self, number: Int) -> Pin? {
+  if @verdict is :refused(_) or @pinned_before == @head { return none }
+  Pin { head: @head, signature: @signature, upload: number, pinned_at: @received_at }
+}
 
 pub data LogIndexes { pub owner: store.Index<Text> }
 
@@ -19,8 +43,23 @@ LogIndexes is store.Indexes<Text, AuditLog> {
   fn add_keys(edit self, _name: Text, log: AuditLog) { @owner.add(log.owner) }
 }
 
+// A log's name, and the upload's number, which counts from 1.
+pub type UploadKey = (Text, Int)
+
+pub data UploadIndexes {
+  pub pin: store.Index<(Text, Int)>,  // by the log's name, and the size that the upload pinned
+}
+
+UploadIndexes is store.Indexes<UploadKey, Upload> {
+  fn add_keys(edit self, key: UploadKey, upload: Upload) {
+    (name, number) = key
+    if upload.pin(number) is some(pin) { @pin.add_unique((name, pin.head.size)) }
+  }
+}
+
 pub type State {
   pub logs: store.Table<Text, AuditLog, store.InMemory, LogIndexes> = store.Table(),  // by name
+  pub uploads: store.Table<UploadKey, Upload, store.InMemory, UploadIndexes> = store.Table(),
 }
 
 pub State is store.Tables
@@ -29,9 +68,10 @@ pub const database = saved_state.Database<State>.new()
 
 pub State is saved_state.Stored {
   keeps_members = true
+  keeps_files = true
 
   fn rules(before: State, after: State, edit tx: Tx) {
-    State { logs } = after
+    State { logs, uploads } = after
 
     logs_last = logs.all_changes(before.logs, (_, old_log, new_log) => {
       was = old_log else return true
@@ -40,5 +80,33 @@ pub State is saved_state.Stored {
 
     kept_logs = tx.keeps_rule("a log keeps its name, its owner and its key", logs_last)
     proved require kept_logs
+
+    pins_grow = logs.all_changes(before.logs, (_, old_log, new_log) => {
+      was = old_log?.pin else return true
+      new_log?.pin is some(pin) and (was.head.size < pin.head.size or pin == was)
+    })
+
+    kept_growth = tx.keeps_rule("a pin is only replaced by a larger one", pins_grow)
+    proved require kept_growth
+
+    pins_are_accepted = logs.all_changes(before.logs, (name, old_log, new_log) => {
+      pin = new_log?.pin else return true
+      key = (name, pin.upload)
+      old_log?.pin == pin
+        or (not before.uploads.has(key)
+          and uploads.get(key) is some(upload)
+          and upload.verdict is :accepted(_)
+          and upload.head == pin.head)
+    })
+
+    kept_sources = tx.keeps_rule("only an accepted upload moves a pin", pins_are_accepted)
+    proved require kept_sources
+
+    history_grows = uploads.all_changes(before.uploads, ((name, _), old_upload, _) => {
+      old_upload is none and logs.has(name)
+    })
+
+    kept_history = tx.keeps_rule("an upload belongs to a log, and never changes", history_grows)
+    proved require kept_history
   }
 }

@@ -1,0 +1,77 @@
+// Records an upload, and moves its log's pin if it's accepted.
+import error
+import server/attachments
+import ./judging { Submission }
+import ./merkle { Frontier }
+import ./state { State, Upload }
+
+// Returns the upload's number and its record. Fails with 404 if there's no such log.
+pub fn record(
+  edit state: State,
+  name: Str,
+  sent: Submission,
+  segment: attachments.File,
+  now: Moment,
+) -> (Int, Upload) {
+  claim fails == ((old state).logs.row(name) is none)
+
+  // The segment goes in one new row, under this log.
+  claim if succeeds {
+    (number, upload) = result
+    (old state).uploads.row((name, number)) is none
+      and state.uploads.differs_only_at((old state).uploads, (name, number))
+      and state.uploads.row((name, number)) is some(row)
+      and identical(row, upload)
+      and identical(upload.segment, segment)
+  }
+
+  // A refused upload changes no pin, and an accepted one leaves its own head pinned.
+  claim if succeeds {
+    match result.1.verdict {
+      :refused(_) => identical(state.logs, (old state).logs)
+      :accepted(_) => state.logs.row(name)?.pin?.head == sent.head
+    }
+  }
+
+  // Without the log's signature, it can't move the pin or count as a rewind.
+  claim if succeeds and (old state).logs.row(name) is some(log) {
+    judging.is_signed(name, log.public_key, sent.head, sent.signature)
+      or result.1.verdict == :refused(:bad_signature)
+  }
+
+  var log = error.found(state.logs.get(name))
+  pinned = log.pin?.head
+  has_signature = judging.is_signed(name, log.public_key, sent.head, sent.signature)
+  upload = Upload {
+    head: sent.head,
+    signature: sent.signature,
+    path: sent.path,
+    segment,
+    leaf_count: sent.leaves.size,
+    pinned_before: pinned,
+    verdict: judging.judge(
+      sent,
+      has_signature,
+      pinned,
+      frontier_at(state, name, sent.first_leaf()),
+    ),
+    received_at: now,
+  }
+
+  number = state.uploads.count_under(name) + 1
+  state.uploads.insert((name, number), upload)
+  if upload.pin(number) is some(pin) {
+    log.pin = pin
+    state.logs.put(name, log)
+  }
+
+  (number, upload)
+}
+
+// Returns the frontier of a log's first `size` leaves, if it was ever pinned at that size.
+fn frontier_at(state: State, name: Str, size: Int) -> Frontier? {
+  if size == 0 { return Frontier.empty() }
+  (_, upload) = try state.uploads.find(it => it.pin, (name, size))
+  :accepted(frontier) = upload.verdict else panic("only an accepted upload sets a pin")
+  frontier
+}
