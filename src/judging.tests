@@ -1,5 +1,5 @@
 import ./hex
-import ./plain_tree { numbered, path_from, root_of }
+import ./plain_tree { altered, numbered, path_from, root_of }
 
 fn head_of(records: [Text]) -> Head { Head { size: records.size, root: root_of(records) } }
 
@@ -28,12 +28,6 @@ fn refusal_of(upload: Submission) -> Refusal? {
     :accepted(_) => none
     :refused(reason) => reason
   }
-}
-
-fn altered(size: Int, at: Int) -> List<Text> {
-  var records = numbered(size)
-  records[at] = "altered"
-  records
 }
 
 test "a tree that extends the pin is accepted" {

@@ -1,24 +1,18 @@
 // Registering a log, and looking one up.
-import codec
 import error
 import json { Json }
 import server/http { Anyone, Created, Reply, Request, Response, SignedIn }
 import server/verbs { Verbs }
 import ./hex
 import ./state { database, AuditLog, LogName }
+import ./views { LogView, PinView }
 
 const max_logs_per_owner = 100
 
 pub fn add_routes(edit router: http.Router<Text>) {
   router.write("POST /logs", register)
   router.read("GET /logs/:name", show)
-}
-
-data LogView { name: Text, public_key: Text }
-LogView is Json { writes_null = true }
-
-fn LogView.of(name: Str, log: AuditLog) -> LogView {
-  LogView { name, public_key: codec.hex(log.public_key) }
+  router.read("GET /logs/:name/head", show_head)
 }
 
 data NewLog is Json { name: LogName, public_key: Text }
@@ -47,4 +41,9 @@ fn register(caller: SignedIn<Text>, request: Request, new: NewLog) -> Response {
 
 fn show(_: Anyone, request: Request, name: Str) -> LogView {
   database.read(request, state => LogView.of(name, error.found(state.logs.get(name))))
+}
+
+fn show_head(_: Anyone, request: Request, name: Str) -> PinView {
+  log = database.read(request, state => error.found(state.logs.get(name)))
+  PinView.of(log.pin else fail error.new(404, "nothing has been pinned yet", code: "not_pinned"))
 }

@@ -12,11 +12,13 @@ import ./accounts
 import ./log_keys
 import ./logs
 import ./state { database }
+import ./uploads
 
 fn add_routes(edit router: http.Router<Text>) {
   accounts.add_routes(edit router)
   logs.add_routes(edit router)
   log_keys.add_routes(edit router)
+  uploads.add_routes(edit router)
   router.health("/healthz", () => true)
 }
 

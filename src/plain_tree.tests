@@ -35,3 +35,9 @@ fn subproof(m: Int, records: [Text], is_known: Bool) -> List<[u8; 32]> {
 }
 
 pub fn numbered(count: Int) -> List<Text> { List.filled_by(count, i => "record {i}") }
+
+pub fn altered(count: Int, at: Int) -> List<Text> {
+  var records = numbered(count)
+  records[at] = "altered"
+  records
+}

@@ -1,7 +1,11 @@
 // What the scenario tests share: the real server, and the people who call it.
+import codec
+import curves
 import json
+import multipart
 import server/scenarios { Reply, TestClient, anonymous, as_user }
 import ./main
+import ./plain_tree { path_from, root_of }
 
 pub fn with_server(scene: fn()) { scenarios.run(main.main, scene) }
 
@@ -21,4 +25,47 @@ pub fn add_key(owner: TestClient, log_name: Str) -> Reply {
 // A script that signs in with the key in this reply.
 pub fn script_with(key: Reply) -> TestClient {
   as_user("script").with_header("authorization", "Bearer {key.text_at("key")}")
+}
+
+const seed: [u8; 32] = [1; 32]
+
+pub fn public_key() -> Text { codec.hex(curves.ed25519_public(seed)) }
+
+// Registers a log, and returns a script that has its key.
+pub fn new_publisher(owner: TestClient, log_name: Str) -> TestClient {
+  expect add_log(owner, log_name, public_key()).status() == 201
+  script_with(add_key(owner, log_name))
+}
+
+pub data Form { log: Text, size: Text, root: Text, signature: Text, proof: Text, segment: Text }
+
+// A signed upload of these records, whose segment and proof both start at `from`.
+pub fn form_for(records: [Text], from: Int, log: Str = "audit") -> Form {
+  root = codec.hex(root_of(records))
+  Form {
+    log,
+    size: "{records.size}",
+    root,
+    signature: codec.hex(curves.ed25519_sign(seed, "log-root/v1\n{log}\n{records.size}\n{root}\n")),
+    proof: path_from(from, records).map(hash => codec.hex(hash)).join(","),
+    segment: records[from..].map(record => "{record}\n").join(""),
+  }
+}
+
+pub fn post_form(script: TestClient, form: Form) -> Reply {
+  encoded = multipart.encode([
+    :field("size", form.size),
+    :field("root", form.root),
+    :field("signature", form.signature),
+    :field("proof", form.proof),
+    :file("segment", "segment.log", "text/plain", form.segment),
+  ])
+
+  script.with_header("content-type", encoded.content_type)
+    .call_with_bytes("POST", "/logs/{form.log}/uploads", encoded.body)
+}
+
+pub fn is_pinned_at(records: [Text]) -> Bool {
+  head = anonymous().get("/logs/audit/head")
+  head.int_at("size") == records.size and head.text_at("root") == codec.hex(root_of(records))
 }

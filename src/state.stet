@@ -3,7 +3,7 @@ import server/attachments
 import server/saved_state { Tx }
 import server/store
 import ./consistency { Head }
-import ./judging { PublicKey, Signature, Verdict }
+import ./judging { PublicKey, Refusal, Signature, Verdict }
 import ./merkle { Hash }
 
 const name_characters = ascii_set_where(c => c is 'a'..='z' | '0'..='9' | '-' | '_' | '.')
@@ -30,6 +30,12 @@ pub data Upload {
   verdict: Verdict,
   received_at: Moment,
 }
+
+pub fn Upload.refusal(self) -> Refusal? {
+  if @verdict is :refused(reason) { reason } else { none }
+}
+
+pub fn Upload.is_rewind(self) -> Bool { @refusal()?.is_rewind == true }
 
 // The pin that this upload set, if any. One that repeats the pinned head sets none.
 pub fn Upload.pin(self, number: Int) -> Pin? {

@@ -1,0 +1,66 @@
+// The route that publishers' scripts post to.
+import error
+import json { Json }
+import multipart
+import streams
+import server/api_keys
+import server/attachments
+import server/http { Request, Response, SignedIn }
+import server/rules
+import server/verbs { Verbs }
+import ./pinning
+import ./state { database, Upload }
+import ./upload_form { max_segment_bytes }
+import ./views { UploadView }
+
+const options = http.Options {
+  caller_kinds: ["team_key"],
+  max_body: max_segment_bytes + 65_536,  // with room for the other fields
+  time_limit: 10m,
+  cpu: 2s,
+}
+
+pub fn add_routes(edit router: http.Router<Text>) {
+  router.with(options, group => group.write("POST /logs/:name/uploads", receive))
+}
+
+fn receive(
+  caller: SignedIn<Text>,
+  request: Request,
+  name: Str,
+  body: http.Later<multipart.Form>,
+) -> Response {
+  if api_keys.team_of(database.members(), caller) != name {
+    fail error.forbidden("this key is for another log")
+  }
+
+  form = body.read()
+  segment = upload_form.segment_in(form)
+  sent = request.compute(() => upload_form.submission_in(form))
+  owner = database.read(request, state => error.found(state.logs.get(name)).owner)
+
+  // A refusal is saved too, so the change succeeds whatever the verdict is.
+  var at: Size = 0
+  (number, upload) = attachments.create(
+    rules.caller(caller),
+    owner,
+    database.upload_folder(),
+    max_segment_bytes,
+    () => streams.next_from(segment, edit at),
+    database,
+    (state, tx, file) => pinning.record(edit state, name, sent, file, tx.now),
+  )
+
+  response_to(number, upload)
+}
+
+// It has the fields of the server's other errors, and the record that was saved.
+data Refused is Json { error: Text, message: Text, upload: UploadView }
+
+fn response_to(number: Int, upload: Upload) -> Response {
+  view = UploadView.of(number, upload)
+  reason = upload.refusal() else return http.json_of(201, view)
+  code = if reason.is_rewind { "rewind" } else { reason.name }
+  refused = Refused { error: code, message: reason.explanation, upload: view }
+  http.json(if reason.is_rewind { 409 } else { 422 }, json.encode(refused))
+}

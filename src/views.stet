@@ -1,0 +1,66 @@
+// The JSON that clients are sent.
+import codec
+import json { Json }
+import ./judging { Refusal }
+import ./state { AuditLog, Pin, Upload }
+
+pub data PinView is Json { size: Int, root: Text, signature: Text, upload: Int, pinned_at: Moment }
+
+pub fn PinView.of(pin: Pin) -> PinView {
+  PinView {
+    size: pin.head.size,
+    root: codec.hex(pin.head.root),
+    signature: codec.hex(pin.signature),
+    upload: pin.upload,
+    pinned_at: pin.pinned_at,
+  }
+}
+
+pub data LogView { name: Text, public_key: Text, head: PinView? }
+pub LogView is Json { writes_null = true }
+
+pub fn LogView.of(name: Str, log: AuditLog) -> LogView {
+  LogView { name, public_key: codec.hex(log.public_key), head: log.pin.map(pin => PinView.of(pin)) }
+}
+
+pub data HeadView { size: Int, root: Text }
+pub data SegmentView { records: Int, bytes: Int, sha256: Text }
+
+pub data UploadView {
+  number: Int,
+  accepted: Bool,
+  rewind: Bool,
+  reason: Refusal?,
+  size: Int,
+  root: Text,
+  signature: Text,
+  proof: List<Text>,
+  segment: SegmentView,
+  pinned_before: HeadView?,
+  received_at: Moment,
+}
+
+pub UploadView is Json { writes_null = true }
+
+pub fn UploadView.of(number: Int, upload: Upload) -> UploadView {
+  UploadView {
+    number,
+    accepted: upload.refusal() is none,
+    rewind: upload.is_rewind(),
+    reason: upload.refusal(),
+    size: upload.head.size,
+    root: codec.hex(upload.head.root),
+    signature: codec.hex(upload.signature),
+    proof: upload.path.map(hash => codec.hex(hash)),
+    segment: SegmentView {
+      records: upload.leaf_count,
+      bytes: upload.segment.blob.size,
+      sha256: upload.segment.sha256,
+    },
+    pinned_before: upload.pinned_before.map(head => HeadView {
+      size: head.size,
+      root: codec.hex(head.root),
+    }),
+    received_at: upload.received_at,
+  }
+}
