@@ -5,17 +5,18 @@ import server/http { Anyone, Created, Reply, Request, Response, SignedIn }
 import server/verbs { Verbs }
 import ./hex
 import ./state { database, AuditLog, LogName }
-import ./views { LogView, PinView }
+import ./views { LogView, PageSize, PinView }
 
 const max_logs_per_owner = 100
 
 pub fn add_routes(edit router: http.Router<Text>) {
   router.write("POST /logs", register)
+  router.read("GET /logs", list)
   router.read("GET /logs/:name", show)
   router.read("GET /logs/:name/head", show_head)
 }
 
-data NewLog is Json { name: LogName, public_key: Text }
+data NewLog is Json { name: LogName, public_key: Text, public_segments: Bool = false }
 
 fn register(caller: SignedIn<Text>, request: Request, new: NewLog) -> Response {
   public_key = error.check_field(
@@ -33,14 +34,27 @@ fn register(caller: SignedIn<Text>, request: Request, new: NewLog) -> Response {
       fail error.conflict("you have too many logs", code: "too_many_logs")
     }
 
-    log = AuditLog { owner: tx.user_id, public_key }
+    log = AuditLog { owner: tx.user_id, public_key, has_public_segments: new.public_segments }
     state.logs.insert(new.name, log)
-    Created(LogView.of(new.name, log)).respond()
+    Created(LogView.of(state, new.name, log)).respond()
+  })
+}
+
+data Wanted is http.Query { from: Text = "", limit: PageSize = 50 }
+
+data LogPage { logs: List<LogView>, next: Text? }
+LogPage is Json { writes_null = true }
+
+fn list(_: Anyone, request: Request, wanted: Wanted) -> LogPage {
+  database.read(request, state => {
+    page =
+      state.logs.all().page(wanted.from, wanted.limit, (name, log) => LogView.of(state, name, log))
+    LogPage { logs: page.items, next: page.next }
   })
 }
 
 fn show(_: Anyone, request: Request, name: Str) -> LogView {
-  database.read(request, state => LogView.of(name, error.found(state.logs.get(name))))
+  database.read(request, state => LogView.of(state, name, error.found(state.logs.get(name))))
 }
 
 fn show_head(_: Anyone, request: Request, name: Str) -> PinView {

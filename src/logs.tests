@@ -48,3 +48,14 @@ test "a member has at most 100 logs" {
     expect add_log(sign_up("bo"), "more", key).status() == 201
   })
 }
+
+test "logs are listed by name, a page at a time" {
+  with_server(() => {
+    ann = sign_up("ann")
+    for name in ["c", "a", "b"] { _ = add_log(ann, name, key) }
+    first = anonymous().get("/logs?limit=2")
+    expect first.text_at("logs.0.name") == "a" and first.text_at("logs.1.name") == "b"
+    second = anonymous().get("/logs?limit=2&from={first.text_at("next")}")
+    expect second.text_at("logs.0.name") == "c" and second.json_at("next") == "null"
+  })
+}

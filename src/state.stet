@@ -17,7 +17,12 @@ pub type LogName = Text
 pub data Pin { head: Head, signature: Signature, upload: Int, pinned_at: Moment }
 
 // `owner` is the id of the member who registered it.
-pub data AuditLog { owner: Text, public_key: PublicKey, pin: Pin? = none }
+pub data AuditLog {
+  owner: Text,
+  public_key: PublicKey,
+  has_public_segments: Bool = false,
+  pin: Pin? = none,
+}
 
 // What was sent, what was pinned when it arrived, and what became of it.
 pub data Upload {
@@ -54,12 +59,14 @@ pub type UploadKey = (Text, Int)
 
 pub data UploadIndexes {
   pub pin: store.Index<(Text, Int)>,  // by the log's name, and the size that the upload pinned
+  pub rewind: store.Index<Text>,      // by the log's name
 }
 
 UploadIndexes is store.Indexes<UploadKey, Upload> {
   fn add_keys(edit self, key: UploadKey, upload: Upload) {
     (name, number) = key
     if upload.pin(number) is some(pin) { @pin.add_unique((name, pin.head.size)) }
+    if upload.is_rewind() { @rewind.add(name) }
   }
 }
 

@@ -2,7 +2,9 @@
 import codec
 import json { Json }
 import ./judging { Refusal }
-import ./state { AuditLog, Pin, Upload }
+import ./state { AuditLog, Pin, State, Upload }
+
+pub type PageSize = Int where 1 <= it <= 200
 
 pub data PinView is Json { size: Int, root: Text, signature: Text, upload: Int, pinned_at: Moment }
 
@@ -16,11 +18,26 @@ pub fn PinView.of(pin: Pin) -> PinView {
   }
 }
 
-pub data LogView { name: Text, public_key: Text, head: PinView? }
+pub data LogView {
+  name: Text,
+  public_key: Text,
+  public_segments: Bool,
+  head: PinView?,
+  uploads: Int,
+  rewinds: Int,
+}
+
 pub LogView is Json { writes_null = true }
 
-pub fn LogView.of(name: Str, log: AuditLog) -> LogView {
-  LogView { name, public_key: codec.hex(log.public_key), head: log.pin.map(pin => PinView.of(pin)) }
+pub fn LogView.of(state: State, name: Str, log: AuditLog) -> LogView {
+  LogView {
+    name,
+    public_key: codec.hex(log.public_key),
+    public_segments: log.has_public_segments,
+    head: log.pin.map(pin => PinView.of(pin)),
+    uploads: state.uploads.count_under(name),
+    rewinds: state.uploads.count_by(it => it.rewind, name),
+  }
 }
 
 pub data HeadView { size: Int, root: Text }

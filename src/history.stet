@@ -1,0 +1,65 @@
+// A log's accepted and refused uploads, for auditors.
+import error
+import json { Json }
+import server/attachments
+import server/http { Anyone, IfSignedIn, Request }
+import server/verbs { Verbs }
+import ./state { database, AuditLog }
+import ./views { PageSize, UploadView }
+
+pub fn add_routes(edit router: http.Router<Text>) {
+  router.read("GET /logs/:name/uploads", list)
+  router.read("GET /logs/:name/uploads/:number", show)
+  router.stream("GET /logs/:name/uploads/:number/segment", download)
+}
+
+data Wanted is http.Query { from: Text = "", limit: PageSize = 50, only_rewinds: Bool = false }
+
+data UploadPage { uploads: List<UploadView>, next: Text? }
+UploadPage is Json { writes_null = true }
+
+// Rewinds have an index, so that a publisher can't bury one under later uploads.
+fn list(_: Anyone, request: Request, name: Str, wanted: Wanted) -> UploadPage {
+  database.read(request, state => {
+    if not state.logs.has(name) { fail error.not_found() }
+    page = if wanted.only_rewinds {
+      rows = state.uploads.all_with_key(it => it.rewind, name)
+      rows.page(wanted.from, wanted.limit, ((_, number), upload) => UploadView.of(number, upload))
+    } else {
+      rows = state.uploads.all().under(name)
+      rows.page(wanted.from, wanted.limit, ((_, number), upload) => UploadView.of(number, upload))
+    }
+
+    UploadPage { uploads: page.items, next: page.next }
+  })
+}
+
+fn show(_: Anyone, request: Request, name: Str, number: Int) -> UploadView {
+  UploadView.of(
+    number,
+    error.found(database.read(request, state => state.uploads.get((name, number)))),
+  )
+}
+
+fn may_read_segments(log: AuditLog, member_id: Str?) -> Bool {
+  log.has_public_segments or member_id == log.owner
+}
+
+fn download(by: IfSignedIn<Text>, edit out: http.Stream, request: Request, name: Str, number: Int) {
+  upload = database.read(request, state => {
+    if not may_read_segments(error.found(state.logs.get(name)), by.caller?.id) {
+      fail error.forbidden("only the log's owner may read its segments")
+    }
+
+    error.found(state.uploads.get((name, number)))
+  })
+
+  attachments.send(
+    request,
+    database.upload_folder(),
+    upload.segment,
+    "application/octet-stream",
+    "{name}-{number}.log",
+    edit out,
+  )
+}

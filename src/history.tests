@@ -1,0 +1,86 @@
+import codec
+import sha256
+import server/scenarios { TestClient, anonymous, kill, start, wait }
+import ./plain_tree { altered, numbered }
+import ./scenes {
+  Form, add_key, form_for, new_publisher, post_form, public_key, script_with, sign_up, with_server,
+}
+
+with scenarios
+
+// Makes five uploads, of which the second and the fourth are rewinds and the third is unsigned.
+fn post_history(script: TestClient) -> List<Form> {
+  forms: List<Form> = [
+    form_for(numbered(3), from: 0),
+    form_for(altered(5, at: 1), from: 3),
+    Form { ..form_for(numbered(5), from: 3), size: "1" },
+    form_for(numbered(2), from: 0),
+    form_for(numbered(6), from: 3),
+  ]
+
+  for form in forms { _ = post_form(script, form) }
+  forms
+}
+
+test "an auditor pages through one log's uploads, oldest first" {
+  with_server(() => {
+    ann = sign_up("ann")
+    _ = post_history(new_publisher(ann, "audit"))
+    _ = post_form(new_publisher(ann, "audit2"), form_for(numbered(1), from: 0, log: "audit2"))
+    var cursor = "", seen = List<Text>()
+    for _ in 0..5 {
+      page = anonymous().get("/logs/audit/uploads?limit=1&from={cursor}")
+      seen.push("{page.int_at("uploads.0.number")} {page.json_at("uploads.0.accepted")}")
+      cursor = if seen.size < 5 { page.text_at("next") } else { page.json_at("next") }
+    }
+
+    expect seen == ["1 true", "2 false", "3 false", "4 false", "5 true"] and cursor == "null"
+    expect anonymous().get(each("/logs/missing/uploads", "/logs/audit/uploads/6")).status() == 404
+  })
+}
+
+test "rewinds are counted and listed, with the signed head that shows each" {
+  with_server(() => {
+    forms = post_history(new_publisher(sign_up("ann"), "audit"))
+    log = anonymous().get("/logs/audit")
+    expect log.int_at("uploads") == 5 and log.int_at("rewinds") == 2
+    rewinds = anonymous().get("/logs/audit/uploads?only_rewinds=true")
+    expect rewinds.int_at("uploads.size") == 2 and rewinds.int_at("uploads.1.number") == 4
+
+    evidence = anonymous().get("/logs/audit/uploads/2")
+    expect evidence.body == rewinds.json_at("uploads.0")
+    expect evidence.int_at("size") == 5 and evidence.text_at("root") == forms[1].root
+    expect evidence.text_at("signature") == forms[1].signature
+    expect evidence.text_at("proof.0") == forms[1].proof.cut(',').0
+    expect evidence.text_at("pinned_before.root") == forms[0].root
+    expect evidence.text_at("segment.sha256") == codec.hex(sha256.sha256(forms[1].segment))
+  })
+}
+
+test "every segment is kept as it was sent, accepted or refused" {
+  with_server(() => {
+    ann = sign_up("ann")
+    forms = post_history(new_publisher(ann, "audit"))
+    kill()
+    start([])
+    wait(2h)
+    for at, form in forms {
+      expect ann.get("/logs/audit/uploads/{at + 1}/segment").body == form.segment
+    }
+  })
+}
+
+test "others can read a log's segments only if it made them public" {
+  with_server(() => {
+    (ann, bo) = (sign_up("ann"), sign_up("bo"))
+    _ = post_form(new_publisher(ann, "audit"), form_for(["secret"], from: 0))
+    new_log = json.object().put("name", "open").put("public_key", public_key())
+    _ = ann.post("/logs", new_log.put("public_segments", true).finish())
+    _ = post_form(script_with(add_key(ann, "open")), form_for(["news"], from: 0, log: "open"))
+    for client in [bo, anonymous()] {
+      expect client.get("/logs/audit/uploads/1/segment").status() == 403
+      expect not client.get("/logs/audit/uploads").contains("secret")
+      expect client.get("/logs/open/uploads/1/segment").body == "news\n"
+    }
+  })
+}
