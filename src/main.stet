@@ -14,6 +14,7 @@ import ./log_keys
 import ./logs
 import ./state { database }
 import ./uploads
+import ./watching
 
 fn add_routes(edit router: http.Router<Text>) {
   accounts.add_routes(edit router)
@@ -21,6 +22,7 @@ fn add_routes(edit router: http.Router<Text>) {
   log_keys.add_routes(edit router)
   uploads.add_routes(edit router)
   history.add_routes(edit router)
+  watching.add_routes(edit router)
   router.health("/healthz", () => true)
 }
 
