@@ -59,7 +59,9 @@ pub fn post_form(script: TestClient, form: Form) -> Reply {
     :field("signature", form.signature),
     :field("proof", form.proof),
     :file("segment", "segment.log", "text/plain", form.segment),
-  ])
+  ]) catch e {
+    panic("the form can't be encoded: {e}")
+  }
 
   script.with_header("content-type", encoded.content_type)
     .call_with_bytes("POST", "/logs/{form.log}/uploads", encoded.body)
