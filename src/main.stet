@@ -3,6 +3,7 @@
 import cores
 import settings
 import system
+import server/attachments
 import server/auth
 import server/config
 import server/http
@@ -30,15 +31,24 @@ fn sign_in(request: http.SignInRequest) -> auth.SignIn<Text> {
   members.identify_caller(request, database.members())
 }
 
+// Nothing is ever deleted, so an operator can raise these for a publisher who has reached one.
+fn quotas() -> attachments.Options {
+  attachments.Options {
+    max_bytes_per_owner: settings.int("MAX_BYTES_PER_OWNER", 1, 1 << 56) else (10 << 30),
+    max_files_per_owner: settings.int("MAX_UPLOADS_PER_OWNER", 1) else 1_000_000,
+  }
+}
+
 pub fn main() {
   system.private_file_modes()
   host = settings.host("HOST") else "127.0.0.1"
   port = settings.port("PORT") else 8080
   http_config = http.Config { max_body: 65_536, logged_params: ["name"] }
+  store_options = saved_state.Options { files: quotas() }
 
   // The settings are checked first, since opening the data may upgrade it for good.
   http_config.validate(host)
-  with saved_state.Store = database.open() {
+  with saved_state.Store = database.open(store_options) {
     cores.each(config.core_count(port), _ => {
       http.serve(
         host,

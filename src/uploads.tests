@@ -88,3 +88,22 @@ test "only a live key of this log can upload to it" {
     expect post_form(script, form).int_at("number") == 1
   })
 }
+
+test "an owner's logs share a quota, past which nothing is pinned until it's raised" {
+  with_server(() => {
+    ann = sign_up("ann")
+    (script, other) = (new_publisher(ann, "audit"), new_publisher(ann, "other"))
+    _ = post_form(script, form_for(numbered(3), from: 0))
+    _ = post_form(other, form_for(numbered(3), from: 0, log: "other"))
+    next = form_for(numbered(5), from: 3)
+    for (max_bytes, max_uploads, status) in [(60, 9, 403), (999, 2, 507)] {
+      kill()
+      start(["MAX_BYTES_PER_OWNER={max_bytes}", "MAX_UPLOADS_PER_OWNER={max_uploads}"])
+      expect post_form(script, next).status() == status and is_pinned_at(numbered(3))
+    }
+
+    kill()
+    start(["MAX_UPLOADS_PER_OWNER=3"])
+    expect post_form(script, next).int_at("number") == 2 and is_pinned_at(numbered(5))
+  })
+}
