@@ -1,0 +1,102 @@
+#!/usr/bin/env python3
+"""Uploads the lines of a log file that the service hasn't pinned yet. It signs with openssl.
+
+Usage: LOG_API_KEY=key_... publish.py http://127.0.0.1:8080/logs/NAME PRIVATE_KEY.pem FILE
+"""
+import hashlib
+import json
+import os
+import secrets
+import subprocess
+import sys
+import tempfile
+import urllib.error
+import urllib.request
+
+MAX_RECORDS = 100_000
+MAX_BYTES = 16 << 20
+
+
+def split(size):
+    return 1 << ((size - 1).bit_length() - 1)
+
+
+def root_of(records):
+    if len(records) <= 1:
+        return hashlib.sha256(b"\0" + records[0] if records else b"").digest()
+    half = split(len(records))
+    return hashlib.sha256(b"\1" + root_of(records[:half]) + root_of(records[half:])).digest()
+
+
+def proof_from(shared, records, is_known=True):
+    """RFC 6962's consistency proof, from the first `shared` records to all of them."""
+    if not 0 < shared < len(records):
+        return [] if is_known else [root_of(records)]
+    half = split(len(records))
+    if shared <= half:
+        return proof_from(shared, records[:half], is_known) + [root_of(records[half:])]
+    return proof_from(shared - half, records[half:], False) + [root_of(records[:half])]
+
+
+def sign(key_file, message):
+    with tempfile.NamedTemporaryFile() as file:
+        file.write(message.encode())
+        file.flush()
+        command = ["openssl", "pkeyutl", "-sign", "-rawin", "-inkey", key_file, "-in", file.name]
+        return subprocess.check_output(command)
+
+
+def upload(log_url, key_file, records, pinned):
+    name, root = log_url.rsplit("/", 1)[1], root_of(records).hex()
+    fields = {
+        "size": len(records),
+        "root": root,
+        "signature": sign(key_file, f"log-root/v1\n{name}\n{len(records)}\n{root}\n").hex(),
+        "proof": ",".join(node.hex() for node in proof_from(pinned, records)),
+    }
+    boundary = secrets.token_hex(16)
+    part = f"--{boundary}\r\nContent-Disposition: form-data; name="
+    body = "".join(f'{part}"{field}"\r\n\r\n{value}\r\n' for field, value in fields.items())
+    body += f'{part}"segment"; filename="segment.log"\r\n\r\n'
+    segment = b"".join(record + b"\n" for record in records[pinned:])
+    request = urllib.request.Request(
+        f"{log_url}/uploads",
+        body.encode() + segment + f"\r\n--{boundary}--\r\n".encode(),
+        {
+            "Authorization": f"Bearer {os.environ['LOG_API_KEY']}",
+            "Content-Type": f"multipart/form-data; boundary={boundary}",
+        },
+    )
+    return urllib.request.urlopen(request).read().decode()
+
+
+def segment_end(records, start):
+    """Where the longest segment that the service takes would end."""
+    room = MAX_BYTES
+    for at in range(start, len(records)):
+        room -= len(records[at]) + 1
+        if at > start and (room < 0 or at - start == MAX_RECORDS):
+            return at
+    return len(records)
+
+
+def main(log_url, key_file, log_file):
+    with open(log_file, "rb") as file:
+        records = file.read().split(b"\n")[:-1]  # A line with no line feed may be half written.
+    head = json.load(urllib.request.urlopen(log_url))["head"]
+    pinned = head["size"] if head else 0
+    while True:
+        end = segment_end(records, pinned)
+        print(upload(log_url, key_file, records[:end], pinned))
+        if end == len(records):
+            return
+        pinned = end
+
+
+if __name__ == "__main__":
+    if len(sys.argv) != 4 or "LOG_API_KEY" not in os.environ:
+        sys.exit(__doc__)
+    try:
+        main(*sys.argv[1:])
+    except urllib.error.HTTPError as refusal:
+        sys.exit(f"{refusal.code} {refusal.read().decode()}")

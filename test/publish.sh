@@ -1,0 +1,79 @@
+#!/bin/sh
+# Drives the built server with the example publisher, whose hashing and signing aren't the server's.
+set -e
+publisher="$(dirname "$0")/../examples/publish.py"
+log="$URL/logs/audit"
+server=
+watcher=
+trap 'kill $server $watcher 2>/dev/null || true' EXIT
+
+wait_until() {
+  for _ in $(seq 300); do
+    if "$@"; then return; fi
+    sleep 0.1
+  done
+  echo "gave up waiting for: $*" >&2
+  exit 1
+}
+
+start() {
+  "$PROGRAM" >>server.log 2>&1 &
+  server=$!
+  wait_until curl -fs -o /dev/null "$URL/healthz"
+}
+
+field() { python3 -c 'import json, sys; print(json.load(sys.stdin)[sys.argv[1]])' "$1"; }
+expect() { [ "$1" = "$2" ] || { echo "expected '$2', but got '$1'" >&2; exit 1; }; }
+pinned_size() { curl -fsS "$log/head" | field size; }
+publish() { python3 "$publisher" "$log" key.pem "$1" >reply.txt; }
+refusal_of() { { publish "$1" || true; } 2>&1 | cut -d, -f1; }
+
+start
+openssl genpkey -algorithm ed25519 -out key.pem
+public_key=$(openssl pkey -in key.pem -pubout -outform DER | tail -c 32 | od -An -v -tx1 | tr -d ' \n')
+password='"password": "a long password"'
+owner="Authorization: Bearer $(curl -fsS "$URL/join" --json "{\"name\": \"ann\", $password}" | field token)"
+curl -fsS -o /dev/null -H "$owner" "$URL/logs" --json "{\"name\": \"audit\", \"public_key\": \"$public_key\"}"
+LOG_API_KEY=$(curl -fsS -H "$owner" "$log/keys" --json "{\"label\": \"cron\", $password}" | field key)
+export LOG_API_KEY
+
+# A record can have any byte but a line feed. A watcher hears each head.
+printf 'one\n\ntwo\r\n\377\000three\n' >audit.log
+publish audit.log
+curl -sN --max-time 60 "$log/watch" >events.txt &
+watcher=$!
+wait_until grep -q '^id: 4$' events.txt
+seq 7 >>audit.log
+publish audit.log
+wait_until grep -q '^id: 11$' events.txt
+
+# Rewinds are refused, and are still on record after a crash.
+head -n 6 audit.log >shrunk.log
+{ echo forged; tail -n +2 audit.log; echo more; } >rewritten.log
+expect "$(refusal_of shrunk.log)" '409 {"error":"rewind"'
+expect "$(refusal_of rewritten.log)" '409 {"error":"rewind"'
+kill -9 $server
+wait $server $watcher 2>/dev/null || true
+watcher=
+start
+expect "$(pinned_size)" 11
+expect "$(curl -fsS "$log" | field rewinds)" 2
+
+# The largest segment, 100,000 records in 16 MiB, is kept whole.
+python3 -c '
+import sys
+lines = b"".join(b"%0166d\n" % n for n in range(99_999))
+sys.stdout.buffer.write(lines.ljust((16 << 20) - 1, b"x") + b"\n")' >largest.log
+cat largest.log >>audit.log
+publish audit.log
+expect "$(pinned_size)" 100011
+curl -fsS -H "$owner" "$log/uploads/5/segment" | cmp - largest.log
+
+# One byte more is too much.
+{ cat audit.log; head -c 16777216 /dev/zero; echo; } >too_large.log
+expect "$(refusal_of too_large.log)" '413 {"error":"too_large"'
+expect "$(curl -fsS "$log" | field uploads)" 5
+
+kill $server
+wait $server
+server=
