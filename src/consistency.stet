@@ -17,8 +17,10 @@ pub fn is_proved(earlier: Head, later: Head, path: [Hash]) -> Bool {
 // Runs the RFC's SUBPROOF backward. Returns the roots of a subtree's first `shared` leaves and of
 // all its `size` leaves, or none if `path` is too long or too short. A proof leaves out the earlier
 // root when that's a node of the later tree, so it's passed as `known` down the left edge.
+// allow(deep-input): each call goes one level down a tree that has at most 57.
 fn roots_from(path: [Hash], shared: Int, size: Int, known: Hash?) -> (Hash, Hash)? {
   proved require 1 <= shared <= size
+  claim terminates
 
   if shared == size {
     return match (known, path) {
