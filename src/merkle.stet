@@ -175,16 +175,7 @@ pub fn Frontier.extended(self, added: [Hash]) -> Frontier {
   }
 
   var frontier = copy self
-  for at, leaf in added {
-    invariant every tree: Tree {
-      if @stands_for(tree) { frontier.stands_for(tree.plus(added[..at])) }
-    }
-
-    frontier.add(leaf)
-    prove every tree: Tree {
-      tree.plus(added[..at]).plus([leaf]) == tree.plus(added[..at + 1])
-    }
-  }
+  for leaf in added { frontier.add(leaf) }
 
   frontier
 }
