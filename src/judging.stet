@@ -1,11 +1,8 @@
 // Decides whether an upload is accepted, and if not, whether it's a rewind.
 import codec
-import verify
 import ./consistency { Head }
+import ./ed25519 { PublicKey, Signature }
 import ./merkle { Frontier, Hash, Tree, tree_hash }
-
-pub type PublicKey = [u8; 32]
-pub type Signature = [u8; 64]
 
 // What an upload says. `leaves` are its segment's, which are the last ones in the tree of `head`.
 pub data Submission { head: Head, signature: Signature, path: List<Hash>, leaves: List<Hash> }
@@ -27,7 +24,7 @@ pub type Verdict = accepted(Frontier) | refused(Refusal)
 // The message names the log, so that a head can't be replayed at another log with the same key.
 pub fn is_signed(log_name: Str, key: PublicKey, head: Head, signature: Signature) -> Bool {
   message = "log-root/v1\n{log_name}\n{head.size}\n{codec.hex(head.root)}\n"
-  verify.ed25519(key, message, signature)
+  ed25519.verify(key, message, signature)
 }
 
 // `base` is the frontier of the leaves that come before the segment, or none if the log was never

@@ -87,11 +87,3 @@ test "a signature covers the log's name, the size and the root" {
   expect not is_signed("audit", key, Head { ..head, size: 2 }, signature)
   expect not is_signed("audit", key, Head { ..head, root: [0xac; 32] }, signature)
 }
-
-// With the identity point as a key, this signature would otherwise fit every message.
-test "a degenerate key signs nothing" {
-  var key: PublicKey = [0; 32], signature: Signature = [0; 64]
-  key[0] = 1
-  signature[0] = 1
-  expect not is_signed("audit", key, head_of([]), signature)
-}

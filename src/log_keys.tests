@@ -1,11 +1,11 @@
 import server/scenarios { TestClient, anonymous, count_writes_containing }
-import ./scenes { add_key, add_log, script_with, sign_up, with_server }
+import ./scenes { add_key, add_log, public_key, script_with, sign_up, with_server }
 
 with scenarios
 
 fn owner_of(log_name: Str, name: Str) -> TestClient {
   owner = sign_up(name)
-  expect add_log(owner, log_name, "ab".repeat(32)).status() == 201
+  expect add_log(owner, log_name, public_key()).status() == 201
   owner
 }
 

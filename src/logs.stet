@@ -3,6 +3,7 @@ import error
 import json { Json }
 import server/http { Anyone, Created, Reply, Request, Response, SignedIn }
 import server/verbs { Verbs }
+import ./ed25519 { PublicKey }
 import ./hex
 import ./state { database, AuditLog, LogName }
 import ./views { LogView, PageSize, PinView }
@@ -16,12 +17,18 @@ pub fn add_routes(edit router: http.Router<Text>) {
   router.read("GET /logs/:name/head", show_head)
 }
 
+// A log keeps its key for good, so one that could never sign is refused now.
+fn public_key_of(text: Str) -> PublicKey? {
+  key = try hex.to_array<32>(text)
+  if ed25519.is_usable(key) { key } else { none }
+}
+
 data NewLog is Json { name: LogName, public_key: Text, public_segments: Bool = false }
 
 fn register(caller: SignedIn<Text>, request: Request, new: NewLog) -> Response {
   public_key = error.check_field(
     "public_key",
-    hex.to_array<32>(new.public_key),
+    public_key_of(new.public_key),
     "must be an Ed25519 public key, as 64 hex digits",
   )
 

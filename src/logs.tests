@@ -24,7 +24,10 @@ test "a bad name or key is refused" {
       expect add_log(ann, name, key).text_at("field") == "name"
     }
 
-    expect add_log(ann, "audit", key[2..]).text_at("field") == "public_key"
+    for bad_key in [key[2..], "00".repeat(32)] {
+      expect add_log(ann, "audit", bad_key).text_at("field") == "public_key"
+    }
+
     expect add_log(ann, "example.com_log-1".pad_end(100, 'a'), key).status() == 201
   })
 }

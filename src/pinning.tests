@@ -1,9 +1,8 @@
-import codec
-import curves
 import server/attachments { fake_file }
 import ./consistency { Head }
 import ./judging { Refusal }
 import ./plain_tree { path_from, root_of }
+import ./signer
 import ./state { AuditLog }
 
 type Few = Int where 0 <= it <= 4
@@ -11,16 +10,11 @@ type Few = Int where 0 <= it <= 4
 // What a publisher sends next, starting from the records that are pinned.
 type Step = append(Few) | forge(Few) | omit_proof | swap_segment | drop(Few) | alter(Few, Few)
 
-const seed: [u8; 32] = [1; 32]
-
 fn upload_of(records: [Text], from: Int) -> Submission {
   head = Head { size: records.size, root: root_of(records) }
   Submission {
     head,
-    signature: curves.ed25519_sign(
-      seed,
-      "log-root/v1\naudit\n{head.size}\n{codec.hex(head.root)}\n",
-    ),
+    signature: signer.sign_head("audit", head.size, head.root),
     path: path_from(from, records),
     leaves: records[from..].map(record => merkle.leaf_hash(record)),
   }
@@ -50,7 +44,7 @@ fn plan(step: Step, pinned: [Text]) -> (Submission, Refusal?) {
 
 test "the pin follows a plain list of the accepted records" (first: Few, steps: List<Step>) {
   var state = State {}, pinned = grown_by([], first + 1)
-  state.logs.insert("audit", AuditLog { owner: "ann", public_key: curves.ed25519_public(seed) })
+  state.logs.insert("audit", AuditLog { owner: "ann", public_key: signer.public_key() })
   _ = record(edit state, "audit", upload_of(pinned, 0), fake_file("first"), Moment.epoch())
   for at, step in steps {
     (sent, refusal) = plan(step, pinned)

@@ -1,11 +1,11 @@
 // What the scenario tests share: the real server, and the people who call it.
 import codec
-import curves
 import json
 import multipart
 import server/scenarios { Reply, TestClient, anonymous, as_user }
 import ./main
 import ./plain_tree { path_from, root_of }
+import ./signer
 
 pub fn with_server(scene: fn()) { scenarios.run(main.main, scene) }
 
@@ -27,9 +27,7 @@ pub fn script_with(key: Reply) -> TestClient {
   as_user("script").with_header("authorization", "Bearer {key.text_at("key")}")
 }
 
-const seed: [u8; 32] = [1; 32]
-
-pub fn public_key() -> Text { codec.hex(curves.ed25519_public(seed)) }
+pub fn public_key() -> Text { codec.hex(signer.public_key()) }
 
 // Registers a log, and returns a script that has its key.
 pub fn new_publisher(owner: TestClient, log_name: Str) -> TestClient {
@@ -41,12 +39,12 @@ pub data Form { log: Text, size: Text, root: Text, signature: Text, proof: Text,
 
 // A signed upload of these records, whose segment and proof both start at `from`.
 pub fn form_for(records: [Text], from: Int, log: Str = "audit") -> Form {
-  root = codec.hex(root_of(records))
+  root = root_of(records)
   Form {
     log,
     size: "{records.size}",
-    root,
-    signature: codec.hex(curves.ed25519_sign(seed, "log-root/v1\n{log}\n{records.size}\n{root}\n")),
+    root: codec.hex(root),
+    signature: codec.hex(signer.sign_head(log, records.size, root)),
     proof: path_from(from, records).map(hash => codec.hex(hash)).join(","),
     segment: records[from..].map(record => "{record}\n").join(""),
   }

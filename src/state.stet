@@ -3,7 +3,8 @@ import server/attachments
 import server/saved_state { Tx }
 import server/store
 import ./consistency { Head }
-import ./judging { PublicKey, Refusal, Signature, Verdict }
+import ./ed25519 { PublicKey, Signature }
+import ./judging { Refusal, Verdict }
 import ./merkle { Hash }
 
 const name_characters = ascii_set_where(c => c is 'a'..='z' | '0'..='9' | '-' | '_' | '.')
