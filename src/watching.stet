@@ -1,9 +1,7 @@
-// Tells auditors about each new head, as a server-sent event whose id is the tree's size.
+// Tells auditors about each new head, by long polling.
 import error
-import json
-import sse
+import json { Json }
 import server/http { Anyone, Request }
-import server/rules
 import server/updates
 import server/verbs { Verbs }
 import ./state { database, State }
@@ -13,50 +11,30 @@ const batch_size = 100
 
 pub fn add_routes(edit router: http.Router<Text>) { router.stream("GET /logs/:name/watch", watch) }
 
-data Resumed is http.Header { last_event_id: Size? }
+// `after` is the size of the last head that the auditor heard of.
+data Seen is http.Query { after: Size? }
 
-// A new watcher starts with the head that's pinned now, and one who resumes gets all they missed.
-fn watch(_: Anyone, edit out: http.Stream, request: Request, name: Str, resumed: Resumed) {
+data News is Json { heads: List<PinView> }
+
+// A new watcher starts with the head that's pinned now, and one who's behind gets all they missed.
+fn watch(_: Anyone, edit out: http.Stream, request: Request, name: Str, seen: Seen) {
   log = database.read(request, state => error.found(state.logs.get(name)))
-  first_size: Int = match resumed.last_event_id {
+  first_size: Int = match seen.after {
     some(size) => size + 1
     none => log.pin?.head.size else 0
   }
 
-  updates.stream(
-    request,
-    rules.no_caller(),
-    updates.Options {},
-    edit out,
-    first_size,
-    () => (database.state(), database.members()),
-    (state, next_size, events) => push_heads(state, name, edit next_size, edit events),
-  )
+  _ = updates.long_poll(request, "", updates.PollOptions {}, edit out, () => {
+    database.state().logs.get(name)?.pin is some(pin) and pin.head.size >= first_size
+  })
+
+  heads = database.read(request, state => heads_from(state, name, first_size))
+  out.send(http.json_of(200, News { heads }))
 }
 
-// Pushes a batch of the heads whose size is `next_size` or more, and moves that past them.
-fn push_heads(
-  state: State,
-  name: Str,
-  edit next_size: Int,
-  edit events: List<sse.Event>,
-) -> updates.Next {
-  rows = state.uploads
-    .all_by(it => it.pin)
-    .under(name)
-    .from((name, next_size))
-    .limit(batch_size)
-    .to_list()
-  for ((_, number), upload) in rows {
-    pin = upload.pin(number) else panic("the index only has uploads that set a pin")
-    events.push(sse.Event {
-      id: "{pin.head.size}",
-      name: "head",
-      data: json.encode(PinView.of(pin)),
-    })
-
-    next_size = pin.head.size + 1
-  }
-
-  if rows.size == batch_size { :more } else { :wait }
+fn heads_from(state: State, name: Str, first_size: Int) -> List<PinView> {
+  rows = state.uploads.all_by(it => it.pin).under(name).from((name, first_size)).limit(batch_size)
+  rows.to_list().map((((_, number), upload)) => {
+    PinView.of(upload.pin(number) else panic("the index only has uploads that set a pin"))
+  })
 }

@@ -37,15 +37,16 @@ curl -fsS -o /dev/null -H "$owner" "$URL/logs" --json "{\"name\": \"audit\", \"p
 LOG_API_KEY=$(curl -fsS -H "$owner" "$log/keys" --json "{\"label\": \"cron\", $password}" | field key)
 export LOG_API_KEY
 
-# A record can have any byte but a line feed. A watcher hears each head.
+# A record can have any byte but a line feed. A watcher hears of the next head.
 printf 'one\n\ntwo\r\n\377\000three\n' >audit.log
 publish audit.log
-curl -sN --max-time 60 "$log/watch" >events.txt &
+curl -fsS "$log/watch?after=4" >news.json &
 watcher=$!
-wait_until grep -q '^id: 4$' events.txt
 seq 7 >>audit.log
 publish audit.log
-wait_until grep -q '^id: 11$' events.txt
+wait $watcher
+watcher=
+expect "$(cut -d, -f1 news.json)" '{"heads":[{"size":11'
 
 # Rewinds are refused, and are still on record after a crash.
 head -n 6 audit.log >shrunk.log
@@ -53,8 +54,7 @@ head -n 6 audit.log >shrunk.log
 expect "$(refusal_of shrunk.log)" '409 {"error":"rewind"'
 expect "$(refusal_of rewritten.log)" '409 {"error":"rewind"'
 kill -9 $server
-wait $server $watcher 2>/dev/null || true
-watcher=
+wait $server 2>/dev/null || true
 start
 expect "$(pinned_size)" 11
 expect "$(curl -fsS "$log" | field rewinds)" 2
