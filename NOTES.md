@@ -25,3 +25,21 @@
 5. Every stored segment belongs to exactly one log and one accepted or refused upload, and that
    record is never changed or removed.
 6. Nobody can move a log's pin, or have it blamed for a rewind, without its signature.
+
+## Other rules
+- A log's name is 1 to 100 of a-z, 0-9, `-`, `_` and `.`, and doesn't start with `.`. An account has
+  at most 100 logs, and a log at most 100 API keys.
+- A public key that isn't on the curve, or that anyone could sign for, can't be registered.
+- An account can't be deleted, and its password can't be changed or reset.
+- A record is a line's bytes without the line feed. An empty line is a record, a carriage return is
+  part of one, and the last line needs no line feed.
+- A segment starts at leaf 0 or at any size that the log has been pinned at. Pinned leaves that it
+  repeats have to be the same.
+- An upload of the head that's already pinned needs no proof, so a script can retry after a lost
+  reply. It gets its own record, but the pin keeps its time and watchers hear nothing.
+- A first upload may be of the empty tree. One that's refused pins nothing, and is never a rewind.
+- A larger tree whose proof and segment are both wrong is a `rewritten` rewind, even if a broken
+  script was the cause. A `bad_signature` record says nothing about the log's publisher.
+- A request that's malformed, too large, over a quota or without the log's API key leaves no record.
+- Refused uploads count toward the quotas. Past the one on bytes an upload gets 403, and past the one
+  on uploads, 507.
