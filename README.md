@@ -84,9 +84,10 @@ Proved, taking the store's library on trust:
 - No route lowers a pinned size, or changes the root at the same size. Only an accepted upload moves
   a pin, and a refused one leaves it exactly as it was.
 - An accepted upload's tree has the signed root, and reproduces the previously pinned root from its
-  first pinned-size leaves. A signed upload whose leaves do that is never called a rewind, and is
-  accepted if its proof passes. This takes as given the saved summary of the leaves before the
-  segment. Each summary is proved right when it's made, but finding the right one is only tested.
+  first pinned-size leaves. A signed upload whose leaves do that, and whose segment starts at 0 or
+  at a size that was once pinned, is never called a rewind, and is accepted if its proof passes.
+  Both rest on a saved summary of the leaves before the segment. Each summary is proved right when
+  it's made, but finding the right one is only tested.
 - For every size n of at least 2, a tree is split at a power of two k with k < n ≤ 2k.
 - Recording an upload puts its segment in one new record, under one log. No route changes or removes
   a record.
