@@ -98,4 +98,5 @@ Only tested:
   say. The tests use published vectors, a plain version of RFC 6962, and OpenSSL's signatures. The
   Ed25519 check is this project's own. No cryptographer has reviewed it, or Stet's SHA-256.
 - Reading the form, who may call each route, the replies and watching.
-- That a segment is on disk if and only if its record is, through crashes, power cuts and a full disk.
+- That every record keeps its segment through crashes, power cuts and a full disk, and that a restart
+  deletes a segment whose record was never saved.

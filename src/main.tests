@@ -44,8 +44,7 @@ test "whatever fails, an answered upload is kept with its segment, and a retry i
     (honest, forked) = (form_for(numbered(5), from: 3), form_for(altered(6, at: 0), from: 0))
     (accepted, refused) = simulate(() => (post_form(script, honest), post_form(script, forked)))
     if accepted.end is :status(201) { expect is_pinned_at(numbered(5)) }
-    rewinds = anonymous().get("/logs/audit").int_at("rewinds")
-    if refused.end is :status(409) { expect rewinds == 1 }
+    if refused.end is :status(409) { expect anonymous().get("/logs/audit").int_at("rewinds") == 1 }
 
     expect post_form(script, honest).status() == 201 and is_pinned_at(numbered(5))
     history = anonymous().get("/logs/audit/uploads")
@@ -56,12 +55,33 @@ test "whatever fails, an answered upload is kept with its segment, and a retry i
       expect ann.get("/logs/audit/uploads/{at + 1}/segment").body == sent.segment
     }
 
-    // A segment whose record was never saved doesn't stay on the disk.
-    kill()
-    start([])
-    wait(1m)
-    expect count_files_containing("altered") == rewinds
+    expect_no_stray_segment()
   })
+}
+
+// Without `sync_unfinished_marks`, this power cut leaves the second segment with no record.
+test "a power cut during two slow uploads leaves no stray segment" {
+  with_server(() => {
+    script = new_publisher(sign_up("ann"), "audit")
+    _ = post_form(script, form_for(numbered(3), from: 0))
+    (honest, forked) = (form_for(numbered(5), from: 3), form_for(altered(6, at: 0), from: 0))
+    _ = simulate(
+      replay: "random_fault(step, 1), random_fault(step, 2), random_fault(step, 9), random_fault(step, 10), order(3325060000), dice(831265)",
+      () => (post_form(script, honest), post_form(script, forked)),
+    )
+
+    _ = post_form(script, honest)
+    expect_no_stray_segment()
+  })
+}
+
+// Each altered segment on the disk is a recorded rewind's. Those are counted after a restart, since
+// an upload whose client was cut off may still be saving.
+fn expect_no_stray_segment() {
+  kill()
+  start([])
+  wait(1m)
+  expect count_files_containing("altered") == anonymous().get("/logs/audit").int_at("rewinds")
 }
 
 fn set_up_customer(name: Str) -> Customer {

@@ -1,5 +1,6 @@
 // The route that publishers' scripts post to.
 import error
+import io
 import json { Json }
 import multipart
 import streams
@@ -46,12 +47,25 @@ fn receive(
     owner,
     database.upload_folder(),
     max_segment_bytes,
-    () => streams.next_from(segment, edit at),
+    () => {
+      if at == 0 { sync_unfinished_marks() }
+      streams.next_from(segment, edit at)
+    },
     database,
     (state, tx, file) => pinning.record(edit state, name, sent, file, tx.now),
   )
 
   response_to(number, upload)
+}
+
+// server/attachments marks a file that it has begun, and a restart deletes a marked file that no
+// row holds. It doesn't sync the mark first, so a power cut could keep a segment, lose its mark,
+// and leave it on the disk for good with no record. This is called before any of a segment is
+// written.
+fn sync_unfinished_marks() {
+  io.sync("{database.upload_folder().path}/blobs/-unfinished") catch e {
+    fail error.other("couldn't sync the marks of unfinished uploads: {e}")
+  }
 }
 
 // It has the fields of the server's other errors, and the record that was saved.
