@@ -122,5 +122,24 @@ pub State is saved_state.Stored {
 
     kept_history = tx.keeps_rule("an upload belongs to a log, and never changes", history_grows)
     proved require kept_history
+
+    pins_are_met = uploads.all_changes(before.uploads, ((name, _), _, new_upload) => {
+      upload = new_upload else return true
+      upload.pinned_before == before.logs.get(name)?.pin?.head
+        and (upload.verdict is :refused(_) or logs.get(name)?.pin?.head == upload.head)
+    })
+
+    kept_meetings = tx.keeps_rule("an upload records the pin that it met and left", pins_are_met)
+    proved require kept_meetings
+
+    // An auditor can repeat this check from the history.
+    pins_are_proved = uploads.all_changes(before.uploads, (_, _, new_upload) => {
+      upload = new_upload else return true
+      pinned = upload.pinned_before else return true
+      upload.verdict is :refused(_) or consistency.is_proved(pinned, upload.head, upload.path)
+    })
+
+    kept_proofs = tx.keeps_rule("an accepted upload has a proof from the pin", pins_are_proved)
+    proved require kept_proofs
   }
 }

@@ -1,18 +1,26 @@
 // These break each rule in `State.rules` on purpose, since the routes never do.
 import server/attachments { fake_file }
 import ./merkle { Frontier }
+import ./plain_tree { altered, numbered, path_from, root_of }
 
-fn accepted(size: Size, root: u8) -> Upload {
+fn head_of(records: [Text]) -> Head { Head { size: records.size, root: root_of(records) } }
+
+// An accepted upload of these records, to a log that's pinned at 5 numbered ones.
+fn accepted(records: [Text]) -> Upload {
   Upload {
-    head: Head { size, root: [root; 32] },
+    head: head_of(records),
     signature: [0; 64],
-    path: [],
-    segment: fake_file("{size} {root}"),
-    leaf_count: 0,
-    pinned_before: none,
-    verdict: :accepted(Frontier.empty()),
+    path: path_from(5, records),
+    segment: fake_file(records.join("\n")),
+    leaf_count: records.size,
+    pinned_before: head_of(numbered(5)),
+    verdict: :accepted(Frontier.empty().extended(records.map(record => merkle.leaf_hash(record)))),
     received_at: Moment.epoch(),
   }
+}
+
+fn refused(records: [Text]) -> Upload {
+  Upload { ..accepted(records), verdict: :refused(:rewritten) }
 }
 
 fn State.edit_log(edit self, change: fn(edit AuditLog)) { _ = @logs.update("audit", change) }
@@ -24,50 +32,78 @@ fn State.pin(edit self, number: Int, upload: Upload) {
   @edit_log(log => log.pin = pin)
 }
 
-// Returns whether the rules allow this edit of a State whose one log is pinned at size 5.
-fn is_allowed(make_edit: fn(edit State)) -> Bool {
+// Edits a State whose one log is pinned at size 5, and names the first rule that this breaks.
+fn rule_broken_by(make_edit: fn(edit State)) -> Text? {
   var before = State {}
   before.logs.insert("audit", AuditLog { owner: "ann", public_key: [1; 32] })
-  before.pin(1, accepted(5, root: 1))
+  before.pin(1, Upload { ..accepted(numbered(5)), pinned_before: none })
   var after = copy before, tx = saved_state.fake_tx("ann", Moment.epoch())
   make_edit(edit after)
   saved_state.run_rules(before, after, edit tx)
-  tx.broken_rule is none
+  tx.broken_rule.map(broken => "{broken.text()}")
+}
+
+test "a new log, an accepted upload, a repeated one and a refused one break no rule" {
+  expect rule_broken_by(state => {
+    state.logs.insert("new", AuditLog { owner: "bo", public_key: [2; 32] })
+  }) is none
+
+  expect rule_broken_by(state => state.pin(2, accepted(numbered(6)))) is none
+  repeated = Upload { ..accepted(numbered(5)), segment: fake_file("again") }
+  for upload in [repeated, refused(altered(6, at: 0))] {
+    expect rule_broken_by(state => state.uploads.insert(("audit", 2), upload)) is none
+  }
 }
 
 test "a log keeps its name, its owner and its key" {
-  expect is_allowed(state => {
-    state.logs.insert("new", AuditLog { owner: "bo", public_key: [2; 32] })
-  })
-
-  expect not is_allowed(state => state.logs.remove("audit"))
-  expect not is_allowed(state => state.edit_log(log => log.owner = "bo"))
-  expect not is_allowed(state => state.edit_log(log => log.public_key = [2; 32]))
+  rule = "a log keeps its name, its owner and its key"
+  expect rule_broken_by(state => state.logs.remove("audit")) == rule
+  expect rule_broken_by(state => state.edit_log(log => log.owner = "bo")) == rule
+  expect rule_broken_by(state => state.edit_log(log => log.public_key = [2; 32])) == rule
 }
 
 test "a pin is only replaced by a larger one" {
-  expect is_allowed(state => state.pin(2, accepted(6, root: 2)))
-  expect not is_allowed(state => state.pin(2, accepted(each(4, 5), root: 2)))
-  expect not is_allowed(state => state.edit_log(log => log.pin = none))
+  rule = "a pin is only replaced by a larger one"
+  expect rule_broken_by(state => state.pin(2, accepted(altered(each(4, 5), at: 0)))) == rule
+  expect rule_broken_by(state => state.edit_log(log => log.pin = none)) == rule
 }
 
 test "only an accepted upload moves a pin" {
-  refused = Upload { ..accepted(6, root: 2), verdict: :refused(:rewritten) }
-  expect is_allowed(state => state.uploads.insert(("audit", 2), refused))
-  expect not is_allowed(state => state.pin(2, refused))
-  expect not is_allowed(state => {
-    state.pin(2, accepted(6, root: 2))
-    state.uploads.put(("audit", 2), accepted(6, root: 3))
-  })
+  rule = "only an accepted upload moves a pin"
+  expect rule_broken_by(state => state.pin(2, refused(numbered(6)))) == rule
+  expect rule_broken_by(state => {
+    state.pin(2, accepted(numbered(6)))
+    state.uploads.put(("audit", 2), accepted(altered(6, at: 5)))
+  }) == rule
 
-  expect not is_allowed(state => {
-    state.pin(2, accepted(6, root: 2))
+  expect rule_broken_by(state => {
+    state.pin(2, accepted(numbered(6)))
     state.uploads.remove(("audit", 2))
-  })
+  }) == rule
 }
 
 test "an upload belongs to a log, and never changes" {
-  expect not is_allowed(state => state.uploads.insert(("missing", 1), accepted(6, root: 2)))
-  expect not is_allowed(state => state.uploads.put(("audit", 1), accepted(5, root: 2)))
-  expect not is_allowed(state => state.uploads.remove(("audit", 1)))
+  rule = "an upload belongs to a log, and never changes"
+  upload = accepted(altered(5, at: 0))
+  expect rule_broken_by(state => state.uploads.insert(("missing", 1), upload)) == rule
+  expect rule_broken_by(state => state.uploads.put(("audit", 1), upload)) == rule
+  expect rule_broken_by(state => state.uploads.remove(("audit", 1))) == rule
+}
+
+test "an upload records the pin that it met and left" {
+  rule = "an upload records the pin that it met and left"
+  pinned_before = each(none, some(head_of(numbered(3))), some(head_of(altered(5, at: 0))))
+  fork = altered(6, at: 0)
+  expect rule_broken_by(state => state.pin(2, Upload { ..accepted(fork), pinned_before })) == rule
+  expect rule_broken_by(state => {
+    state.uploads.insert(("audit", 2), Upload { ..refused(fork), pinned_before })
+  }) == rule
+
+  expect rule_broken_by(state => state.uploads.insert(("audit", 2), accepted(numbered(6)))) == rule
+}
+
+test "an accepted upload has a proof from the pin" {
+  rule = "an accepted upload has a proof from the pin"
+  expect rule_broken_by(state => state.pin(2, accepted(altered(6, at: 0)))) == rule
+  expect rule_broken_by(state => state.pin(2, Upload { ..accepted(numbered(6)), path: [] })) == rule
 }

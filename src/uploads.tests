@@ -34,6 +34,7 @@ test "each refusal is recorded with its reason, and leaves the pin as it was" {
       (form_for([], from: 0), 409, "rewind", "shrunk"),
       (form_for(altered(5, at: 4), from: 5), 409, "rewind", "rewritten"),
       (form_for(altered(7, at: 0), from: 5), 409, "rewind", "rewritten"),
+      (form_for(altered(7, at: 0), from: 0), 409, "rewind", "rewritten"),
       (Form { ..honest, size: "2" }, 422, "bad_signature", "bad_signature"),
       (
         Form { ..form_for(numbered(7), 5, "other"), log: "audit" },
