@@ -1,8 +1,16 @@
 // Checks the consistency proofs of RFC 6962, section 2.1.2.
-import ./merkle { Hash }
+import ./merkle { Hash, tree_hash }
 
 // What a publisher signs: how many leaves the tree has, and its root.
 pub data Head { size: Size, root: Hash }
+
+pub spec fn Head.is_of(self, leaves: [Hash]) -> Bool {
+  @size == leaves.size and @root == tree_hash(leaves)
+}
+
+pub spec fn Head.is_of_start_of(self, leaves: [Hash]) -> Bool {
+  @size <= leaves.size and @is_of(leaves[..@size])
+}
 
 // Returns whether `path` shows that the tree of `later` begins with the tree of `earlier`. Every
 // tree begins with itself and with the empty tree, so those need no proof, and `path` is ignored.

@@ -2,7 +2,7 @@
 import error
 import server/attachments
 import ./judging { Submission }
-import ./merkle { Frontier }
+import ./merkle { Frontier, Tree }
 import ./state { State, Upload }
 
 // Returns the upload's number and its record. Fails with 404 if there's no such log.
@@ -32,6 +32,19 @@ pub fn record(
       :accepted(_) => state.logs.row(name)?.pin?.head == sent.head
     }
   }
+
+  // An accepted upload's segment ends a tree that has the signed root, and whose first pinned-size
+  // leaves have the root that this log had pinned.
+  claim if succeeds and result.1.verdict is :accepted(frontier) and (old state).has_true_trees() {
+    any earlier: Tree {
+      tree = earlier.plus(sent.leaves)
+      sent.head.is_of(tree.leaves)
+        and frontier.stands_for(tree)
+        and if (old state).logs.row(name)?.pin is some(pin) { pin.head.is_of_start_of(tree.leaves) }
+    }
+  }
+
+  claim if (old state).has_true_trees() { state.has_true_trees() }
 
   // Without the log's signature, it can't move the pin or count as a rewind.
   claim if succeeds and (old state).logs.row(name) is some(log) {
@@ -70,6 +83,19 @@ pub fn record(
 
 // Returns the frontier of a log's first `size` leaves, if it was ever pinned at that size.
 fn frontier_at(state: State, name: Str, size: Int) -> Frontier? {
+  // What it finds was saved by this log, at this size.
+  claim if result is some(frontier) and size != 0 {
+    any number: Int {
+      state.uploads.row((name, number)) is some(upload)
+        and upload.head.size == size
+        and upload.verdict == :accepted(frontier)
+    }
+  }
+
+  claim if result is some(frontier) and state.has_true_trees() {
+    any tree: Tree { frontier.stands_for(tree) and tree.leaves.size == size }
+  }
+
   if size == 0 { return Frontier.empty() }
   (_, upload) = try state.uploads.find(it => it.pin, (name, size))
   :accepted(frontier) = upload.verdict else panic("only an accepted upload sets a pin")

@@ -10,11 +10,11 @@ type Few = Int where 0 <= it <= 4
 // What a publisher sends next, starting from the records that are pinned.
 type Step = append(Few) | forge(Few) | omit_proof | swap_segment | drop(Few) | alter(Few, Few)
 
-fn upload_of(records: [Text], from: Int) -> Submission {
+fn upload_of(records: [Text], from: Int, log: Str = "audit") -> Submission {
   head = Head { size: records.size, root: root_of(records) }
   Submission {
     head,
-    signature: signer.sign_head("audit", head.size, head.root),
+    signature: signer.sign_head(log, head.size, head.root),
     path: path_from(from, records),
     leaves: records[from..].map(record => merkle.leaf_hash(record)),
   }
@@ -57,5 +57,30 @@ test "the pin follows a plain list of the accepted records" (first: Few, steps: 
 
     if step is :append(count) { pinned = grown_by(pinned, count) }
     expect state.logs.get("audit")?.pin?.head == Head { size: pinned.size, root: root_of(pinned) }
+  }
+}
+
+type Name = audit | audit2
+
+// An honest upload, whose segment repeats what the log's last few accepted uploads brought.
+data Append { log: Name, repeated_uploads: Few, count: Few }
+
+test "a segment is added to its own log's leaves, wherever it starts" (appends: List<Append>) {
+  var state = State {}, sizes = List.filled(2, List.filled(1, 0))
+  for log in Name.all {
+    state.logs.insert(log.name, AuditLog { owner: "ann", public_key: signer.public_key() })
+  }
+
+  for at, append in appends {
+    name = append.log.name
+    edit pinned_sizes = sizes[Int(append.log)]
+    pinned = pinned_sizes[pinned_sizes.size - 1]
+    start = pinned_sizes[max(pinned_sizes.size - 1 - append.repeated_uploads, 0)]
+    records = List.filled_by(pinned + append.count, i => "{name}'s record {i}")
+    sent = Submission { ..upload_of(records, start, name), path: path_from(pinned, records) }
+    (_, upload) = record(edit state, name, sent, fake_file("{at}"), Moment.epoch())
+    leaves = records.map(record => merkle.leaf_hash(record))
+    expect upload.verdict == :accepted(Frontier.empty().extended(leaves))
+    pinned_sizes.push(records.size)
   }
 }

@@ -1,11 +1,13 @@
 // The stored data, and the rules that every change to it has to pass.
+part validity
+
 import server/attachments
 import server/saved_state { Tx }
 import server/store
 import ./consistency { Head }
 import ./ed25519 { PublicKey, Signature }
 import ./judging { Refusal, Verdict }
-import ./merkle { Hash }
+import ./merkle { Hash, Tree }
 
 const name_characters = ascii_set_where(c => c is 'a'..='z' | '0'..='9' | '-' | '_' | '.')
 
@@ -141,5 +143,10 @@ pub State is saved_state.Stored {
 
     kept_proofs = tx.keeps_rule("an accepted upload has a proof from the pin", pins_are_proved)
     proved require kept_proofs
+
+    // This can't be checked as the server runs, which never holds a whole tree.
+    if not tx.skips_proof {
+      proved require if before.has_true_trees() { after.has_true_trees() }
+    }
   }
 }
