@@ -112,7 +112,8 @@ pub State is saved_state.Stored {
         or (not before.uploads.has(key)
           and uploads.get(key) is some(upload)
           and upload.verdict is :accepted(_)
-          and upload.head == pin.head)
+          and upload.head == pin.head
+          and upload.signature == pin.signature)
     })
 
     kept_sources = tx.keeps_rule("only an accepted upload moves a pin", pins_are_accepted)
@@ -144,9 +145,10 @@ pub State is saved_state.Stored {
     kept_proofs = tx.keeps_rule("an accepted upload has a proof from the pin", pins_are_proved)
     proved require kept_proofs
 
-    // This can't be checked as the server runs, which never holds a whole tree.
+    // These are only proved. The server never holds a whole tree, and a signature is slow to check.
     if not tx.skips_proof {
       proved require if before.has_true_trees() { after.has_true_trees() }
+      proved require if before.has_true_signatures() { after.has_true_signatures() }
     }
   }
 }

@@ -77,6 +77,10 @@ test "only an accepted upload moves a pin" {
   }) == rule
 
   expect rule_broken_by(state => {
+    state.pin(2, Upload { ..accepted(numbered(6)), signature: [1; 64] })
+  }) == rule
+
+  expect rule_broken_by(state => {
     state.pin(2, accepted(numbered(6)))
     state.uploads.remove(("audit", 2))
   }) == rule

@@ -2,7 +2,9 @@
 // change prove that it stays true.
 part of state
 
-pub proof fn new_state_is_valid() { claim State {}.has_true_trees() }
+pub proof fn new_state_is_valid() {
+  claim State {}.has_true_trees() and State {}.has_true_signatures()
+}
 
 // Each accepted upload has a tree, which gives its signed root and its saved frontier, and whose
 // first pinned-size leaves give the root that was pinned before it.
@@ -19,4 +21,16 @@ pub spec fn Upload.has_tree(self, tree: Tree) -> Bool {
     and frontier.stands_for(tree)
     and @head.is_of(tree.leaves)
     and if @pinned_before is some(pinned) { pinned.is_of_start_of(tree.leaves) }
+}
+
+// An upload that was accepted, or that counts as a rewind, was signed by its own log's key.
+spec fn State.has_true_signatures(self) -> Bool {
+  every key: UploadKey {
+    if @uploads.row(key) is some(upload)
+        and (upload.verdict is :accepted(_) or upload.is_rewind()) {
+      @logs.row(key.0) is some(log)
+        and judging.is_signed(key.0, log.public_key, upload.head, upload.signature) returns _
+        and judging.is_signed(key.0, log.public_key, upload.head, upload.signature)
+    }
+  }
 }
