@@ -1,5 +1,7 @@
 // Checks the consistency proofs of RFC 6962, section 2.1.2.
-import ./merkle { Hash, tree_hash }
+part consistency_lemmas
+
+import ./merkle { Hash, Tree, left_size, tree_hash }
 
 // What a publisher signs: how many leaves the tree has, and its root.
 pub data Head { size: Size, root: Hash }
@@ -12,10 +14,40 @@ pub spec fn Head.is_of_start_of(self, leaves: [Hash]) -> Bool {
   @size <= leaves.size and @is_of(leaves[..@size])
 }
 
+// The RFC's PROOF, from the first `shared` leaves to all of them.
+pub spec fn honest_path(shared: Int, leaves: [Hash]) -> [Hash] {
+  if 0 < shared < leaves.size { subproof(shared, leaves, is_known: true) } else { [] }
+}
+
+// The RFC's SUBPROOF.
+spec fn subproof(shared: Int, leaves: [Hash], is_known: Bool) -> [Hash] {
+  decreases leaves.size
+
+  if not (0 < shared < leaves.size) {
+    return if is_known { [] } else { [tree_hash(leaves)] }
+  }
+
+  half = left_size(leaves.size)
+  if shared <= half {
+    subproof(shared, leaves[..half], is_known) + [tree_hash(leaves[half..])]
+  } else {
+    subproof(shared - half, leaves[half..], is_known: false) + [tree_hash(leaves[..half])]
+  }
+}
+
 // Returns whether `path` shows that the tree of `later` begins with the tree of `earlier`. Every
 // tree begins with itself and with the empty tree, so those need no proof, and `path` is ignored.
 pub fn is_proved(earlier: Head, later: Head, path: [Hash]) -> Bool {
   claim if result { earlier.size < later.size or earlier == later }
+
+  // An honest proof passes, whatever the two sizes are.
+  claim every tree: Tree {
+    if earlier.is_of_start_of(tree.leaves) and later.is_of(tree.leaves) {
+      if path == honest_path(earlier.size, tree.leaves) { result }
+    }
+  } by {
+    if 0 < earlier.size < later.size { honest_path_folds(earlier.size, tree.leaves, earlier.root) }
+  }
 
   if later.size <= earlier.size { return later == earlier }
   if earlier.size == 0 { return true }
@@ -29,6 +61,7 @@ pub fn is_proved(earlier: Head, later: Head, path: [Hash]) -> Bool {
 fn roots_from(path: [Hash], shared: Int, size: Int, known: Hash?) -> (Hash, Hash)? {
   proved require 1 <= shared <= size
   claim terminates
+  claim result == folded(path, shared, size, known)
 
   if shared == size {
     return match (known, path) {

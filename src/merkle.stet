@@ -28,9 +28,12 @@ pub fn node_hash(left: Hash, right: Hash) -> Hash {
 pub fn split(size: Int) -> Int {
   proved require size >= 2
   claim result.is_power_of_two() and result < size <= 2 * result
+  claim result == left_size(size)
   claim never panics
   claim terminates
 
+  proof shift_is_complete(63 - (size - 1).leading_zeros())
+  proof left_size_is(size, 1 << (63 - (size - 1).leading_zeros()))
   1 << (63 - (size - 1).leading_zeros())
 }
 
@@ -45,7 +48,7 @@ pub spec fn tree_hash(leaves: [Hash]) -> Hash {
 }
 
 // The largest power of two that's less than `size`.
-spec fn left_size(size: Int) -> Int {
+pub spec fn left_size(size: Int) -> Int {
   decreases max(size, 0)
   claim if size >= 2 { 1 <= result < size <= 2 * result }
 

@@ -16,6 +16,33 @@ proof fn left_size_is(size: Int, half: Int) {
   if size > 2 { left_size_is((size + 1) / 2, half / 2) }
 }
 
+proof fn shift_is_complete(bits: Int) {
+  require bits >= 0
+  claim is_complete(1 << bits)
+
+  if bits > 0 { shift_is_complete(bits - 1) }
+}
+
+proof fn left_size_is_complete(size: Int) {
+  decreases max(size, 0)
+  claim is_complete(left_size(size))
+
+  if size > 2 { left_size_is_complete((size + 1) / 2) }
+}
+
+// The first leaves of a tree, if they reach into its right half, have the same left half.
+pub proof fn start_has_same_left(leaves: [Hash], count: Int) {
+  spec half = left_size(leaves.size)
+
+  require leaves.size >= 2, half < count <= leaves.size
+
+  claim tree_hash(leaves[..count])
+    == node_hash(tree_hash(leaves[..half]), tree_hash(leaves[half..][..count - half]))
+
+  left_size_is_complete(leaves.size)
+  halves_join(leaves[..count], half)
+}
+
 proof fn smaller_is_at_most_half(small: Int, large: Int) {
   require is_complete(small), is_complete(large), small < large
   claim 2 * small <= large
