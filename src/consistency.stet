@@ -49,6 +49,18 @@ pub fn is_proved(earlier: Head, later: Head, path: [Hash]) -> Bool {
     if 0 < earlier.size < later.size { honest_path_folds(earlier.size, tree.leaves, earlier.root) }
   }
 
+  // No proof passes for a tree that begins differently, unless it shows a collision in SHA-256.
+  claim every tree: Tree {
+    if result and earlier.size > 0 and later.is_of(tree.leaves) {
+      earlier.is_of_start_of(tree.leaves)
+        or shows_collision(path, earlier.size, tree.leaves, earlier.root)
+    }
+  } by {
+    if earlier.size < later.size {
+      folded_is_true(path, earlier.size, tree.leaves, earlier.root)
+    }
+  }
+
   if later.size <= earlier.size { return later == earlier }
   if earlier.size == 0 { return true }
   roots_from(path, earlier.size, later.size, known: earlier.root) == (earlier.root, later.root)

@@ -41,6 +41,10 @@ pub fn judge(upload: Submission, has_signature: Bool, pinned: Head?, base: Front
 
   // A smaller tree is a rewind, and so is another tree of the same size.
   claim if has_signature and pinned is some(pin) and upload.head.size < pin.size { is_rewind }
+  claim if has_signature and pinned is some(pin) and upload.head.size == pin.size {
+    is_rewind == (upload.head != pin)
+  }
+
   claim if result is :accepted(_) and pinned is some(pin) {
     pin.size < upload.head.size or pin == upload.head
   }

@@ -4,6 +4,7 @@ import server/attachments
 import ./judging { Submission }
 import ./merkle { Frontier, Tree }
 import ./state { State, Upload }
+import ./consistency
 
 // Returns the upload's number and its record. Fails with 404 if there's no such log.
 pub fn record(
@@ -44,12 +45,26 @@ pub fn record(
     }
   }
 
+  // A signed upload is recorded as a rewind unless its proof or its segment clears it. Nothing
+  // clears a smaller tree, or another of the same size.
+  claim if succeeds and (old state).logs.row(name)?.pin is some(pin) {
+    if not result.1.is_rewind() and result.1.verdict != :refused(:bad_signature) {
+      (pin.head.size < sent.head.size or pin.head == sent.head)
+        and (consistency.is_proved(pin.head, sent.head, sent.path)
+          or not (old state).has_true_trees()
+          or any earlier: Tree {
+            leaves = earlier.plus(sent.leaves).leaves
+            sent.head.is_of(leaves) and pin.head.is_of_start_of(leaves)
+          })
+    }
+  }
+
   claim if (old state).has_true_trees() { state.has_true_trees() }
 
-  // Without the log's signature, it can't move the pin or count as a rewind.
+  // Without the log's signature, it can't move the pin or count as a rewind. With it, it's judged.
   claim if succeeds and (old state).logs.row(name) is some(log) {
     judging.is_signed(name, log.public_key, sent.head, sent.signature)
-      or result.1.verdict == :refused(:bad_signature)
+      != (result.1.verdict == :refused(:bad_signature))
   }
 
   var log = error.found(state.logs.get(name))
