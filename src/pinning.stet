@@ -1,4 +1,6 @@
 // Records an upload, and moves its log's pin if it's accepted.
+part pinning_terms
+
 import error
 import server/attachments
 import ./judging { Submission }
@@ -16,7 +18,7 @@ pub fn record(
 ) -> (Int, Upload) {
   claim fails == ((old state).logs.row(name) is none)
 
-  // The segment goes in one new row, under this log.
+  // The segment goes in one new row, under this log, with what was sent beside it.
   claim if succeeds {
     (number, upload) = result
     (old state).uploads.row((name, number)) is none
@@ -24,6 +26,8 @@ pub fn record(
       and state.uploads.row((name, number)) is some(row)
       and identical(row, upload)
       and identical(upload.segment, segment)
+      and (upload.head, upload.signature, upload.path) == (sent.head, sent.signature, sent.path)
+      and state.logs.differs_only_at((old state).logs, name)
   }
 
   // A refused upload changes no pin, and an accepted one leaves its own head pinned.
@@ -56,6 +60,32 @@ pub fn record(
             leaves = earlier.plus(sent.leaves).leaves
             sent.head.is_of(leaves) and pin.head.is_of_start_of(leaves)
           })
+    }
+  }
+
+  // A tree that extends the pin, and has the RFC's proof, is never called a rewind.
+  claim every tree: Tree {
+    if succeeds and sent.head.is_of(tree.leaves) and has_honest_path(old state, name, sent, tree) {
+      not result.1.is_rewind()
+    }
+  }
+
+  // A publisher who only appends is never called a rewinder, and with the RFC's proof is never
+  // refused. `whole` is all that they'll ever write.
+  claim every whole: Tree {
+    if succeeds and follows(old state, name, whole) and is_next_of(old state, name, sent, whole) {
+      tree = Tree { leaves: whole.leaves[..sent.head.size] }
+      not result.1.is_rewind()
+        and if has_honest_path(old state, name, sent, tree) {
+          result.1.verdict is :accepted(_) | :refused(:bad_signature)
+        }
+    }
+  }
+
+  // That goes on holding, whatever is refused in between.
+  claim every whole: Tree {
+    if succeeds and follows(old state, name, whole) {
+      if result.1.verdict is :refused(_) or is_cut_from(sent, whole) { follows(state, name, whole) }
     }
   }
 
@@ -98,6 +128,8 @@ pub fn record(
 
 // Returns the frontier of a log's first `size` leaves, if it was ever pinned at that size.
 fn frontier_at(state: State, name: Str, size: Int) -> Frontier? {
+  claim if size == 0 or was_pinned_at(state, name, size) { result is not none }
+
   // What it finds was saved by this log, at this size.
   claim if result is some(frontier) and size != 0 {
     any number: Int {

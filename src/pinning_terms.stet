@@ -1,0 +1,50 @@
+// The words that the claims about honest publishers use.
+part of pinning
+
+// Whether the log holds nothing but the start of `whole`. A log with no uploads follows any tree.
+spec fn follows(state: State, name: Str, whole: Tree) -> Bool {
+  pin = state.logs.row(name)?.pin
+  (if pin is some(last) {
+    last.head.is_of_start_of(whole.leaves) and was_pinned_at(state, name, last.head.size)
+  })
+    and every number: Int {
+      if state.uploads.row((name, number)) is some(upload)
+          and upload.verdict is :accepted(frontier) {
+        pin is some(last)
+          and upload.head.size <= last.head.size
+          and frontier.stands_for(Tree { leaves: whole.leaves[..upload.head.size] })
+      }
+    }
+}
+
+spec fn was_pinned_at(state: State, name: Str, size: Int) -> Bool {
+  any number: Int {
+    state.uploads.row((name, number)) is some(upload)
+      and upload.verdict is :accepted(_)
+      and upload.head.size == size
+      and upload.pinned_before != upload.head
+  }
+}
+
+// Whether the head is that of the first leaves of `whole`, and the segment has the last of those.
+spec fn is_cut_from(sent: Submission, whole: Tree) -> Bool {
+  start = sent.head.size - sent.leaves.size
+  sent.head.is_of_start_of(whole.leaves)
+    and start >= 0
+    and sent.leaves == whole.leaves[start..sent.head.size]
+}
+
+// The same, for a tree that's no smaller than the pin, and a segment that starts where one may.
+spec fn is_next_of(state: State, name: Str, sent: Submission, whole: Tree) -> Bool {
+  start = sent.head.size - sent.leaves.size
+  is_cut_from(sent, whole)
+    and (state.logs.row(name)?.pin?.head.size else 0) <= sent.head.size
+    and (start == 0 or was_pinned_at(state, name, start))
+}
+
+// Whether `tree` begins with the pinned one, and the upload has the RFC's proof of that.
+spec fn has_honest_path(state: State, name: Str, sent: Submission, tree: Tree) -> Bool {
+  pin = state.logs.row(name)?.pin else return true
+  pin.head.is_of_start_of(tree.leaves)
+    and sent.path == consistency.honest_path(pin.head.size, tree.leaves)
+}
