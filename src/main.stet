@@ -16,6 +16,12 @@ import ./logs
 import ./state { database }
 import ./uploads
 import ./watching
+import ./pinning
+
+// A record is only made by `pinning.record`, for a segment that `uploads.receive` has just stored.
+claim before state.State.add_upload(_, _, _) inside pinning.record { true }
+claim before pinning.record(_, _, _, _, _) inside uploads.receive { true }
+claim before pinning.record(_, _, _, _, _) inside attachments.create { true }
 
 fn add_routes(edit router: http.Router<Text>) {
   accounts.add_routes(edit router)

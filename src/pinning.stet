@@ -117,7 +117,7 @@ pub fn record(
   }
 
   number = state.uploads.count_under(name) + 1
-  state.uploads.insert((name, number), upload)
+  state.add_upload((name, number), upload)
   if upload.pin(number) is some(pin) {
     log.pin = pin
     state.logs.put(name, log)

@@ -43,7 +43,7 @@ fn plan(step: Step, pinned: [Text]) -> (Submission, Refusal?) {
 }
 
 test "the pin follows a plain list of the accepted records" (first: Few, steps: List<Step>) {
-  var state = State {}, pinned = grown_by([], first + 1)
+  var state = State(), pinned = grown_by([], first + 1)
   state.logs.insert("audit", AuditLog { owner: "ann", public_key: signer.public_key() })
   _ = record(edit state, "audit", upload_of(pinned, 0), fake_file("first"), Moment.epoch())
   for at, step in steps {
@@ -66,7 +66,7 @@ type Name = audit | audit2
 data Append { log: Name, repeated_uploads: Few, count: Few }
 
 test "a segment is added to its own log's leaves, wherever it starts" (appends: List<Append>) {
-  var state = State {}, sizes = List.filled(2, List.filled(1, 0))
+  var state = State(), sizes = List.filled(2, List.filled(1, 0))
   for log in Name.all {
     state.logs.insert(log.name, AuditLog { owner: "ann", public_key: signer.public_key() })
   }

@@ -62,7 +62,8 @@ pub type UploadKey = (Text, Int)
 
 pub data UploadIndexes {
   pub pin: store.Index<(Text, Int)>,  // by the log's name, and the size that the upload pinned
-  pub rewind: store.Index<Text>,      // by the log's name
+  pub rewind: store.Index<Text>,  // by the log's name
+  pub contents: store.Index<(Text, Moment)>,  // by the segment's SHA-256, and when it came
 }
 
 UploadIndexes is store.Indexes<UploadKey, Upload> {
@@ -70,15 +71,37 @@ UploadIndexes is store.Indexes<UploadKey, Upload> {
     (name, number) = key
     if upload.pin(number) is some(pin) { @pin.add_unique((name, pin.head.size)) }
     if upload.is_rewind() { @rewind.add(name) }
+    @contents.add((upload.segment.sha256, upload.received_at))
   }
 }
 
 pub type State {
   pub logs: store.Table<Text, AuditLog, store.InMemory, LogIndexes> = store.Table(),  // by name
-  pub uploads: store.Table<UploadKey, Upload, store.InMemory, UploadIndexes> = store.Table(),
+  pub readonly uploads: store.Table<UploadKey, Upload, store.InMemory, UploadIndexes> =
+    store.Table(),
 }
 
 pub State is store.Tables
+
+pub fn State.new() -> State { State {} }
+
+// This is the only way to change `uploads`, and main.stet says who may call it.
+pub fn State.add_upload(edit self, key: UploadKey, take upload: Upload) {
+  @uploads.insert(key, upload)
+}
+
+// A File has no id to index by, and can only be compared with those that have its contents. An idle
+// publisher sends the empty segment again and again, so only the latest of those are looked at.
+const max_compared_segments = 100
+
+fn State.shares_segment(self, key: UploadKey, segment: attachments.File) -> Bool {
+  alike = @uploads.all_by(it => it.contents).under(segment.sha256)
+  for row in alike.reversed().limit(max_compared_segments) {
+    if row.key() != key and row.value().segment == segment { return true }
+  }
+
+  false
+}
 
 pub const database = saved_state.Database<State>.new()
 
@@ -144,6 +167,14 @@ pub State is saved_state.Stored {
 
     kept_proofs = tx.keeps_rule("an accepted upload has a proof from the pin", pins_are_proved)
     proved require kept_proofs
+
+    // This is only checked, since a proof doesn't know that a file which was just stored is new.
+    segments_are_apart = uploads.all_changes(before.uploads, (key, _, new_upload) => {
+      upload = new_upload else return true
+      not after.shares_segment(key, upload.segment)
+    })
+
+    tx.guard_rule("no two uploads hold the same segment", segments_are_apart)
 
     // These are only proved. The server never holds a whole tree, and a signature is slow to check.
     if not tx.skips_proof {

@@ -111,3 +111,19 @@ test "an accepted upload has a proof from the pin" {
   expect rule_broken_by(state => state.pin(2, accepted(altered(6, at: 0)))) == rule
   expect rule_broken_by(state => state.pin(2, Upload { ..accepted(numbered(6)), path: [] })) == rule
 }
+
+test "no two uploads hold the same segment" {
+  rule = "no two uploads hold the same segment"
+  taken = accepted(numbered(5)).segment
+  fork = refused(altered(6, at: 0))
+  expect rule_broken_by(state => state.pin(2, Upload { ..accepted(numbered(6)), segment: taken }))
+    == rule
+  expect rule_broken_by(state => {
+    state.logs.insert("new", AuditLog { owner: "bo", public_key: [2; 32] })
+    state.uploads.insert(("new", 1), Upload { ..fork, segment: taken, pinned_before: none })
+  }) == rule
+
+  expect rule_broken_by(state => {
+    for number in [2, 3] { state.uploads.insert(("audit", number), fork) }
+  }) == rule
+}

@@ -52,7 +52,13 @@ fn receive(
       streams.next_from(segment, edit at)
     },
     database,
-    (state, tx, file) => pinning.record(edit state, name, sent, file, tx.now),
+    (state, tx, file) => {
+      // The file that was just stored goes in one record, and no record gets any other.
+      claim before pinning.record(_, _, _, recorded, _) { identical(recorded, file) }
+      claim pinning.record.calls.size == 1
+
+      pinning.record(edit state, name, sent, file, tx.now)
+    },
   )
 
   response_to(number, upload)

@@ -1,4 +1,4 @@
-import server/scenarios { anonymous, kill, start }
+import server/scenarios { anonymous, count_files_containing, kill, start }
 import ./plain_tree { altered, numbered }
 import ./scenes {
   Form, add_key, form_for, is_pinned_at, new_publisher, post_form, script_with, sign_up,
@@ -54,6 +54,28 @@ test "each refusal is recorded with its reason, and leaves the pin as it was" {
     }
 
     expect post_form(script, honest).status() == 201
+  })
+}
+
+test "segments with the same bytes are kept apart, across logs and restarts" {
+  with_server(() => {
+    ann = sign_up("ann")
+    scripts = ["audit", "other"].map(log => (log, new_publisher(ann, log)))
+    records = each(numbered(0), numbered(3))
+    for number in 1..=3 {
+      for (log, script) in scripts {
+        form = form_for(records, from: 0, log)
+        expect post_form(script, form).int_at("number") == number
+        expect ann.get("/logs/{log}/uploads/{number}/segment").body == form.segment
+      }
+
+      if number == 2 {
+        kill()
+        start([])
+      }
+    }
+
+    if not records.is_empty() { expect count_files_containing("record 0") == 6 }
   })
 }
 
