@@ -7,6 +7,9 @@
 - **May auditors read the segments?** The spec gives them heads and history, and an audit log's
   records may be private. So only a log's owner may download its segments, unless the log was
   registered with `public_segments`.
+- **May auditors see a private segment's SHA-256 and length?** Yes, so that they can check a segment
+  that its owner hands them. That also lets them confirm a guess at a short one. Hiding the two
+  wouldn't stop that, since the root and the proof, which auditors need, confirm the same guess.
 - **May a log begin partway?** No. Its first segment starts at leaf 0, so that every pinned leaf has
   been checked and kept. A long log catches up over several uploads.
 - **Is a late copy of an old upload a rewind?** Yes, since the spec calls any upload that shrinks
@@ -25,6 +28,8 @@
 5. Every stored segment belongs to exactly one log and one accepted or refused upload, and that
    record is never changed or removed.
 6. Nobody can move a log's pin, or have it blamed for a rewind, without its signature.
+7. Only its owner can read a private log's segments. Others learn nothing of them beyond what
+   README.md lists.
 
 ## Other rules
 - A log's name is 1 to 100 of a-z, 0-9, `-`, `_` and `.`, and doesn't start with `.`. An account has

@@ -78,6 +78,18 @@ record as `upload`, whose `reason` is one of these:
 | 422 | `bad_proof` | The segment shows that it extends the pinned tree, but the proof doesn't |
 | 422 | `bad_segment` | The proof is fine, but the segment doesn't lead to the signed root |
 
+## What a private log shows
+
+Unless a log was registered with `public_segments`, only its owner can download its segments. Anyone
+can still see its name and public key, and for each upload, accepted or refused:
+- when it came, and what became of it
+- its size, root, signature and proof
+- its segment's SHA-256, its length in bytes and its number of records
+
+**Those hashes let an outsider confirm a guess.** The SHA-256 confirms one at a whole segment. So do
+the root and the proof, and a hash in a proof may cover just one record. If a record could be
+guessed, as `ann logged in` could, have the log's writer put 16 random bytes, in hex, on each line.
+
 ## What's proved, and what's tested
 
 Proved, taking the store's library on trust:

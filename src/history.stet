@@ -4,7 +4,7 @@ import json { Json }
 import server/attachments
 import server/http { Anyone, IfSignedIn, Request }
 import server/verbs { Verbs }
-import ./state { database, AuditLog }
+import ./state { database, State }
 import ./views { PageSize, UploadView }
 
 pub fn add_routes(edit router: http.Router<Text>) {
@@ -41,23 +41,37 @@ fn show(_: Anyone, request: Request, name: Str, number: Int) -> UploadView {
   )
 }
 
-fn may_read_segments(log: AuditLog, member_id: Str?) -> Bool {
-  log.has_public_segments or member_id == log.owner
+// Fails with 404 if there's no such log or upload, and with 403 if the segment isn't for this
+// reader.
+fn segment_for(state: State, member_id: Str?, name: Str, number: Int) -> attachments.File {
+  claim succeeds
+    == (state.logs.row(name) is some(log)
+      and (log.has_public_segments or member_id == log.owner)
+      and state.uploads.row((name, number)) is not none)
+  claim if succeeds {
+    state.uploads.row((name, number)) is some(upload) and identical(result, upload.segment)
+  }
+
+  log = error.found(state.logs.get(name))
+  if not log.has_public_segments and member_id != log.owner {
+    fail error.forbidden("only the log's owner may read its segments")
+  }
+
+  error.found(state.uploads.get((name, number))).segment
 }
 
 fn download(by: IfSignedIn<Text>, edit out: http.Stream, request: Request, name: Str, number: Int) {
-  upload = database.read(request, state => {
-    if not may_read_segments(error.found(state.logs.get(name)), by.caller?.id) {
-      fail error.forbidden("only the log's owner may read its segments")
+  claim before attachments.send(_, _, file, _, _, _) {
+    any segment_for(_, member_id, _, _) returned allowed {
+      member_id == by.caller?.id and identical(file, allowed)
     }
+  }
 
-    error.found(state.uploads.get((name, number)))
-  })
-
+  segment = database.read(request, state => segment_for(state, by.caller?.id, name, number))
   attachments.send(
     request,
     database.upload_folder(),
-    upload.segment,
+    segment,
     "application/octet-stream",
     "{name}-{number}.log",
     edit out,

@@ -23,6 +23,9 @@ claim before state.State.add_upload(_, _, _) inside pinning.record { true }
 claim before pinning.record(_, _, _, _, _) inside uploads.receive { true }
 claim before pinning.record(_, _, _, _, _) inside attachments.create { true }
 
+// Only one route sends a stored file.
+claim before attachments.send(_, _, _, _, _, _) inside history.download { true }
+
 fn add_routes(edit router: http.Router<Text>) {
   accounts.add_routes(edit router)
   logs.add_routes(edit router)

@@ -120,6 +120,13 @@ pub State is saved_state.Stored {
     kept_logs = tx.keeps_rule("a log keeps its name, its owner and its key", logs_last)
     proved require kept_logs
 
+    secrets_last = logs.all_changes(before.logs, (_, old_log, new_log) => {
+      not (old_log?.has_public_segments == false and new_log?.has_public_segments == true)
+    })
+
+    kept_secrets = tx.keeps_rule("private segments stay private", secrets_last)
+    proved require kept_secrets
+
     pins_grow = logs.all_changes(before.logs, (_, old_log, new_log) => {
       was = old_log?.pin else return true
       new_log?.pin is some(pin) and (was.head.size < pin.head.size or pin == was)

@@ -62,6 +62,11 @@ test "a log keeps its name, its owner and its key" {
   expect rule_broken_by(state => state.edit_log(log => log.public_key = [2; 32])) == rule
 }
 
+test "private segments stay private" {
+  expect rule_broken_by(state => state.edit_log(log => log.has_public_segments = true))
+    == "private segments stay private"
+}
+
 test "a pin is only replaced by a larger one" {
   rule = "a pin is only replaced by a larger one"
   expect rule_broken_by(state => state.pin(2, accepted(altered(each(4, 5), at: 0)))) == rule
