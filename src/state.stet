@@ -92,7 +92,7 @@ pub fn State.add_upload(edit self, key: UploadKey, take upload: Upload) {
 
 // A File has no id to index by, and can only be compared with those that have its contents. An idle
 // publisher sends the empty segment again and again, so only the latest of those are looked at.
-const max_compared_segments = 100
+const max_compared_segments = 8
 
 fn State.shares_segment(self, key: UploadKey, segment: attachments.File) -> Bool {
   alike = @uploads.all_by(it => it.contents).under(segment.sha256)
