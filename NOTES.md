@@ -46,5 +46,5 @@
 - A larger tree whose proof and segment are both wrong is a `rewritten` rewind, even if a broken
   script was the cause. A `bad_signature` record says nothing about the log's publisher.
 - A request that's malformed, too large, over a quota or without the log's API key leaves no record.
-- Refused uploads count toward the quotas. Past the one on bytes an upload gets 403, and past the one
-  on uploads, 507.
+- Refused uploads count toward the quotas. Past the one on bytes an upload gets 403, and past the
+  one on uploads, 507.

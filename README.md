@@ -92,23 +92,51 @@ guessed, as `ann logged in` could, have the log's writer put 16 random bytes, in
 
 ## What's proved, and what's tested
 
-Proved, taking the store's library on trust:
-- No route lowers a pinned size, or changes the root at the same size. Only an accepted upload moves
-  a pin, and a refused one leaves it exactly as it was.
-- An accepted upload's tree has the signed root, and reproduces the previously pinned root from its
-  first pinned-size leaves. A signed upload whose leaves do that, and whose segment starts at 0 or
-  at a size that was once pinned, is never called a rewind, and is accepted if its proof passes.
-  Both rest on a saved summary of the leaves before the segment. Each summary is proved right when
-  it's made, but finding the right one is only tested.
+The proofs take the server's libraries on trust. Here *signed* means that an upload passes our
+signature check, and a root is the one that RFC 6962 defines, given our hashes of leaves and nodes.
+
+Proved of the saved data, for every route, starting from an empty store:
+- A pinned size never decreases, and the root never changes at the same size. Only an accepted
+  upload moves a pin.
+- Each record holds the head that its log really had pinned when it arrived.
+- Every accepted upload has a tree with its signed root, which reproduces that pinned root from its
+  first pinned-size leaves. Its consistency proof passes, and the summary of leaves that's saved
+  with it, for later segments to build on, is of that same tree.
+- Every accepted upload and every rewind was signed by its own log's key.
+- Each record belongs to one log, and is never changed or removed. A log keeps its owner and its
+  key, and private segments are never made public.
+
+Proved of each upload, once its form has been read:
+- A refused one leaves every pin exactly as it was, and an accepted one leaves its own head pinned.
+  The accepted tree ends with the segment's leaves.
+- A signed tree that's smaller than the pin, or different at the same size, is recorded as a rewind.
+  So is a larger one, unless its proof passes or its segment shows that it extends the pin.
+- The RFC's consistency proof passes, between any two sizes, and an upload that has it is never
+  called a rewind. A proof that passed for a rewritten tree would show a collision in SHA-256.
+- Say that all a log has accepted was cut from one growing list of records. Then a signed upload of
+  that list, no smaller than the pin, whose segment starts at 0 or at a size that was once pinned,
+  is never called a rewind. With the RFC's proof, it's accepted.
+- It gets one new record, which holds the file that was just stored for it. Nothing else makes a
+  record. So no two hold the same segment, as long as the library gives each upload a new file.
+
+Also proved:
 - For every size n of at least 2, a tree is split at a power of two k with k < n ≤ 2k.
-- Recording an upload puts its segment in one new record, under one log. No route changes or removes
-  a record.
-- An upload that fails the signature check is refused, and not as a rewind.
+- The route that sends a segment sends it only to its log's owner, unless the log made it public.
+  An upload's entry in the history shows only what's listed under "What a private log shows".
+
+Checked at each change, as the server runs:
+- That a new record doesn't hold another's segment. It's compared with the latest 8 records whose
+  segments have the same bytes, and not with older ones.
 
 Only tested:
-- That leaves and nodes are hashed, and consistency proofs and signatures are checked, as the RFCs
-  say. The tests use published vectors, a plain version of RFC 6962, and OpenSSL's signatures. The
-  Ed25519 check is this project's own. No cryptographer has reviewed it, or Stet's SHA-256.
-- Reading the form, who may call each route, the replies and watching.
-- That every record keeps its segment through crashes, power cuts and a full disk, and that a restart
-  deletes a segment whose record was never saved.
+- That leaves and nodes are hashed, and signatures are checked, as the RFCs say. The tests use
+  published vectors and a plain version of RFC 6962. The Ed25519 check is this project's own, and
+  test/signatures.stet compares it with OpenSSL's on 1,931 honest, damaged and crafted signatures.
+  No cryptographer has reviewed it, or Stet's SHA-256.
+- Reading the form, and that the leaves which are judged are those of the file that's stored.
+- Who is signed in, who may call each route, the replies and watching.
+- That no other GET gives away anything more about a private segment. Timing isn't tested.
+- That every record keeps its segment through crashes, power cuts and a full disk, and that a
+  restart deletes a segment whose record was never saved.
+
+The scripts in test/ need Python 3, curl and OpenSSL 3.

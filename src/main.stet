@@ -13,10 +13,10 @@ import ./accounts
 import ./history
 import ./log_keys
 import ./logs
+import ./pinning
 import ./state { database }
 import ./uploads
 import ./watching
-import ./pinning
 
 // A record is only made by `pinning.record`, for a segment that `uploads.receive` has just stored.
 claim before state.State.add_upload(_, _, _) inside pinning.record { true }

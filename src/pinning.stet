@@ -3,10 +3,10 @@ part pinning_terms
 
 import error
 import server/attachments
+import ./consistency
 import ./judging { Submission }
 import ./merkle { Frontier, Tree }
 import ./state { State, Upload }
-import ./consistency
 
 // Returns the upload's number and its record. Fails with 404 if there's no such log.
 pub fn record(
@@ -89,6 +89,7 @@ pub fn record(
     }
   }
 
+  // `State.rules` asks this of every change.
   claim if (old state).has_true_trees() { state.has_true_trees() }
 
   // Without the log's signature, it can't move the pin or count as a rewind. With it, it's judged.

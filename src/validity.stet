@@ -24,6 +24,7 @@ pub spec fn Upload.has_tree(self, tree: Tree) -> Bool {
 }
 
 // An upload that was accepted, or that counts as a rewind, was signed by its own log's key.
+// The check isn't proved to return, so this also has to say that it did.
 spec fn State.has_true_signatures(self) -> Bool {
   every key: UploadKey {
     if @uploads.row(key) is some(upload)
