@@ -46,8 +46,9 @@ def sign(key_file, message):
         return subprocess.check_output(command)
 
 
-def upload(log_url, key_file, records, pinned):
-    name, root = log_url.rsplit("/", 1)[1], root_of(records).hex()
+def form_for(name, key_file, records, pinned):
+    """Returns the body of an upload, and its content type."""
+    root = root_of(records).hex()
     fields = {
         "size": len(records),
         "root": root,
@@ -59,14 +60,14 @@ def upload(log_url, key_file, records, pinned):
     body = "".join(f'{part}"{field}"\r\n\r\n{value}\r\n' for field, value in fields.items())
     body += f'{part}"segment"; filename="segment.log"\r\n\r\n'
     segment = b"".join(record + b"\n" for record in records[pinned:])
-    request = urllib.request.Request(
-        f"{log_url}/uploads",
-        body.encode() + segment + f"\r\n--{boundary}--\r\n".encode(),
-        {
-            "Authorization": f"Bearer {os.environ['LOG_API_KEY']}",
-            "Content-Type": f"multipart/form-data; boundary={boundary}",
-        },
-    )
+    form = body.encode() + segment + f"\r\n--{boundary}--\r\n".encode()
+    return form, f"multipart/form-data; boundary={boundary}"
+
+
+def upload(log_url, key_file, records, pinned):
+    form, content_type = form_for(log_url.rsplit("/", 1)[1], key_file, records, pinned)
+    headers = {"Authorization": f"Bearer {os.environ['LOG_API_KEY']}", "Content-Type": content_type}
+    request = urllib.request.Request(f"{log_url}/uploads", form, headers)
     return urllib.request.urlopen(request).read().decode()
 
 
