@@ -1,6 +1,7 @@
 // Pins the signed root of each append-only log, and records any attempt to rewind one. NOTES.md
 // lists the rules that must always hold.
 import cores
+import multipart
 import settings
 import system
 import server/attachments
@@ -9,10 +10,12 @@ import server/config
 import server/http
 import server/members
 import server/saved_state
+import server/slots
 import ./accounts
 import ./history
 import ./log_keys
 import ./logs
+import ./merkle
 import ./pinning
 import ./state { database }
 import ./uploads
@@ -22,6 +25,12 @@ import ./watching
 claim before state.State.add_upload(_, _, _) inside pinning.record { true }
 claim before pinning.record(_, _, _, _, _) inside uploads.receive { true }
 claim before pinning.record(_, _, _, _, _) inside attachments.create { true }
+
+// A form and its leaves take far more memory than the server sets aside for a request. So no route
+// reads a form, hashes a record or stores a segment until it has one of a limited number of slots.
+claim before multipart.read_with_files(_, _) inside slots.run_when_free { true }
+claim before merkle.leaf_hash(_) inside slots.run_when_free { true }
+claim before attachments.create(_, _, _, _, _, _, _) inside slots.run_when_free { true }
 
 // Only one route sends a stored file.
 claim before attachments.send(_, _, _, _, _, _) inside history.download { true }
