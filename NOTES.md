@@ -46,5 +46,7 @@
 - A larger tree whose proof and segment are both wrong is a `rewritten` rewind, even if a broken
   script was the cause. A `bad_signature` record says nothing about the log's publisher.
 - A request that's malformed, too large, over a quota or without the log's API key leaves no record.
+- Eight uploads are worked on at once, and logs take turns. One that has waited 30 seconds gets 503,
+  leaves no record, and can be sent again.
 - Refused uploads count toward the quotas. Past the one on bytes an upload gets 403, and past the
   one on uploads, 507.

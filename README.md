@@ -123,6 +123,7 @@ Also proved:
 - For every size n of at least 2, a tree is split at a power of two k with k < n ≤ 2k.
 - The route that sends a segment sends it only to its log's owner, unless the log made it public.
   An upload's entry in the history shows only what's listed under "What a private log shows".
+- No route reads a form, hashes a record or stores a segment until it has waited for its turn.
 
 Checked at each change, as the server runs:
 - That a new record doesn't hold another's segment. It's compared with the latest 8 records whose
@@ -135,6 +136,7 @@ Only tested:
   No cryptographer has reviewed it, or Stet's SHA-256.
 - Reading the form, and that the leaves which are judged are those of the file that's stored.
 - Who is signed in, who may call each route, the replies and watching.
+- That a burst of uploads fits in 512 MB, and doesn't fail another log's.
 - That no other GET gives away anything more about a private segment. Timing isn't tested.
 - That every record keeps its segment through crashes, power cuts and a full disk, and that a
   restart deletes a segment whose record was never saved.

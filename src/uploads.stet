@@ -8,6 +8,7 @@ import server/api_keys
 import server/attachments
 import server/http { Request, Response, SignedIn }
 import server/rules
+import server/slots
 import server/verbs { Verbs }
 import ./pinning
 import ./state { database, Upload }
@@ -20,6 +21,9 @@ const options = http.Options {
   time_limit: 10m,
   cpu: 2s,
 }
+
+// Each may hold about 25 MB besides its body. The rest wait, and logs take turns.
+const max_uploads_at_once = 8
 
 pub fn add_routes(edit router: http.Router<Text>) {
   router.with(options, group => group.write("POST /logs/:name/uploads", receive))
@@ -35,14 +39,27 @@ fn receive(
     fail error.forbidden("this key is for another log")
   }
 
-  form = body.read()
+  (number, upload) = slots.run_when_free("uploads", () => max_uploads_at_once, 30s, () => {
+    save(caller, request, name, body.read())
+  }) else fail error.new(503, "too many uploads are waiting", code: "busy")
+
+  response_to(number, upload)
+}
+
+// Stores the form's segment, and returns the number and the record that were saved with it.
+fn save(
+  caller: SignedIn<Text>,
+  request: Request,
+  name: Str,
+  form: multipart.Form,
+) -> (Int, Upload) {
   segment = upload_form.segment_in(form)
   sent = request.compute(() => upload_form.submission_in(form))
   owner = database.read(request, state => error.found(state.logs.get(name)).owner)
 
   // A refusal is saved too, so the change succeeds whatever the verdict is.
   var at: Size = 0
-  (number, upload) = attachments.create(
+  attachments.create(
     rules.caller(caller),
     owner,
     database.upload_folder(),
@@ -60,8 +77,6 @@ fn receive(
       pinning.record(edit state, name, sent, file, tx.now)
     },
   )
-
-  response_to(number, upload)
 }
 
 // server/attachments marks a file that it has begun, and a restart deletes a marked file that no

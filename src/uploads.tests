@@ -1,4 +1,5 @@
-import server/scenarios { anonymous, count_files_containing, kill, start }
+import tasks
+import server/scenarios { anonymous, count_files_containing, kill, set_disk_fault, start }
 import ./plain_tree { altered, numbered }
 import ./scenes {
   Form, add_key, form_for, is_pinned_at, new_publisher, post_form, script_with, sign_up,
@@ -128,5 +129,25 @@ test "an owner's logs share a quota, past which nothing is pinned until it's rai
     kill()
     start(["MAX_UPLOADS_PER_OWNER=3"])
     expect post_form(script, next).int_at("number") == 2 and is_pinned_at(numbered(5))
+  })
+}
+
+test "an upload that waits too long for its turn is told to try again, and leaves nothing" {
+  with_server(() => {
+    script = new_publisher(sign_up("ann"), "audit")
+    form = form_for(numbered(3), from: 0)
+    set_disk_fault(:slow(2s))
+    replies = tasks.map_index(60, _ => post_form(script, form))
+    set_disk_fault(:ok)
+    turned_away = replies.filter(reply => reply.status() != 201)
+    expect not turned_away.is_empty()
+    for reply in turned_away {
+      expect reply.status() == 503 and reply.text_at("error") == "busy"
+      expect reply.header("retry-after").to_int() is not none
+    }
+
+    saved = replies.size - turned_away.size
+    expect count_files_containing("record 0") == saved
+    expect post_form(script, form).int_at("number") == saved + 1
   })
 }
