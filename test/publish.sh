@@ -5,7 +5,8 @@ publisher="$(dirname "$0")/../examples/publish.py"
 log="$URL/logs/audit"
 server=
 watcher=
-trap 'kill $server $watcher 2>/dev/null || true' EXIT
+slow_run=
+trap 'kill $server $watcher $slow_run 2>/dev/null || true' EXIT
 
 wait_until() {
   for _ in $(seq 300); do
@@ -73,6 +74,26 @@ curl -fsS -H "$owner" "$log/uploads/5/segment" | cmp - largest.log
 { cat audit.log; head -c 16777216 /dev/zero; echo; } >too_large.log
 expect "$(refusal_of too_large.log)" '413 {"error":"too_large"'
 expect "$(curl -fsS "$log" | field uploads)" 5
+
+# A slow run of the publisher, overtaken by the next one, mustn't get an honest log blamed.
+mkdir slow
+cat >slow/openssl <<END
+#!/bin/sh
+touch signing
+sleep 5
+exec "$(command -v openssl)" "\$@"
+END
+chmod +x slow/openssl
+echo early >>audit.log
+PATH="$PWD/slow:$PATH" python3 "$publisher" "$log" key.pem audit.log >/dev/null &
+slow_run=$!
+wait_until test -e signing
+echo late >>audit.log
+publish audit.log
+wait $slow_run
+slow_run=
+expect "$(pinned_size)" 100013
+expect "$(curl -fsS "$log" | field rewinds)" 2
 
 kill $server
 wait $server
