@@ -78,6 +78,10 @@ record as `upload`, whose `reason` is one of these:
 | 422 | `bad_proof` | The segment shows that it extends the pinned tree, but the proof doesn't |
 | 422 | `bad_segment` | The proof is fine, but the segment doesn't lead to the signed root |
 
+**Send a log's uploads one at a time, each from the size that's pinned now,** as examples/publish.py
+does. An honest upload that arrives after a larger one is `shrunk`, and one that follows on from an
+upload that never arrived is `rewritten`. Either stays on the log's record for good.
+
 ## What a private log shows
 
 Unless a log was registered with `public_segments`, only its owner can download its segments. Anyone

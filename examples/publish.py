@@ -3,6 +3,7 @@
 
 Usage: LOG_API_KEY=key_... publish.py http://127.0.0.1:8080/logs/NAME PRIVATE_KEY.pem FILE
 """
+import fcntl
 import hashlib
 import json
 import os
@@ -15,6 +16,7 @@ import urllib.request
 
 MAX_RECORDS = 100_000
 MAX_BYTES = 16 << 20
+TIMEOUT = 15 * 60  # In seconds. The service gives up on an upload before this.
 
 
 def split(size):
@@ -68,7 +70,7 @@ def upload(log_url, key_file, records, pinned):
     form, content_type = form_for(log_url.rsplit("/", 1)[1], key_file, records, pinned)
     headers = {"Authorization": f"Bearer {os.environ['LOG_API_KEY']}", "Content-Type": content_type}
     request = urllib.request.Request(f"{log_url}/uploads", form, headers)
-    return urllib.request.urlopen(request).read().decode()
+    return urllib.request.urlopen(request, timeout=TIMEOUT).read().decode()
 
 
 def segment_end(records, start):
@@ -81,10 +83,10 @@ def segment_end(records, start):
     return len(records)
 
 
-def main(log_url, key_file, log_file):
+def publish(log_url, key_file, log_file):
     with open(log_file, "rb") as file:
         records = file.read().split(b"\n")[:-1]  # A line with no line feed may be half written.
-    head = json.load(urllib.request.urlopen(log_url))["head"]
+    head = json.load(urllib.request.urlopen(log_url, timeout=TIMEOUT))["head"]
     pinned = head["size"] if head else 0
     while True:
         end = segment_end(records, pinned)
@@ -92,6 +94,13 @@ def main(log_url, key_file, log_file):
         if end == len(records):
             return
         pinned = end
+
+
+def main(log_url, key_file, log_file):
+    # Runs take turns, since an upload that's overtaken by a later one is recorded as a rewind.
+    with open(key_file) as lock:
+        fcntl.flock(lock, fcntl.LOCK_EX)
+        publish(log_url, key_file, log_file)
 
 
 if __name__ == "__main__":
