@@ -47,7 +47,7 @@ Then publish two records, try to rewrite one, and look as an auditor would:
 | `GET /logs`, `GET /logs/:name` | anyone | The public key, the head, and counts of uploads and rewinds |
 | `GET /logs/:name/head` | anyone | The pinned size, root and signature |
 | `GET /logs/:name/uploads`, `…/uploads/:number` | anyone | The history, oldest first, or `?only_rewinds=true` |
-| `GET /logs/:name/uploads/:number/segment` | its owner, or anyone if public | The segment as it was sent |
+| `GET /logs/:name/uploads/:number/segment` | its owner, or anyone if public | The segment as it was sent. Don't send an API key, which gets 401 |
 | `GET /logs/:name/watch?after=SIZE` | anyone | The `heads` pinned since that size, as soon as there is one |
 
 A list takes `limit`, up to 200, and `from`, which is the last page's `next`.

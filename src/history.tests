@@ -85,7 +85,7 @@ test "others can read a log's segments only if it made them public" {
   })
 }
 
-test "a script that sends its API key is treated like anyone else, and can read a public segment" {
+test "an API key can't be used to download a segment, even of its own log" {
   with_server(() => {
     ann = sign_up("ann")
     new_log = json.object().put("name", "open").put("public_key", public_key())
@@ -94,8 +94,8 @@ test "a script that sends its API key is treated like anyone else, and can read 
     _ = post_form(scripts[0], form_for(["news"], from: 0, log: "open"))
     _ = post_form(scripts[1], form_for(["secret"], from: 0))
     for script in scripts {
-      expect script.get("/logs/open/uploads/1/segment").body == "news\n"
-      expect script.get("/logs/audit/uploads/1/segment").status() == 403
+      expect script.get("/logs/open/uploads/1/segment").status() == 401
+      expect script.get("/logs/audit/uploads/1/segment").status() == 401
     }
   })
 }
