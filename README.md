@@ -110,7 +110,7 @@ Proved of the saved data, for every route, starting from an empty store:
 - Each record belongs to one log, and is never changed or removed. A log keeps its owner and its
   key, and private segments are never made public.
 
-Proved of each upload, once its form has been read:
+Proved of each upload whose form can be read, unless a quota or a failure stops it being stored:
 - A refused one leaves every pin exactly as it was, and an accepted one leaves its own head pinned.
   The accepted tree ends with the segment's leaves.
 - A signed tree that's smaller than the pin, or different at the same size, is recorded as a rewind.
@@ -120,8 +120,10 @@ Proved of each upload, once its form has been read:
 - Say that all a log has accepted was cut from one growing list of records. Then a signed upload of
   that list, no smaller than the pin, whose segment starts at 0 or at a size that was once pinned,
   is never called a rewind. With the RFC's proof, it's accepted.
-- It gets one new record, which holds the file that was just stored for it. Nothing else makes a
-  record. So no two hold the same segment, as long as the library gives each upload a new file.
+- It gets one new record in its own log, whatever the verdict is, and its reply is made from that.
+  The record holds the file that was just stored for it. No other code calls the function that adds
+  a record, and only src/state.stet could add one without it. So no two hold the same segment, as
+  long as the library gives each upload a new file.
 
 Also proved:
 - For every size n of at least 2, a tree is split at a power of two k with k < n ≤ 2k.

@@ -8,6 +8,7 @@ import server/api_keys
 import server/attachments
 import server/http { Request, Response, SignedIn }
 import server/rules
+import server/saved_state
 import server/slots
 import server/verbs { Verbs }
 import ./pinning
@@ -35,6 +36,13 @@ fn receive(
   name: Str,
   body: http.Later<multipart.Form>,
 ) -> Response {
+  // No verdict is sent but that of a record that was saved.
+  claim if succeeds {
+    any save(_, _, log_name, _) returned (number, upload) {
+      log_name == name and response_to(number: number, upload: upload) returned result
+    }
+  }
+
   if api_keys.team_of(database.members(), caller) != name {
     fail error.forbidden("this key is for another log")
   }
@@ -53,11 +61,20 @@ fn save(
   name: Str,
   form: multipart.Form,
 ) -> (Int, Upload) {
+  // Only a bad form, an unknown log or a failure to store it keeps an upload from being recorded.
+  claim if fails {
+    upload_form.segment_in failed
+      or Request.compute failed
+      or saved_state.Database.read failed
+      or attachments.create failed
+  }
+
+  claim if succeeds { attachments.create returned _ }
+
   segment = upload_form.segment_in(form)
   sent = request.compute(() => upload_form.submission_in(form))
   owner = database.read(request, state => error.found(state.logs.get(name)).owner)
 
-  // A refusal is saved too, so the change succeeds whatever the verdict is.
   var at: Size = 0
   attachments.create(
     rules.caller(caller),
@@ -73,6 +90,13 @@ fn save(
       // The file that was just stored goes in one record, and no record gets any other.
       claim before pinning.record(_, _, _, recorded, _) { identical(recorded, file) }
       claim pinning.record.calls.size == 1
+
+      // What's judged is what was sent to this log, and it's saved whatever the verdict is.
+      claim before pinning.record(_, log_name, judged, _, _) { log_name == name and judged == sent }
+      claim fails == ((old state).logs.row(name) is none)
+      claim if succeeds {
+        state.uploads.row((name, result.0)) is some(row) and identical(row, result.1)
+      }
 
       pinning.record(edit state, name, sent, file, tx.now)
     },
