@@ -35,7 +35,11 @@ pub fn verify(key: PublicKey, message: [u8], signature: Signature) -> Bool {
     group_order,
   )
 
-  // This works out s * base_point - k * a, a bit of each number at a time.
+  combination(s, k, a).is_same_as(r)
+}
+
+// Returns s * base_point - k * a, for two numbers that are less than `group_order`.
+fn combination(s: Nat, k: Nat, a: Point) -> Point {
   minus_a = Point { ..a, x: negate(a.x), t: negate(a.t) }
   var sum = identity
   for bit in reverse 0..group_order.bit_length() {
@@ -44,7 +48,7 @@ pub fn verify(key: PublicKey, message: [u8], signature: Signature) -> Bool {
     if k.has_bit(bit) { sum = sum.plus(minus_a) }
   }
 
-  sum.is_same_as(r)
+  sum
 }
 
 fn usable_point(key: PublicKey) -> Point? {

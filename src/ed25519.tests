@@ -56,6 +56,13 @@ test "a signature has one spelling, so adding the group's order to s fails" {
   expect not verify(key, message, changed)
 }
 
+// Nobody can find a signature whose numbers are this large, so no other test sets their top bit.
+test "the largest numbers give the right point" {
+  minus_one = group_order.checked_sub(one) else panic("the order isn't 0")
+  expect combination(minus_one, zero, base_point).plus(base_point).is_same_as(identity)
+  expect combination(zero, minus_one, base_point).is_same_as(base_point)
+}
+
 test "a key isn't usable if it has small order, is off the curve or is out of range" {
   expect not is_usable(
     key_of(
