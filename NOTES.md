@@ -1,9 +1,24 @@
 # Notes
 
 ## Open questions
+- **Should an honest log ever have a rewind on its record?** Today it can, in three ways. The spec
+  calls any smaller tree a rewind, so an upload that's late, or sent again after the pin has moved
+  on, is `shrunk`. One that follows on from an upload that never arrived looks just like a fork, so
+  it's `rewritten`. And signed heads are public, so whoever has the log's API key can send one again
+  to cause either, without the signing key. The alternative is to refuse these without calling them
+  rewinds, but then some real rewinds wouldn't be called that either.
+- **How much memory may one account take?** Its 1,000,000 uploads can take 3 GB, at over 1,000 a
+  second, and none is ever freed. Once memory is full, every log's uploads get 507. The alternatives
+  are a lower default, which a busy publisher would reach, or keeping the history on disk, where
+  less can be proved of it.
+- **Should an account's logs share a quota, and should unsigned uploads count?** Today they do. So
+  one log's API key can use up the quota of all its owner's logs, with 640 uploads, and their
+  rewinds then go unrecorded until the operator raises it. The alternative is a quota for each log,
+  which would let an account store 100 times as much.
 - **Who may register a log?** The spec doesn't say. Anyone may sign up and register one, and the
-  first to ask for a name keeps it. Quotas are for each account, so they don't stop someone who
-  opens many.
+  first to ask for a name keeps it, without showing that the public key is theirs. Quotas are for
+  each account, so they don't stop someone who opens many. The alternative is for the operator to
+  admit each account.
 - **May auditors read the segments?** The spec gives them heads and history, and an audit log's
   records may be private. So only a log's owner may download its segments, unless the log was
   registered with `public_segments`.
@@ -12,9 +27,6 @@
   wouldn't stop that, since the root and the proof, which auditors need, confirm the same guess.
 - **May a log begin partway?** No. Its first segment starts at leaf 0, so that every pinned leaf has
   been checked and kept. A long log catches up over several uploads.
-- **Is a late copy of an old upload a rewind?** Yes, since the spec calls any upload that shrinks
-  the tree one. An auditor can tell it from a fork, as the history has the same head accepted
-  earlier.
 - **Can a log's signing key change, or a log be deleted?** No, since either would let a publisher
   start again under the same name. One who loses the key registers a new log.
 
@@ -27,7 +39,8 @@
    with k < n ≤ 2k.
 5. Every stored segment belongs to exactly one log and one accepted or refused upload, and that
    record is never changed or removed.
-6. Nobody can move a log's pin, or have it blamed for a rewind, without its signature.
+6. Nobody can move a log's pin, or have it blamed for a rewind, without its API key and a head that
+   it signed.
 7. Only its owner can read a private log's segments. Others learn nothing of them beyond what
    README.md lists.
 
@@ -41,7 +54,8 @@
 - A segment starts at leaf 0 or at any size that the log has been pinned at. Pinned leaves that it
   repeats have to be the same.
 - An upload of the head that's already pinned needs no proof, so a script can retry after a lost
-  reply. It gets its own record, but the pin keeps its time and watchers hear nothing.
+  reply. It gets its own record, but the pin keeps its time and watchers hear nothing. An
+  `idempotency-key` header on an upload is ignored.
 - A first upload may be of the empty tree. One that's refused pins nothing, and is never a rewind.
 - A larger tree whose proof and segment are both wrong is a `rewritten` rewind, even if a broken
   script was the cause. A `bad_signature` record says nothing about the log's publisher.

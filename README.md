@@ -13,6 +13,9 @@ refused as a rewind, and kept as evidence that anyone can fetch.
 It listens on `HOST` and `PORT` (127.0.0.1:8080), and keeps its data in the folder `DATA` (data).
 `MAX_BYTES_PER_OWNER` (10 GiB) and `MAX_UPLOADS_PER_OWNER` (1,000,000) limit what one account stores.
 
+Give it at least 512 MB of memory, and 1 to 3 KB more for each upload that it will ever keep. While
+memory is full, uploads fail, and some may leave a file with no record until the next restart.
+
 In another shell, sign up, register a log with its public key, and get an API key for its script:
 
     url=http://127.0.0.1:8080
@@ -81,6 +84,9 @@ record as `upload`, whose `reason` is one of these:
 **Send a log's uploads one at a time, each from the size that's pinned now,** as examples/publish.py
 does. An honest upload that arrives after a larger one is `shrunk`, and one that follows on from an
 upload that never arrived is `rewritten`. Either stays on the log's record for good.
+
+So a rewind doesn't always mean that a log was rewritten. Two signed roots for one size prove that
+it was. For any other rewind, an auditor has to compare the signed head with the log's records.
 
 ## What a private log shows
 
