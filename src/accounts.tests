@@ -1,0 +1,49 @@
+import json
+import server/scenarios { Reply, anonymous, checkpoint, kill, start }
+import ./main
+import ./scenes { sign_up, with_server }
+
+with scenarios
+
+const code = "correct horse battery"
+
+fn login_of(name: Str) -> json.Writer {
+  json.object().put("name", name).put("password", "{name} password")
+}
+
+fn join_with(name: Str, sent_code: Str?) -> Reply {
+  body = if sent_code is some(text) { login_of(name).put("code", text) } else { login_of(name) }
+  anonymous().post("/join", body.finish())
+}
+
+fn can_log_in(name: Str) -> Bool {
+  anonymous().post("/login", login_of(name).finish()).status() == 200
+}
+
+fn is_turned_away(reply: Reply) -> Bool {
+  reply.status() == 403 and reply.text_at("error") == "bad_join_code"
+}
+
+test "with a join code set, only those who know it can join" {
+  with_server(() => {
+    _ = sign_up("bo")
+    kill()
+    start(["JOIN_CODE={code}"])
+    expect is_turned_away(join_with("ann", none))
+    expect is_turned_away(join_with("ann", "correct horse batter"))
+    expect not can_log_in("ann")
+
+    expect join_with("ann", code).status() == 201 and can_log_in("ann")
+    expect is_turned_away(join_with("ann", none))
+    expect can_log_in("bo")
+  })
+}
+
+test "a join code of under 16 characters stops the server from starting" {
+  short = each("short", "", "a".repeat(15), "é".repeat(15))
+  scenarios.run(main.main, autostart: false, settings: ["JOIN_CODE={short}"], () => {
+    since = checkpoint()
+    start([])
+    expect since.exit_codes() == [2] and since.was_logged("JOIN_CODE")
+  })
+}
