@@ -39,11 +39,25 @@ test "with a join code set, only those who know it can join" {
   })
 }
 
+// A scene takes an empty variable for an unset one, so test/publish.sh tries that.
 test "a join code of under 16 characters stops the server from starting" {
-  short = each("short", "", "a".repeat(15), "é".repeat(15))
+  short = each("short", "a".repeat(15), "é".repeat(15))
   scenarios.run(main.main, autostart: false, settings: ["JOIN_CODE={short}"], () => {
     since = checkpoint()
     start([])
     expect since.exit_codes() == [2] and since.was_logged("JOIN_CODE")
+  })
+}
+
+test "nothing but the code admits anyone, or shows whether a name is taken" (guess: Text) {
+  scenarios.run(main.main, settings: ["JOIN_CODE={code}"], () => {
+    _ = join_with("bo", code)
+    for name in ["ann", "bo"] {
+      for wrong in [guess, code + guess, guess + code].filter(text => text != code) {
+        expect is_turned_away(join_with(name, wrong))
+      }
+    }
+
+    expect not can_log_in("ann")
   })
 }

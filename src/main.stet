@@ -4,6 +4,7 @@ import cores
 import multipart
 import settings
 import system
+import server/account
 import server/attachments
 import server/auth
 import server/config
@@ -12,6 +13,7 @@ import server/members
 import server/saved_state
 import server/slots
 import ./accounts
+import ./admission { Admission }
 import ./history
 import ./log_keys
 import ./logs
@@ -20,6 +22,11 @@ import ./pinning
 import ./state { database }
 import ./uploads
 import ./watching
+
+// No route signs anyone up until that same request has been admitted.
+claim before account.sign_up_with_rules(_, _, _, _, _) inside accounts.join {
+  Admission.admits returned true
+}
 
 // A record is only made by `pinning.record`, for a segment that `uploads.receive` has just stored.
 claim before state.State.add_upload(_, _, _) inside pinning.record { true }
@@ -62,11 +69,12 @@ pub fn main() {
   host = settings.host("HOST") else "127.0.0.1"
   port = settings.port("PORT") else 8080
   http_config = http.Config { max_body: 65_536, logged_params: ["name"] }
+  admission = Admission.from_settings()
   store_options = saved_state.Options { files: quotas() }
 
   // The settings are checked first, since opening the data may upgrade it for good.
   http_config.validate(host)
-  with saved_state.Store = database.open(store_options) {
+  with saved_state.Store = database.open(store_options), settings.Given = settings.give(admission) {
     cores.each(config.core_count(port), _ => {
       http.serve(
         host,

@@ -29,6 +29,9 @@ pinned_size() { curl -fsS "$log/head" | field size; }
 publish() { python3 "$publisher" "$log" key.pem "$1" >reply.txt; }
 refusal_of() { { publish "$1" || true; } 2>&1 | cut -d, -f1; }
 
+# An empty join code is too short, and doesn't leave sign-up open.
+expect "$(JOIN_CODE= timeout 30 "$PROGRAM" >>server.log 2>&1 || echo $?)" 2
+
 start
 openssl genpkey -algorithm ed25519 -out key.pem
 public_key=$(openssl pkey -in key.pem -pubout -outform DER | tail -c 32 | od -An -v -tx1 | tr -d ' \n')
