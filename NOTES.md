@@ -15,10 +15,6 @@
   one log's API key can use up the quota of all its owner's logs, with 640 uploads, and their
   rewinds then go unrecorded until the operator raises it. The alternative is a quota for each log,
   which would let an account store 100 times as much.
-- **Who may register a log?** The spec doesn't say. Anyone may sign up and register one, and the
-  first to ask for a name keeps it, without showing that the public key is theirs. Quotas are for
-  each account, so they don't stop someone who opens many. The alternative is for the operator to
-  admit each account.
 - **May auditors read the segments?** The spec gives them heads and history, and an audit log's
   records may be private. So only a log's owner may download its segments, unless the log was
   registered with `public_segments`.
@@ -43,8 +39,13 @@
    it signed.
 7. Only its owner can read a private log's segments. Others learn nothing of them beyond what
    README.md lists.
+8. While `JOIN_CODE` is set, nobody gets an account without it. It's in no reply or log line.
 
 ## Other rules
+- An empty `JOIN_CODE` is too short, and stops the server from starting. Setting or changing the
+  code leaves the accounts that are already there as they were.
+- Any member may register a log. The first to ask for a name keeps it, without showing that the
+  public key is theirs.
 - A log's name is 1 to 100 of a-z, 0-9, `-`, `_` and `.`, and doesn't start with `.`. An account has
   at most 100 logs, and a log at most 100 API keys.
 - A public key that isn't on the curve, or that anyone could sign for, can't be registered.

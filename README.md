@@ -13,6 +13,11 @@ refused as a rewind, and kept as evidence that anyone can fetch.
 It listens on `HOST` and `PORT` (127.0.0.1:8080), and keeps its data in the folder `DATA` (data).
 `MAX_BYTES_PER_OWNER` (10 GiB) and `MAX_UPLOADS_PER_OWNER` (1,000,000) limit what one account stores.
 
+**Set `JOIN_CODE` before others can reach the server.** Without it anyone can sign up, and one
+account can fill the server's memory for good. With it, `POST /join` needs the same text in a field
+`code`, or gets 403 `bad_join_code`. The server doesn't start with a code of under 16 characters.
+Guesses aren't limited, so use a random one, as from `openssl rand -hex 16`.
+
 Give it at least 512 MB of memory, and 1 to 3 KB more for each upload that it will ever keep. While
 memory is full, uploads fail, and some may leave a file with no record until the next restart.
 
@@ -41,7 +46,8 @@ Then publish two records, try to rewrite one, and look as an auditor would:
 
 | Route | Who | What |
 |-|-|-|
-| `POST /join`, `POST /login` | anyone | Take `name` and `password`, and return a bearer `token` |
+| `POST /join` | anyone with the `JOIN_CODE`, if it's set | Takes `name`, `password` and `code`, and returns a bearer `token` |
+| `POST /login` | anyone | Takes `name` and `password`, and returns a bearer `token` |
 | `POST /logout` | a member | Ends that session |
 | `POST /logs` | a member | Takes `name`, `public_key` and optionally `public_segments` |
 | `POST /logs/:name/keys` | its owner | Takes `label` and `password`, and shows the API `key` once |
@@ -135,6 +141,9 @@ Also proved:
 - For every size n of at least 2, a tree is split at a power of two k with k < n ≤ 2k.
 - The route that sends a segment sends it only to its log's owner, unless the log made it public.
   An upload's entry in the history shows only what's listed under "What a private log shows".
+- No route signs anyone up until the join code's check has passed in that request. With a code set,
+  the check passes just for a text that has the code's SHA-256. Reading the setting and the field is
+  only tested.
 - No route reads a form, hashes a record or stores a segment until it has waited for its turn.
 
 Checked at each change, as the server runs:
@@ -148,6 +157,7 @@ Only tested:
   No cryptographer has reviewed it, or Stet's SHA-256.
 - Reading the form, and that the leaves which are judged are those of the file that's stored.
 - Who is signed in, who may call each route, the replies and watching.
+- That the join code is in no reply or log line.
 - That a burst of uploads fits in 512 MB, and doesn't fail another log's.
 - That no other GET gives away anything more about a private segment. Timing isn't tested.
 - That every record keeps its segment through crashes, power cuts and a full disk, and that a

@@ -1,7 +1,11 @@
 // The accounts of those who own logs. One can't be deleted, since its logs are kept for good.
+import error
+import settings
+import server/account
 import server/http { Anyone, NoLimit, Request, Response, SignedIn }
 import server/members
 import server/verbs { Verbs }
+import ./admission { Admission }
 import ./state { database }
 
 pub fn add_routes(edit router: http.Router<Text>) {
@@ -14,6 +18,13 @@ pub fn add_routes(edit router: http.Router<Text>) {
 
 // server/members limits the rate of these two itself.
 fn join(_: Anyone<NoLimit>, request: Request) -> Response {
+  // This comes first, so that a stranger can't learn which names are taken. A body that can't be
+  // read has no code.
+  code = account.text_if_sent(request, "code") catch _ { none }
+  if not settings.Given<Admission>.get().admits(code) {
+    fail error.forbidden("joining takes the operator's code", code: "bad_join_code")
+  }
+
   members.sign_up_by_name(request, database)
 }
 

@@ -1,5 +1,5 @@
 import json
-import server/scenarios { Reply, anonymous, checkpoint, kill, start }
+import server/scenarios { Reply, anonymous, checkpoint, count_files_containing, kill, start }
 import ./main
 import ./scenes { sign_up, with_server }
 
@@ -33,7 +33,7 @@ test "with a join code set, only those who know it can join" {
     expect is_turned_away(join_with("ann", "correct horse batter"))
     expect not can_log_in("ann")
 
-    expect join_with("ann", code).status() == 201 and can_log_in("ann")
+    expect join_with("ann", code).status() == 200 and can_log_in("ann")
     expect is_turned_away(join_with("ann", none))
     expect can_log_in("bo")
   })
@@ -59,5 +59,50 @@ test "nothing but the code admits anyone, or shows whether a name is taken" (gue
     }
 
     expect not can_log_in("ann")
+  })
+}
+
+test "a body with no code that can be read is turned away like any other" {
+  scenarios.run(main.main, settings: ["JOIN_CODE={code}"], () => {
+    for sent in ["null", "5", `""`, `"\u0000"`, `["correct horse battery"]`, "\{"] {
+      body = "\{\"name\": \"ann\", \"password\": \"ann password\", \"code\": {sent}}"
+      expect is_turned_away(anonymous().post("/join", body))
+    }
+
+    for wrong in [" {code}", "{code}\n", code.upper_ascii()] {
+      expect is_turned_away(join_with("ann", wrong))
+    }
+
+    expect is_turned_away(anonymous().post("/join", ""))
+    form = "name=ann&password=ann+password&code=correct+horse+battery"
+    expect anonymous().post("/join", form, :form).status() == 200
+  })
+}
+
+test "a code of 16 characters will do, and with none set, a code that's sent is ignored" {
+  with_server(() => {
+    expect join_with("ann", "anything").status() == 200
+    start(["JOIN_CODE={"é".repeat(16)}"])
+    expect join_with("bo", "é".repeat(16)).status() == 200
+  })
+}
+
+test "the join code is in no reply, log line or file" {
+  scenarios.run(main.main, autostart: false, () => {
+    since = checkpoint()
+    start(["JOIN_CODE=correct horse"])
+    expect since.exit_codes() == [2]
+    start(["JOIN_CODE={code}"])
+    replies = [
+      join_with("ann", code),
+      join_with("ann", code),
+      join_with("", code),
+      join_with("bo", "{code}!"),
+      anonymous().post("/join", "\{\"code\": \"{code}\", "),
+    ]
+
+    expect replies[..].map(reply => reply.status()) == [200, 409, 400, 403, 403]
+    expect not replies.any(reply => reply.contains("horse"))
+    expect since.places_reached("horse") == [] and count_files_containing("horse") == 0
   })
 }
