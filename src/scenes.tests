@@ -69,3 +69,28 @@ pub fn is_pinned_at(records: [Text]) -> Bool {
   head = anonymous().get("/logs/audit/head")
   head.int_at("size") == records.size and head.text_at("root") == codec.hex(root_of(records))
 }
+
+// The records r0, r1 and so on, of 3 bytes each up to r9.
+pub fn short_records(count: Int) -> List<Text> { List.filled_by(count, i => "r{i}") }
+
+// Registers a log and pins it at five short records, as its upload 1.
+pub fn pinned_publisher(owner: TestClient, log: Str = "audit") -> TestClient {
+  script = new_publisher(owner, log)
+  expect post_form(script, form_for(short_records(5), from: 0, log)).status() == 201
+  script
+}
+
+// A signed tree of size 5 with another first record, sent whole.
+pub fn fork_form(first_record: Str, log: Str = "audit") -> Form {
+  var records = short_records(5)
+  records[0] = first_record
+  form_for(records, from: 0, log)
+}
+
+pub fn unsigned(form: Form) -> Form { Form { ..form, signature: "00".repeat(64) } }
+
+// A log's counts of uploads and of rewinds.
+pub fn counts_of(log: Str) -> (Int, Int) {
+  shown = anonymous().get("/logs/{log}")
+  (shown.int_at("uploads"), shown.int_at("rewinds"))
+}
