@@ -10,6 +10,7 @@ import server/auth
 import server/config
 import server/http
 import server/members
+import server/rules
 import server/saved_state
 import server/slots
 import ./accounts
@@ -75,6 +76,11 @@ pub fn main() {
   // The settings are checked first, since opening the data may upgrade it for good.
   http_config.validate(host)
   with saved_state.Store = database.open(store_options), settings.Given = settings.give(admission) {
+    database.change(rules.no_caller(), (state, tx) => {
+      tx.allow_when_full()
+      state.count_saved_old_news()
+    })
+
     cores.each(config.core_count(port), _ => {
       http.serve(
         host,

@@ -1,5 +1,5 @@
 // The stored data, and the rules that every change to it has to pass.
-part validity
+part old_news, validity
 
 import server/attachments
 import server/saved_state { Tx }
@@ -64,6 +64,7 @@ pub data UploadIndexes {
   pub pin: store.Index<(Text, Int)>,  // by the log's name, and the size that the upload pinned
   pub rewind: store.Index<Text>,  // by the log's name
   pub contents: store.Index<(Text, Moment)>,  // by the segment's SHA-256, and when it came
+  pub signed_head: store.Index<(Text, Int, Hash)>,  // by the log's name, the size and the root
 }
 
 UploadIndexes is store.Indexes<UploadKey, Upload> {
@@ -72,6 +73,7 @@ UploadIndexes is store.Indexes<UploadKey, Upload> {
     if upload.pin(number) is some(pin) { @pin.add_unique((name, pin.head.size)) }
     if upload.is_rewind() { @rewind.add(name) }
     @contents.add((upload.segment.sha256, upload.received_at))
+    if upload.is_signed() { @signed_head.add((name, upload.head.size, upload.head.root)) }
   }
 }
 
@@ -79,6 +81,7 @@ pub type State {
   pub logs: store.Table<Text, AuditLog, store.InMemory, LogIndexes> = store.Table(),  // by name
   pub readonly uploads: store.Table<UploadKey, Upload, store.InMemory, UploadIndexes> =
     store.Table(),
+  pub readonly old_news: store.Table<AllowanceKey, Spent, store.Unsaved> = store.Table(),
 }
 
 pub State is store.Tables
@@ -87,6 +90,7 @@ pub fn State.new() -> State { State {} }
 
 // This is the only way to change `uploads`, and main.stet says who may call it.
 pub fn State.add_upload(edit self, key: UploadKey, take upload: Upload) {
+  if @is_old_news(key, upload) { @spend(key.0, upload) }
   @uploads.insert(key, upload)
 }
 
@@ -110,7 +114,7 @@ pub State is saved_state.Stored {
   keeps_files = true
 
   fn rules(before: State, after: State, edit tx: Tx) {
-    State { logs, uploads } = after
+    State { logs, uploads, old_news } = after
 
     logs_last = logs.all_changes(before.logs, (_, old_log, new_log) => {
       was = old_log else return true
@@ -174,6 +178,25 @@ pub State is saved_state.Stored {
 
     kept_proofs = tx.keeps_rule("an accepted upload has a proof from the pin", pins_are_proved)
     proved require kept_proofs
+
+    old_news_fits = uploads.all_changes(before.uploads, (key, _, new_upload) => {
+      upload = new_upload else return true
+      if not before.is_old_news(key, upload) { return true }
+      allowance = upload.allowance(key.0)
+      spent = before.spent(allowance)
+      spent.has_room() and after.spent(allowance) == spent.plus(upload)
+    })
+
+    kept_allowances = tx.keeps_rule("old news is counted, and fits its allowance", old_news_fits)
+    proved require kept_allowances
+
+    spending_lasts = old_news.all_changes(before.old_news, (_, old_spent, new_spent) => {
+      was = old_spent else return true
+      new_spent is some(spent) and was.records <= spent.records and was.bytes <= spent.bytes
+    })
+
+    kept_spending = tx.keeps_rule("an allowance is never renewed", spending_lasts)
+    proved require kept_spending
 
     // This is only checked, since a proof doesn't know that a file which was just stored is new.
     segments_are_apart = uploads.all_changes(before.uploads, (key, _, new_upload) => {

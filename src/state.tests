@@ -34,9 +34,15 @@ fn State.pin(edit self, number: Int, upload: Upload) {
 
 // Edits a State whose one log is pinned at size 5, and names the first rule that this breaks.
 fn rule_broken_by(make_edit: fn(edit State)) -> Text? {
+  rule_broken_after(_ => {}, make_edit)
+}
+
+// The same, once `prepare` has made edits that no rule sees.
+fn rule_broken_after(prepare: fn(edit State), make_edit: fn(edit State)) -> Text? {
   var before = State {}
   before.logs.insert("audit", AuditLog { owner: "ann", public_key: [1; 32] })
   before.pin(1, Upload { ..accepted(numbered(5)), pinned_before: none })
+  prepare(edit before)
   var after = copy before, tx = saved_state.fake_tx("ann", Moment.epoch())
   make_edit(edit after)
   saved_state.run_rules(before, after, edit tx)
@@ -51,7 +57,7 @@ test "a new log, an accepted upload, a repeated one and a refused one break no r
   expect rule_broken_by(state => state.pin(2, accepted(numbered(6)))) is none
   repeated = Upload { ..accepted(numbered(5)), segment: fake_file("again") }
   for upload in [repeated, refused(altered(6, at: 0))] {
-    expect rule_broken_by(state => state.uploads.insert(("audit", 2), upload)) is none
+    expect rule_broken_by(state => state.add_upload(("audit", 2), upload)) is none
   }
 }
 
@@ -115,6 +121,36 @@ test "an accepted upload has a proof from the pin" {
   rule = "an accepted upload has a proof from the pin"
   expect rule_broken_by(state => state.pin(2, accepted(altered(6, at: 0)))) == rule
   expect rule_broken_by(state => state.pin(2, Upload { ..accepted(numbered(6)), path: [] })) == rule
+}
+
+test "old news is counted, and fits its allowance" {
+  rule = "old news is counted, and fits its allowance"
+  repeated = Upload { ..accepted(numbered(5)), segment: fake_file("again") }
+  expect rule_broken_by(state => state.uploads.insert(("audit", 2), repeated)) == rule
+  for (records, bytes, fits) in [
+    (99, (16 << 20) - 1, true),
+    (100, 0, false),
+    (1, 16 << 20, false),
+  ] {
+    broken = rule_broken_after(
+      state => state.old_news.put(("audit", "accepted"), Spent { records, bytes }),
+      state => state.add_upload(("audit", 2), repeated),
+    )
+
+    expect if fits { broken is none } else { broken == rule }
+  }
+}
+
+test "an allowance is never renewed" {
+  allowance: AllowanceKey = ("audit", "shrunk")
+  lowered = each(none, some(Spent { records: 1, bytes: 9 }), some(Spent { records: 2, bytes: 8 }))
+  expect rule_broken_after(
+    state => state.old_news.put(allowance, Spent { records: 2, bytes: 9 }),
+    state => match lowered {
+      some(spent) => state.old_news.put(allowance, spent)
+      none => state.old_news.remove(allowance)
+    },
+  ) == "an allowance is never renewed"
 }
 
 test "no two uploads hold the same segment" {

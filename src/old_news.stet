@@ -1,0 +1,53 @@
+// Old news is what anyone with a log's API key can send without its signing key. Each log has an
+// allowance of it for each outcome, so that one kind can't crowd out another.
+part of state
+
+const max_old_news_records = 100
+const max_old_news_bytes = 16 << 20
+
+// A log's name, and an outcome, which is "accepted" or the name of a refusal.
+pub type AllowanceKey = (Text, Text)
+
+// The records of old news that count against one allowance, and their segments' bytes.
+pub data Spent { records: Int = 0, bytes: Int = 0 }
+
+pub fn Spent.has_room(self) -> Bool {
+  @records < max_old_news_records and @bytes < max_old_news_bytes
+}
+
+pub fn Spent.plus(self, upload: Upload) -> Spent {
+  Spent { records: @records + 1, bytes: @bytes + upload.segment.blob.size }
+}
+
+pub fn Upload.allowance(self, log_name: Str) -> AllowanceKey {
+  (log_name, @refusal()?.name else "accepted")
+}
+
+pub fn State.spent(self, allowance: AllowanceKey) -> Spent {
+  @old_news.get(allowance) else Spent {}
+}
+
+pub fn Upload.is_signed(self) -> Bool { @verdict != :refused(:bad_signature) }
+
+// `key` is where the upload is recorded, or would be.
+pub fn State.is_old_news(self, key: UploadKey, upload: Upload) -> Bool {
+  (name, number) = key
+  if upload.pin(number) is not none { return false }
+  if not upload.is_signed() { return true }
+  alike = @uploads.all_with_key(it => it.signed_head, (name, upload.head.size, upload.head.root))
+  not alike.before(key).limit(1).keys().is_empty()
+}
+
+fn State.spend(edit self, log_name: Str, upload: Upload) {
+  allowance = upload.allowance(log_name)
+  @old_news.put(allowance, @spent(allowance).plus(upload))
+}
+
+// `old_news` isn't saved, so call this once at each start. Records from before there were
+// allowances then count like any others.
+pub fn State.count_saved_old_news(edit self) {
+  saved = copy self
+  for row in saved.uploads.all() {
+    if saved.is_old_news(row.key(), row.value()) { @spend(row.key().0, row.value()) }
+  }
+}
