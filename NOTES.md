@@ -11,10 +11,6 @@
   second, and none is ever freed. Once memory is full, every log's uploads get 507. The alternatives
   are a lower default, which a busy publisher would reach, or keeping the history on disk, where
   less can be proved of it.
-- **Should an account's logs share a quota, and should unsigned uploads count?** Today they do. So
-  one log's API key can use up the quota of all its owner's logs, with 640 uploads, and their
-  rewinds then go unrecorded until the operator raises it. The alternative is a quota for each log,
-  which would let an account store 100 times as much.
 - **May auditors read the segments?** The spec gives them heads and history, and an audit log's
   records may be private. So only a log's owner may download its segments, unless the log was
   registered with `public_segments`.
@@ -40,6 +36,9 @@
 7. Only its owner can read a private log's segments. Others learn nothing of them beyond what
    README.md lists.
 8. While `JOIN_CODE` is set, nobody gets an account without it. It's in no reply or log line.
+9. Old news never adds more to a log than its allowances permit, even when uploads arrive at once
+   or the server restarts. A used-up allowance never keeps any other upload from being recorded.
+10. No upload moves a pin without its record, and no segment is kept without one.
 
 ## Other rules
 - An empty `JOIN_CODE` is too short, and stops the server from starting. Setting or changing the
@@ -55,13 +54,15 @@
 - A segment starts at leaf 0 or at any size that the log has been pinned at. Pinned leaves that it
   repeats have to be the same.
 - An upload of the head that's already pinned needs no proof, so a script can retry after a lost
-  reply. It gets its own record, but the pin keeps its time and watchers hear nothing. An
-  `idempotency-key` header on an upload is ignored.
+  reply. It's old news, so the pin keeps its time and watchers hear nothing. An `idempotency-key`
+  header on an upload is ignored.
 - A first upload may be of the empty tree. One that's refused pins nothing, and is never a rewind.
 - A larger tree whose proof and segment are both wrong is a `rewritten` rewind, even if a broken
   script was the cause. A `bad_signature` record says nothing about the log's publisher.
 - A request that's malformed, too large, over a quota or without the log's API key leaves no record.
 - Eight uploads are worked on at once, and logs take turns. One that has waited 30 seconds gets 503,
   leaves no record, and can be sent again.
-- Refused uploads count toward the quotas. Past the one on bytes an upload gets 403, and past the
-  one on uploads, 507.
+- A segment is written to the disk before it's judged, so on a full disk even old news that's past
+  its allowance gets 507.
+- An account's logs share its quotas, and every record counts toward them, even of a refusal or of
+  old news. Past the one on bytes an upload gets 403, and past the one on uploads, 507.

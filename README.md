@@ -94,6 +94,18 @@ upload that never arrived is `rewritten`. Either stays on the log's record for g
 So a rewind doesn't always mean that a log was rewritten. Two signed roots for one size prove that
 it was. For any other rewind, an auditor has to compare the signed head with the log's records.
 
+### Old news
+
+An upload is *old news* if it doesn't move the pin, and either its signature is bad, or an earlier
+record of that log has the same size and root with a good signature. An API key is enough to send
+it, so each log has an allowance for each of six outcomes: accepted, and the five reasons. Old news
+is recorded while the log has fewer than 100 records of it with that outcome, and their segments
+total less than 16 MiB. Every record that was ever saved counts, and an allowance is never renewed.
+
+Past the allowance, old news is still judged, but leaves no record and no segment. If it's refused,
+it gets the usual reply with `upload` null. If it would be accepted, it gets 200 and the record that
+pinned its head, so an idle publisher's script still succeeds.
+
 ## What a private log shows
 
 Unless a log was registered with `public_segments`, only its owner can download its segments. Anyone
@@ -121,21 +133,25 @@ Proved of the saved data, for every route, starting from an empty store:
 - Every accepted upload and every rewind was signed by its own log's key.
 - Each record belongs to one log, and is never changed or removed. A log keeps its owner and its
   key, and private segments are never made public.
+- A record of old news is only added while its allowance has room, and is then counted against it.
+  No count goes down while the server runs. Counting them again at each start is only tested.
 
 Proved of each upload whose form can be read, unless a quota or a failure stops it being stored:
 - A refused one leaves every pin exactly as it was, and an accepted one leaves its own head pinned.
   The accepted tree ends with the segment's leaves.
-- A signed tree that's smaller than the pin, or different at the same size, is recorded as a rewind.
+- A signed tree that's smaller than the pin, or different at the same size, is judged a rewind.
   So is a larger one, unless its proof passes or its segment shows that it extends the pin.
 - The RFC's consistency proof passes, between any two sizes, and an upload that has it is never
   called a rewind. A proof that passed for a rewritten tree would show a collision in SHA-256.
 - Say that all a log has accepted was cut from one growing list of records. Then a signed upload of
   that list, no smaller than the pin, whose segment starts at 0 or at a size that was once pinned,
   is never called a rewind. With the RFC's proof, it's accepted.
-- It gets one new record in its own log, whatever the verdict is, and its reply is made from that.
-  The record holds the file that was just stored for it. No other code calls the function that adds
-  a record, and only src/state.stet could add one without it. So no two hold the same segment, as
-  long as the library gives each upload a new file.
+- It goes unrecorded just when it's old news and the allowance for its own outcome is used up, and
+  then it changes nothing. Otherwise it gets one new record in its own log, whatever the verdict is.
+  Its reply is made from what became of it.
+- A record holds the file that was just stored for it. No other code calls the function that adds
+  a record, and only src/state.stet and its parts could add one without it. So no two hold the same
+  segment, as long as the library gives each upload a new file.
 
 Also proved:
 - For every size n of at least 2, a tree is split at a power of two k with k < n ≤ 2k.
@@ -161,6 +177,6 @@ Only tested:
 - That a burst of uploads fits in 512 MB, and doesn't fail another log's.
 - That no other GET gives away anything more about a private segment. Timing isn't tested.
 - That every record keeps its segment through crashes, power cuts and a full disk, and that a
-  restart deletes a segment whose record was never saved.
+  segment with no record is deleted, at once or by the next restart.
 
 The scripts in test/ need Python 3, curl and OpenSSL 3.

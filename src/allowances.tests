@@ -1,5 +1,8 @@
 import tasks
-import server/scenarios { Reply, anonymous, count_files_containing, kill, start, wait }
+import server/scenarios {
+  Reply, TestClient, anonymous, count_files_containing, kill, power_loss, set_disk_fault, start,
+  wait,
+}
 import ./main
 import ./scenes {
   Form, counts_of, fork_form, form_for, pinned_publisher, post_form, short_records, sign_up,
@@ -113,5 +116,39 @@ test "a head that was refused past its allowance is pinned once it has its proof
 
     expect reply.status() == 201 and reply.int_at("number") == 103
     expect news.int_at("heads.0.size") == 10 and news.int_at("heads.0.upload") == 103
+  })
+}
+
+// Returns a script whose log has room for one more unsigned upload.
+fn nearly_spent_publisher() -> TestClient {
+  script = pinned_publisher(sign_up("ann"))
+  junk = unsigned(form_for(["early"], from: 0))
+  for _ in 0..99 { expect has_record(post_form(script, junk)) }
+  script
+}
+
+test "an upload that couldn't be saved uses none of the allowance" {
+  with_server(() => {
+    (script, junk) = (nearly_spent_publisher(), unsigned(form_for(["junk"], from: 0)))
+    set_disk_fault(:full)
+    expect post_form(script, junk).status() == 507
+    set_disk_fault(:ok)
+    expect has_record(post_form(script, junk)) and not has_record(post_form(script, junk))
+  })
+}
+
+test "whatever fails, the last place in an allowance goes to one upload, and no segment strays" {
+  set_time_limit(5m)
+  with_server(() => {
+    (script, junk) = (nearly_spent_publisher(), unsigned(form_for(["junk"], from: 0)))
+    _ = simulate(() => tasks.map_index(2, _ => post_form(script, junk)))
+    expect post_form(script, junk).status() == 422 and counts_of("audit") == (101, 0)
+    power_loss()
+    start([])
+    wait(1m)
+    expect not has_record(post_form(script, junk))
+    kill()
+    start([])
+    expect counts_of("audit") == (101, 0) and count_files_containing("junk\n") == 1
   })
 }

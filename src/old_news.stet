@@ -31,11 +31,24 @@ pub fn Upload.is_signed(self) -> Bool { @verdict != :refused(:bad_signature) }
 
 // `key` is where the upload is recorded, or would be.
 pub fn State.is_old_news(self, key: UploadKey, upload: Upload) -> Bool {
+  claim result
+    == (not (upload.verdict is :accepted(_) and upload.pinned_before != upload.head)
+      and (upload.verdict == :refused(:bad_signature) or any at: Int {
+        at < key.1
+          and @uploads.row((key.0, at)) is some(earlier)
+          and earlier.head == upload.head
+          and earlier.verdict != :refused(:bad_signature)
+      }))
+
   (name, number) = key
   if upload.pin(number) is not none { return false }
   if not upload.is_signed() { return true }
   alike = @uploads.all_with_key(it => it.signed_head, (name, upload.head.size, upload.head.root))
-  not alike.before(key).limit(1).keys().is_empty()
+  for row in alike {
+    if row.key().1 < number { return true }
+  }
+
+  false
 }
 
 fn State.spend(edit self, log_name: Str, upload: Upload) {

@@ -4,30 +4,58 @@ part pinning_terms
 import error
 import server/attachments
 import ./consistency
-import ./judging { Submission }
+import ./judging { Refusal, Submission }
 import ./merkle { Frontier, Tree }
 import ./state { State, Upload }
 
-// Returns the upload's number and its record. Fails with 404 if there's no such log.
+// What became of an upload once it was judged. Only `recorded` saves anything.
+pub type Fate =
+  | recorded(Int)             // under this number
+  | repeats_pin(Int, Upload)  // old news past its allowance, with the record that pinned its head
+  | dropped(Refusal)          // the same, but refused
+
+// Returns the upload's fate, and the record that it has or would have had. Fails with 404 if
+// there's no such log.
 pub fn record(
   edit state: State,
   name: Str,
   sent: Submission,
   segment: attachments.File,
   now: Moment,
-) -> (Int, Upload) {
+) -> (Fate, Upload) {
   claim fails == ((old state).logs.row(name) is none)
 
-  // The segment goes in one new row, under this log, with what was sent beside it.
   claim if succeeds {
-    (number, upload) = result
-    (old state).uploads.row((name, number)) is none
-      and state.uploads.differs_only_at((old state).uploads, (name, number))
-      and state.uploads.row((name, number)) is some(row)
-      and identical(row, upload)
-      and identical(upload.segment, segment)
+    upload = result.1
+    identical(upload.segment, segment)
       and (upload.head, upload.signature, upload.path) == (sent.head, sent.signature, sent.path)
-      and state.logs.differs_only_at((old state).logs, name)
+  }
+
+  // The segment goes in one new row, under this log, or else nothing changes.
+  claim if succeeds {
+    if result.0 is :recorded(number) {
+      (old state).uploads.row((name, number)) is none
+        and state.uploads.differs_only_at((old state).uploads, (name, number))
+        and state.uploads.row((name, number)) is some(row)
+        and identical(row, result.1)
+        and state.logs.differs_only_at((old state).logs, name)
+    } else {
+      identical(state, old state)
+    }
+  }
+
+  // Only old news goes unrecorded, and just when the allowance for its own outcome is used up.
+  claim if succeeds {
+    (result.0 is :repeats_pin(_, _) | :dropped(_)) == is_past_allowance(old state, name, result.1)
+  }
+
+  // It's still told its verdict.
+  claim if succeeds and result.0 is :dropped(reason) { result.1.verdict == :refused(reason) }
+  claim if succeeds and result.0 is :repeats_pin(number, first) {
+    result.1.verdict is :accepted(_)
+      and state.logs.row(name)?.pin?.upload == number
+      and state.uploads.row((name, number)) is some(row)
+      and identical(row, first)
   }
 
   // A refused upload changes no pin, and an accepted one leaves its own head pinned.
@@ -49,7 +77,7 @@ pub fn record(
     }
   }
 
-  // A signed upload is recorded as a rewind unless its proof or its segment clears it. Nothing
+  // A signed upload is called a rewind unless its proof or its segment clears it. Nothing
   // clears a smaller tree, or another of the same size.
   claim if succeeds and (old state).logs.row(name)?.pin is some(pin) {
     if not result.1.is_rewind() and result.1.verdict != :refused(:bad_signature) {
@@ -118,13 +146,21 @@ pub fn record(
   }
 
   number = state.uploads.count_under(name) + 1
+  if state.is_old_news((name, number), upload)
+      and not state.spent(upload.allowance(name)).has_room() {
+    if upload.refusal() is some(reason) { return (:dropped(reason), upload) }
+    first = log.pin?.upload else panic("an accepted upload that sets no pin repeats one")
+    first_record = state.uploads.get((name, first)) else panic("a pin has its record")
+    return (:repeats_pin(first, first_record), upload)
+  }
+
   state.add_upload((name, number), upload)
   if upload.pin(number) is some(pin) {
     log.pin = pin
     state.logs.put(name, log)
   }
 
-  (number, upload)
+  (:recorded(number), upload)
 }
 
 // Returns the frontier of a log's first `size` leaves, if it was ever pinned at that size.

@@ -3,7 +3,7 @@ import ./consistency { Head }
 import ./judging { Refusal }
 import ./plain_tree { path_from, root_of }
 import ./signer
-import ./state { AuditLog }
+import ./state { AuditLog, Spent }
 
 type Few = Int where 0 <= it <= 4
 
@@ -42,22 +42,61 @@ fn plan(step: Step, pinned: [Text]) -> (Submission, Refusal?) {
   }
 }
 
-test "the pin follows a plain list of the accepted records" (first: Few, steps: List<Step>) {
+// What a plain history says of a record.
+data Entry { head: Head, refusal: Refusal?, is_old_news: Bool }
+
+// Takes the steps, and compares each with a plain history and a plain list of the pinned records.
+fn expect_plain_results(first: Few, steps: [Step]) {
   var state = State(), pinned = grown_by([], first + 1)
   state.logs.insert("audit", AuditLog { owner: "ann", public_key: signer.public_key() })
-  _ = record(edit state, "audit", upload_of(pinned, 0), fake_file("first"), Moment.epoch())
+  opening = upload_of(pinned, 0)
+  _ = record(edit state, "audit", opening, fake_file("first"), Moment.epoch())
+  var history: List<Entry> = [Entry { head: opening.head, refusal: none, is_old_news: false }]
   for at, step in steps {
     (sent, refusal) = plan(step, pinned)
-    (number, upload) = record(edit state, "audit", sent, fake_file("{at}"), Moment.epoch())
-    expect number == at + 2 and state.uploads.get(("audit", number)) == upload
-    match refusal {
-      some(reason) => expect upload.verdict == :refused(reason)
-      none => expect upload.verdict is :accepted(_)
+    moves_pin = step is :append(count) and count > 0
+    was_signed = history.any(entry => entry.head == sent.head and entry.refusal != :bad_signature)
+    is_old_news = not moves_pin and (refusal == :bad_signature or was_signed)
+    alike = history.count(entry => entry.is_old_news and entry.refusal == refusal)
+
+    (fate, upload) = record(edit state, "audit", sent, fake_file("{at}"), Moment.epoch())
+    expect upload.refusal() == refusal
+    if not is_old_news or alike < 100 {
+      history.push(Entry { head: sent.head, refusal, is_old_news })
+      expect fate == :recorded(history.size)
+      expect state.uploads.get(("audit", history.size)) == upload
+    } else if refusal is some(reason) {
+      expect fate == :dropped(reason)
+    } else {
+      expect fate is :repeats_pin(number, _)
+        and history.find_where(entry => entry.head == sent.head and entry.refusal is none)
+          == number - 1
     }
 
     if step is :append(count) { pinned = grown_by(pinned, count) }
     expect state.logs.get("audit")?.pin?.head == Head { size: pinned.size, root: root_of(pinned) }
+    expect state.uploads.size() == history.size
   }
+
+  // Counting the saved records, as a restart does, finds each one again.
+  counted = state.old_news.all().to_list()
+  state.count_saved_old_news()
+  for (allowance, spent) in counted {
+    expect state.spent(allowance) == Spent { records: 2 * spent.records, bytes: 2 * spent.bytes }
+  }
+
+  expect state.old_news.size() == counted.size
+}
+
+test "the pin and the history follow plain lists" (first: Few, steps: List<Step>) {
+  expect_plain_results(first, steps)
+}
+
+test "each outcome has its own allowance, which a new pin doesn't renew" {
+  set_time_limit(2m)
+  round: List<Step> = [:append(0), :forge(1), :omit_proof, :swap_segment, :drop(0), :alter(0, 0)]
+  steps = List.filled(103, round).join([]) + [:append(2)] + round + round
+  expect_plain_results(4, steps)
 }
 
 type Name = audit | audit2

@@ -1,5 +1,13 @@
-// The words that the claims about honest publishers use.
+// The words that the claims about recording and about honest publishers use.
 part of pinning
+
+// Whether the log's next upload is old news, of an outcome that already has 100 records of it or
+// 16 MiB of their segments.
+pub spec fn is_past_allowance(state: State, name: Str, upload: Upload) -> Bool {
+  spent = state.spent(upload.allowance(name))
+  state.is_old_news((name, state.uploads.count_under(name) + 1), upload)
+    and (spent.records >= 100 or spent.bytes >= 16 * 1024 * 1024)
+}
 
 // Whether the log holds nothing but the start of `whole`. A log with no uploads follows any tree.
 spec fn follows(state: State, name: Str, whole: Tree) -> Bool {

@@ -11,7 +11,8 @@ import server/rules
 import server/saved_state
 import server/slots
 import server/verbs { Verbs }
-import ./pinning
+import ./judging { Refusal }
+import ./pinning { Fate }
 import ./state { database, Upload }
 import ./upload_form { max_segment_bytes }
 import ./views { UploadView }
@@ -36,10 +37,10 @@ fn receive(
   name: Str,
   body: http.Later<multipart.Form>,
 ) -> Response {
-  // No verdict is sent but that of a record that was saved.
+  // No verdict is sent but that of a change that was saved.
   claim if succeeds {
-    any save(_, _, log_name, _) returned (number, upload) {
-      log_name == name and response_to(number: number, upload: upload) returned result
+    any save(_, _, log_name, _) returned (fate, upload) {
+      log_name == name and response_to(fate: fate, upload: upload) returned result
     }
   }
 
@@ -47,21 +48,22 @@ fn receive(
     fail error.forbidden("this key is for another log")
   }
 
-  (number, upload) = slots.run_when_free("uploads", () => max_uploads_at_once, 30s, () => {
+  (fate, upload) = slots.run_when_free("uploads", () => max_uploads_at_once, 30s, () => {
     save(caller, request, name, body.read())
   }) else fail error.new(503, "too many uploads are waiting", code: "busy")
 
-  response_to(number, upload)
+  response_to(fate, upload)
 }
 
-// Stores the form's segment, and returns the number and the record that were saved with it.
+// Stores the form's segment, and returns what `pinning.record` made of it. A segment that gets no
+// record is deleted again.
 fn save(
   caller: SignedIn<Text>,
   request: Request,
   name: Str,
   form: multipart.Form,
-) -> (Int, Upload) {
-  // Only a bad form, an unknown log or a failure to store it keeps an upload from being recorded.
+) -> (Fate, Upload) {
+  // Only a bad form, an unknown log or a failure to store it keeps an upload from being judged.
   claim if fails {
     upload_form.segment_in failed
       or Request.compute failed
@@ -87,15 +89,19 @@ fn save(
     },
     database,
     (state, tx, file) => {
-      // The file that was just stored goes in one record, and no record gets any other.
+      // The file that was just stored goes in at most one record, and no record gets any other.
       claim before pinning.record(_, _, _, recorded, _) { identical(recorded, file) }
       claim pinning.record.calls.size == 1
 
-      // What's judged is what was sent to this log, and it's saved whatever the verdict is.
+      // What's judged is what was sent to this log, and only old news isn't saved.
       claim before pinning.record(_, log_name, judged, _, _) { log_name == name and judged == sent }
       claim fails == ((old state).logs.row(name) is none)
       claim if succeeds {
-        state.uploads.row((name, result.0)) is some(row) and identical(row, result.1)
+        if result.0 is :recorded(number) {
+          state.uploads.row((name, number)) is some(row) and identical(row, result.1)
+        } else {
+          pinning.is_past_allowance(old state, name, result.1)
+        }
       }
 
       pinning.record(edit state, name, sent, file, tx.now)
@@ -113,13 +119,24 @@ fn sync_unfinished_marks() {
   }
 }
 
-// It has the fields of the server's other errors, and the record that was saved.
-data Refused is Json { error: Text, message: Text, upload: UploadView }
+fn response_to(fate: Fate, upload: Upload) -> Response {
+  match fate {
+    :recorded(number) => {
+      view = UploadView.of(number, upload)
+      reason = upload.refusal() else return http.json_of(201, view)
+      refusal(reason, view)
+    }
+    :repeats_pin(number, first) => http.json_of(200, UploadView.of(number, first))
+    :dropped(reason) => refusal(reason, none)
+  }
+}
 
-fn response_to(number: Int, upload: Upload) -> Response {
-  view = UploadView.of(number, upload)
-  reason = upload.refusal() else return http.json_of(201, view)
+// It has the fields of the server's other errors, and the record that was saved, if any.
+data Refused { error: Text, message: Text, upload: UploadView? }
+Refused is Json { writes_null = true }
+
+fn refusal(reason: Refusal, take upload: UploadView?) -> Response {
   code = if reason.is_rewind { "rewind" } else { reason.name }
-  refused = Refused { error: code, message: reason.explanation, upload: view }
+  refused = Refused { error: code, message: reason.explanation, upload }
   http.json(if reason.is_rewind { 409 } else { 422 }, json.encode(refused))
 }

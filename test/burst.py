@@ -68,7 +68,9 @@ def check_burst():
     segments = sum(entry.is_file() and entry.name[0] != "-" for entry in os.scandir("data/blobs"))
     found = f"ann got {honest}, eve {dict(statuses)}: {segments} segments and {records} records"
     assert honest == [201] * 3, found
-    assert statuses[201] + statuses[503] == BURST, found  # A busy server may say so.
+    answered = BURST - statuses[503]  # A busy server may say so.
+    assert statuses[201] == min(answered, 101), found  # The first, and 100 repeats of its head.
+    assert statuses[200] == answered - statuses[201], found
     assert segments == records == statuses[201] + 3, found
 
 

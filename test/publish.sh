@@ -98,6 +98,15 @@ slow_run=
 expect "$(pinned_size)" 100013
 expect "$(curl -fsS "$log" | field rewinds)" 2
 
+# An idle publisher goes on succeeding once its repeats are no longer recorded.
+log="$URL/logs/idle"
+curl -fsS -o /dev/null -H "$owner" "$URL/logs" --json "{\"name\": \"idle\", \"public_key\": \"$public_key\"}"
+LOG_API_KEY=$(curl -fsS -H "$owner" "$log/keys" --json "{\"label\": \"cron\", $password}" | field key)
+printf 'r%s\n' 0 1 2 3 4 >idle.log
+for _ in $(seq 102); do publish idle.log; done
+expect "$(field number <reply.txt)" 1
+expect "$(curl -fsS "$log" | field uploads)" 101
+
 kill $server
 wait $server
 server=
