@@ -39,6 +39,8 @@
 9. Old news never adds more to a log than its allowances permit, even when uploads arrive at once
    or the server restarts. A used-up allowance never keeps any other upload from being recorded.
 10. No upload moves a pin without its record, and no segment is kept without one.
+11. A rewind that isn't old news is recorded even past a quota, until its log has done that 10
+    times. That limit also holds when uploads arrive at once or the server restarts.
 
 ## Other rules
 - An empty `JOIN_CODE` is too short, and stops the server from starting. Setting or changing the
@@ -59,10 +61,11 @@
 - A first upload may be of the empty tree. One that's refused pins nothing, and is never a rewind.
 - A larger tree whose proof and segment are both wrong is a `rewritten` rewind, even if a broken
   script was the cause. A `bad_signature` record says nothing about the log's publisher.
-- A request that's malformed, too large, over a quota or without the log's API key leaves no record.
+- A request that's malformed, too large or without the log's API key leaves no record.
 - Eight uploads are worked on at once, and logs take turns. One that has waited 30 seconds gets 503,
   leaves no record, and can be sent again.
 - A segment is written to the disk before it's judged, so on a full disk even old news that's past
   its allowance gets 507.
-- An account's logs share its quotas, and every record counts toward them, even of a refusal or of
-  old news. Past the one on bytes an upload gets 403, and past the one on uploads, 507.
+- Every record counts toward the quotas, even a refusal, old news or a rewind that passed one. An
+  upload that would pass both is told of the one on bytes, which an empty segment never passes.
+- A rewind that fits the quotas isn't one of its log's 10, and raising a quota gives none back.

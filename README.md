@@ -104,7 +104,13 @@ total less than 16 MiB. Every record that was ever saved counts, and an allowanc
 
 Past the allowance, old news is still judged, but leaves no record and no segment. If it's refused,
 it gets the usual reply with `upload` null. If it would be accepted, it gets 200 and the record that
-pinned its head, so an idle publisher's script still succeeds.
+pinned its head, so an idle publisher's script still succeeds. The quotas don't affect either.
+
+### Over a quota
+
+An account's logs share its quotas. An upload that would be stored past one leaves no record, and
+gets 403 `over_quota` for bytes, or 507 `too_many_files` for uploads. But a rewind that isn't old
+news is still recorded with its segment, and gets 409. Each log may do that 10 times in all.
 
 ## What a private log shows
 
@@ -135,20 +141,22 @@ Proved of the saved data, for every route, starting from an empty store:
   key, and private segments are never made public.
 - A record of old news is only added while its allowance has room, and is then counted against it.
   No count goes down while the server runs. Counting them again at each start is only tested.
+- A log has at most 10 records that were found to pass a quota, and each is a rewind that wasn't old
+  news. Working out whether an upload passes a quota is only tested.
 
-Proved of each upload whose form can be read, unless a quota or a failure stops it being stored:
-- A refused one leaves every pin exactly as it was, and an accepted one leaves its own head pinned.
-  The accepted tree ends with the segment's leaves.
+Proved of each upload whose form can be read, unless a failure stops it being stored:
+- A refused one leaves every pin exactly as it was. An accepted one leaves its own head pinned,
+  unless a quota stops it. The accepted tree ends with the segment's leaves.
 - A signed tree that's smaller than the pin, or different at the same size, is judged a rewind.
   So is a larger one, unless its proof passes or its segment shows that it extends the pin.
 - The RFC's consistency proof passes, between any two sizes, and an upload that has it is never
   called a rewind. A proof that passed for a rewritten tree would show a collision in SHA-256.
 - Say that all a log has accepted was cut from one growing list of records. Then a signed upload of
   that list, no smaller than the pin, whose segment starts at 0 or at a size that was once pinned,
-  is never called a rewind. With the RFC's proof, it's accepted.
-- It goes unrecorded just when it's old news and the allowance for its own outcome is used up, and
-  then it changes nothing. Otherwise it gets one new record in its own log, whatever the verdict is.
-  Its reply is made from what became of it.
+  is never called a rewind. With the RFC's proof, it's accepted, unless a quota stops it.
+- It goes unrecorded in just two cases, and then changes nothing. One is old news whose allowance
+  for its own outcome is used up. The other is an upload past a quota, unless it's one of those 10
+  rewinds. Any other gets one new record in its own log. Its reply is made from what became of it.
 - A record holds the file that was just stored for it. No other code calls the function that adds
   a record, and only src/state.stet and its parts could add one without it. So no two hold the same
   segment, as long as the library gives each upload a new file.

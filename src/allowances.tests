@@ -127,6 +127,21 @@ fn nearly_spent_publisher() -> TestClient {
   script
 }
 
+test "past its allowance, old news gets its verdict whatever the quotas are" {
+  with_server(() => {
+    (script, junk) = (nearly_spent_publisher(), unsigned(form_for(["junk"], from: 0)))
+    repeat = form_for(short_records(5), from: 0)
+    for _ in 0..100 { _ = post_form(script, repeat) }
+    start(["MAX_UPLOADS_PER_OWNER=1", "MAX_BYTES_PER_OWNER=1"])
+    expect post_form(script, repeat).status() == 200 and post_form(script, junk).status() == 403
+
+    start(["MAX_UPLOADS_PER_OWNER=999", "MAX_BYTES_PER_OWNER=9999"])
+    expect has_record(post_form(script, junk))
+    start(["MAX_UPLOADS_PER_OWNER=1", "MAX_BYTES_PER_OWNER=1"])
+    expect post_form(script, junk).status() == 422 and counts_of("audit") == (201, 0)
+  })
+}
+
 test "an upload that couldn't be saved uses none of the allowance" {
   with_server(() => {
     (script, junk) = (nearly_spent_publisher(), unsigned(form_for(["junk"], from: 0)))

@@ -20,6 +20,7 @@ import ./log_keys
 import ./logs
 import ./merkle
 import ./pinning
+import ./quotas { Quotas }
 import ./state { database }
 import ./uploads
 import ./watching
@@ -31,8 +32,8 @@ claim before account.sign_up_with_rules(_, _, _, _, _) inside accounts.join {
 
 // A record is only made by `pinning.record`, for a segment that `uploads.receive` has just stored.
 claim before state.State.add_upload(_, _, _) inside pinning.record { true }
-claim before pinning.record(_, _, _, _, _) inside uploads.receive { true }
-claim before pinning.record(_, _, _, _, _) inside attachments.create { true }
+claim before pinning.record(_, _, _, _, _, _) inside uploads.receive { true }
+claim before pinning.record(_, _, _, _, _, _) inside attachments.create { true }
 
 // A form and its leaves take far more memory than the server sets aside for a request. So no route
 // reads a form, hashes a record or stores a segment until it has one of a limited number of slots.
@@ -57,25 +58,25 @@ fn sign_in(request: http.SignInRequest) -> auth.SignIn<Text> {
   members.identify_caller(request, database.members())
 }
 
-// Nothing is ever deleted, so an operator can raise these for a publisher who has reached one.
-fn quotas() -> attachments.Options {
-  attachments.Options {
-    max_bytes_per_owner: settings.int("MAX_BYTES_PER_OWNER", 1, 1 << 56) else (10 << 30),
-    max_files_per_owner: settings.int("MAX_UPLOADS_PER_OWNER", 1) else 1_000_000,
-  }
-}
-
 pub fn main() {
   system.private_file_modes()
   host = settings.host("HOST") else "127.0.0.1"
   port = settings.port("PORT") else 8080
   http_config = http.Config { max_body: 65_536, logged_params: ["name"] }
   admission = Admission.from_settings()
-  store_options = saved_state.Options { files: quotas() }
+  quotas = Quotas.from_settings()
+  no_quotas = attachments.Options {
+    max_bytes_per_owner: system.no_limit,
+    max_files_per_owner: system.no_limit,
+  }
+
+  store_options = saved_state.Options { files: no_quotas }
 
   // The settings are checked first, since opening the data may upgrade it for good.
   http_config.validate(host)
-  with saved_state.Store = database.open(store_options), settings.Given = settings.give(admission) {
+  with saved_state.Store = database.open(store_options),
+      settings.Given = settings.give(admission),
+      settings.Given = settings.give(quotas) {
     database.change(rules.no_caller(), (state, tx) => {
       tx.allow_when_full()
       state.count_saved_old_news()

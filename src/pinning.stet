@@ -6,29 +6,29 @@ import server/attachments
 import ./consistency
 import ./judging { Refusal, Submission }
 import ./merkle { Frontier, Tree }
-import ./state { State, Upload }
+import ./quotas { Quota }
+import ./state { State, Upload, max_rewinds_past_quota }
 
 // What became of an upload once it was judged. Only `recorded` saves anything.
 pub type Fate =
   | recorded(Int)             // under this number
   | repeats_pin(Int, Upload)  // old news past its allowance, with the record that pinned its head
   | dropped(Refusal)          // the same, but refused
+  | over(Quota)
 
-// Returns the upload's fate, and the record that it has or would have had. Fails with 404 if
-// there's no such log.
+// Returns the upload's fate, and the record that it has or would have had. `passed` is the quota
+// that it would pass, if any. Fails with 404 if there's no such log.
 pub fn record(
   edit state: State,
   name: Str,
   sent: Submission,
   segment: attachments.File,
+  passed: Quota?,
   now: Moment,
 ) -> (Fate, Upload) {
   claim fails == ((old state).logs.row(name) is none)
-
   claim if succeeds {
-    upload = result.1
-    identical(upload.segment, segment)
-      and (upload.head, upload.signature, upload.path) == (sent.head, sent.signature, sent.path)
+    identical(result.1, judged(old state, name, sent, segment, passed, now))
   }
 
   // The segment goes in one new row, under this log, or else nothing changes.
@@ -44,12 +44,21 @@ pub fn record(
     }
   }
 
-  // Only old news goes unrecorded, and just when the allowance for its own outcome is used up.
+  // An allowance only stops old news of its own outcome, and does so whatever the quotas are.
   claim if succeeds {
     (result.0 is :repeats_pin(_, _) | :dropped(_)) == is_past_allowance(old state, name, result.1)
   }
 
-  // It's still told its verdict.
+  // A quota stops any other upload, except a log's first 10 rewinds that aren't old news.
+  claim if succeeds and not is_past_allowance(old state, name, result.1) {
+    if passed is some(quota) and not is_spared_rewind(old state, name, result.1) {
+      result.0 is :over(named) and named == quota
+    } else {
+      result.0 is :recorded(_)
+    }
+  }
+
+  // Old news that isn't recorded is still told its verdict.
   claim if succeeds and result.0 is :dropped(reason) { result.1.verdict == :refused(reason) }
   claim if succeeds and result.0 is :repeats_pin(number, first) {
     result.1.verdict is :accepted(_)
@@ -58,59 +67,16 @@ pub fn record(
       and identical(row, first)
   }
 
-  // A refused upload changes no pin, and an accepted one leaves its own head pinned.
+  // A refused upload changes no pin, and an accepted one leaves its own head pinned, unless a
+  // quota stopped it.
   claim if succeeds {
     match result.1.verdict {
       :refused(_) => identical(state.logs, (old state).logs)
-      :accepted(_) => state.logs.row(name)?.pin?.head == sent.head
+      :accepted(_) => result.0 is :over(_) or state.logs.row(name)?.pin?.head == sent.head
     }
   }
 
-  // An accepted upload's segment ends a tree that has the signed root, and whose first pinned-size
-  // leaves have the root that this log had pinned.
-  claim if succeeds and result.1.verdict is :accepted(frontier) and (old state).has_true_trees() {
-    any earlier: Tree {
-      tree = earlier.plus(sent.leaves)
-      sent.head.is_of(tree.leaves)
-        and frontier.stands_for(tree)
-        and if (old state).logs.row(name)?.pin is some(pin) { pin.head.is_of_start_of(tree.leaves) }
-    }
-  }
-
-  // A signed upload is called a rewind unless its proof or its segment clears it. Nothing
-  // clears a smaller tree, or another of the same size.
-  claim if succeeds and (old state).logs.row(name)?.pin is some(pin) {
-    if not result.1.is_rewind() and result.1.verdict != :refused(:bad_signature) {
-      (pin.head.size < sent.head.size or pin.head == sent.head)
-        and (consistency.is_proved(pin.head, sent.head, sent.path)
-          or not (old state).has_true_trees()
-          or any earlier: Tree {
-            leaves = earlier.plus(sent.leaves).leaves
-            sent.head.is_of(leaves) and pin.head.is_of_start_of(leaves)
-          })
-    }
-  }
-
-  // A tree that extends the pin, and has the RFC's proof, is never called a rewind.
-  claim every tree: Tree {
-    if succeeds and sent.head.is_of(tree.leaves) and has_honest_path(old state, name, sent, tree) {
-      not result.1.is_rewind()
-    }
-  }
-
-  // A publisher who only appends is never called a rewinder, and with the RFC's proof is never
-  // refused. `whole` is all that they'll ever write.
-  claim every whole: Tree {
-    if succeeds and follows(old state, name, whole) and is_next_of(old state, name, sent, whole) {
-      tree = Tree { leaves: whole.leaves[..sent.head.size] }
-      not result.1.is_rewind()
-        and if has_honest_path(old state, name, sent, tree) {
-          result.1.verdict is :accepted(_) | :refused(:bad_signature)
-        }
-    }
-  }
-
-  // That goes on holding, whatever is refused in between.
+  // A log that only appends goes on following its publisher's tree, whatever is refused in between.
   claim every whole: Tree {
     if succeeds and follows(old state, name, whole) {
       if result.1.verdict is :refused(_) or is_cut_from(sent, whole) { follows(state, name, whole) }
@@ -120,16 +86,112 @@ pub fn record(
   // `State.rules` asks this of every change.
   claim if (old state).has_true_trees() { state.has_true_trees() }
 
-  // Without the log's signature, it can't move the pin or count as a rewind. With it, it's judged.
-  claim if succeeds and (old state).logs.row(name) is some(log) {
-    judging.is_signed(name, log.public_key, sent.head, sent.signature)
-      != (result.1.verdict == :refused(:bad_signature))
+  upload = judged(state, name, sent, segment, passed, now)
+  number = state.uploads.count_under(name) + 1
+  is_old_news = state.is_old_news((name, number), upload)
+  if is_old_news and not state.spent(upload.allowance(name)).has_room() {
+    if upload.refusal() is some(reason) { return (:dropped(reason), upload) }
+    first = state.logs.get(name)?.pin?.upload
+      else panic("an accepted upload that sets no pin repeats one")
+    first_record = state.uploads.get((name, first)) else panic("a pin has its record")
+    return (:repeats_pin(first, first_record), upload)
   }
 
-  var log = error.found(state.logs.get(name))
+  if passed is some(quota) {
+    is_spared = upload.is_rewind()
+      and not is_old_news
+      and state.uploads.count_by(it => it.past_quota, name) < max_rewinds_past_quota
+    if not is_spared { return (:over(quota), upload) }
+  }
+
+  state.add_upload((name, number), upload)
+  if upload.pin(number) is some(pin) { _ = state.logs.update(name, log => log.pin = pin) }
+
+  (:recorded(number), upload)
+}
+
+// Returns the record of an upload that arrives now. Fails with 404 if there's no such log.
+fn judged(
+  state: State,
+  name: Str,
+  sent: Submission,
+  segment: attachments.File,
+  passed: Quota?,
+  now: Moment,
+) -> Upload {
+  claim fails == (state.logs.row(name) is none)
+
+  // It has the segment, with what was sent beside it.
+  claim if succeeds {
+    identical(result.segment, segment)
+      and (result.head, result.signature, result.path) == (sent.head, sent.signature, sent.path)
+      and result.is_past_quota == (passed is not none)
+  }
+
+  // An accepted upload's segment ends a tree that has the signed root, and whose first pinned-size
+  // leaves have the root that this log had pinned.
+  claim if succeeds and result.verdict is :accepted(frontier) and state.has_true_trees() {
+    any earlier: Tree {
+      tree = earlier.plus(sent.leaves)
+      sent.head.is_of(tree.leaves)
+        and frontier.stands_for(tree)
+        and if state.logs.row(name)?.pin is some(pin) { pin.head.is_of_start_of(tree.leaves) }
+    }
+  }
+
+  // A signed upload is called a rewind unless its proof or its segment clears it. Nothing
+  // clears a smaller tree, or another of the same size.
+  claim if succeeds and state.logs.row(name)?.pin is some(pin) {
+    if not result.is_rewind() and result.verdict != :refused(:bad_signature) {
+      (pin.head.size < sent.head.size or pin.head == sent.head)
+        and (consistency.is_proved(pin.head, sent.head, sent.path)
+          or not state.has_true_trees()
+          or any earlier: Tree {
+            leaves = earlier.plus(sent.leaves).leaves
+            sent.head.is_of(leaves) and pin.head.is_of_start_of(leaves)
+          })
+    }
+  }
+
+  // A tree that extends the pin, and has the RFC's proof, is never called a rewind.
+  claim every tree: Tree {
+    if succeeds and sent.head.is_of(tree.leaves) and has_honest_path(state, name, sent, tree) {
+      not result.is_rewind()
+    }
+  }
+
+  // A publisher who only appends is never called a rewinder, and with the RFC's proof is never
+  // refused. `whole` is all that they'll ever write.
+  claim every whole: Tree {
+    if succeeds and follows(state, name, whole) and is_next_of(state, name, sent, whole) {
+      tree = Tree { leaves: whole.leaves[..sent.head.size] }
+      not result.is_rewind()
+        and if has_honest_path(state, name, sent, tree) {
+          result.verdict is :accepted(_) | :refused(:bad_signature)
+        }
+    }
+  }
+
+  // What's accepted from them is saved with the frontier of their own tree.
+  claim every whole: Tree {
+    if succeeds
+        and follows(state, name, whole)
+        and is_cut_from(sent, whole)
+        and result.verdict is :accepted(frontier) {
+      frontier.stands_for(Tree { leaves: whole.leaves[..sent.head.size] })
+    }
+  }
+
+  // Without the log's signature, it can't move the pin or count as a rewind. With it, it's judged.
+  claim if succeeds and state.logs.row(name) is some(log) {
+    judging.is_signed(name, log.public_key, sent.head, sent.signature)
+      != (result.verdict == :refused(:bad_signature))
+  }
+
+  log = error.found(state.logs.get(name))
   pinned = log.pin?.head
   has_signature = judging.is_signed(name, log.public_key, sent.head, sent.signature)
-  upload = Upload {
+  Upload {
     head: sent.head,
     signature: sent.signature,
     path: sent.path,
@@ -143,24 +205,8 @@ pub fn record(
       frontier_at(state, name, sent.first_leaf()),
     ),
     received_at: now,
+    is_past_quota: passed is not none,
   }
-
-  number = state.uploads.count_under(name) + 1
-  if state.is_old_news((name, number), upload)
-      and not state.spent(upload.allowance(name)).has_room() {
-    if upload.refusal() is some(reason) { return (:dropped(reason), upload) }
-    first = log.pin?.upload else panic("an accepted upload that sets no pin repeats one")
-    first_record = state.uploads.get((name, first)) else panic("a pin has its record")
-    return (:repeats_pin(first, first_record), upload)
-  }
-
-  state.add_upload((name, number), upload)
-  if upload.pin(number) is some(pin) {
-    log.pin = pin
-    state.logs.put(name, log)
-  }
-
-  (:recorded(number), upload)
 }
 
 // Returns the frontier of a log's first `size` leaves, if it was ever pinned at that size.

@@ -50,7 +50,7 @@ fn expect_plain_results(first: Few, steps: [Step]) {
   var state = State(), pinned = grown_by([], first + 1)
   state.logs.insert("audit", AuditLog { owner: "ann", public_key: signer.public_key() })
   opening = upload_of(pinned, 0)
-  _ = record(edit state, "audit", opening, fake_file("first"), Moment.epoch())
+  _ = record(edit state, "audit", opening, fake_file("first"), none, Moment.epoch())
   var history: List<Entry> = [Entry { head: opening.head, refusal: none, is_old_news: false }]
   for at, step in steps {
     (sent, refusal) = plan(step, pinned)
@@ -59,7 +59,7 @@ fn expect_plain_results(first: Few, steps: [Step]) {
     is_old_news = not moves_pin and (refusal == :bad_signature or was_signed)
     alike = history.count(entry => entry.is_old_news and entry.refusal == refusal)
 
-    (fate, upload) = record(edit state, "audit", sent, fake_file("{at}"), Moment.epoch())
+    (fate, upload) = record(edit state, "audit", sent, fake_file("{at}"), none, Moment.epoch())
     expect upload.refusal() == refusal
     if not is_old_news or alike < 100 {
       history.push(Entry { head: sent.head, refusal, is_old_news })
@@ -117,7 +117,7 @@ test "a segment is added to its own log's leaves, wherever it starts" (appends: 
     start = pinned_sizes[max(pinned_sizes.size - 1 - append.repeated_uploads, 0)]
     records = List.filled_by(pinned + append.count, i => "{name}'s record {i}")
     sent = Submission { ..upload_of(records, start, name), path: path_from(pinned, records) }
-    (_, upload) = record(edit state, name, sent, fake_file("{at}"), Moment.epoch())
+    (_, upload) = record(edit state, name, sent, fake_file("{at}"), none, Moment.epoch())
     leaves = records.map(record => merkle.leaf_hash(record))
     expect upload.verdict == :accepted(Frontier.empty().extended(leaves))
     pinned_sizes.push(records.size)

@@ -9,6 +9,14 @@ pub spec fn is_past_allowance(state: State, name: Str, upload: Upload) -> Bool {
     and (spent.records >= 100 or spent.bytes >= 16 * 1024 * 1024)
 }
 
+// Whether the log's next upload is a rewind that isn't old news, and fewer than 10 of those have
+// passed a quota.
+pub spec fn is_spared_rewind(state: State, name: Str, upload: Upload) -> Bool {
+  upload.is_rewind()
+    and not state.is_old_news((name, state.uploads.count_under(name) + 1), upload)
+    and state.uploads.count_by(it => it.past_quota, name) < 10
+}
+
 // Whether the log holds nothing but the start of `whole`. A log with no uploads follows any tree.
 spec fn follows(state: State, name: Str, whole: Tree) -> Bool {
   pin = state.logs.row(name)?.pin

@@ -1,4 +1,5 @@
-import server/scenarios { Reply, TestClient, kill, start }
+import tasks
+import server/scenarios { Reply, TestClient, count_files_containing, kill, start, wait }
 import ./main
 import ./scenes {
   Form, unsigned, with_server, counts_of, fork_form, form_for, is_pinned_at, pinned_publisher,
@@ -48,6 +49,35 @@ test "past the quota of bytes, a fork that's larger than all of it is still reco
     reply = post_form(script, fork_form("x".repeat(1000)))
     expect reply.status() == 409 and reply.text_at("upload.reason") == "rewritten"
     expect counts_of("audit") == (2, 1)
+  })
+}
+
+test "of 16 forks at once past a quota, 10 are recorded" {
+  scenarios.run(
+    main.main,
+    settings: [each("MAX_UPLOADS_PER_OWNER=1", "MAX_BYTES_PER_OWNER=15")],
+    () => {
+      script = pinned_publisher(sign_up("ann"))
+      replies = tasks.map_index(16, n => post_form(script, fork_form("fork {n}")))
+      expect replies.count(reply => reply.status() == 409) == 10
+      expect replies.count(reply => is_too_many(reply) or is_too_large(reply)) == 6
+      expect counts_of("audit") == (11, 10) and count_files_containing("fork ") == 10
+    },
+  )
+}
+
+test "whatever fails past a quota, no pin moves, and only a recorded fork keeps its segment" {
+  set_time_limit(5m)
+  scenarios.run(main.main, settings: ["MAX_UPLOADS_PER_OWNER=1"], () => {
+    script = pinned_publisher(sign_up("ann"))
+    forms = [fork_form("forked"), fork_form("forked"), form_for(short_records(10), from: 5)]
+    _ = simulate(() => tasks.map_index(3, at => post_form(script, forms[at])))
+    _ = post_form(script, forms[0])
+    kill()
+    start([])
+    wait(1m)
+    expect counts_of("audit") == (2, 1) and is_pinned_at(short_records(5))
+    expect count_files_containing("forked\n") == 1 and count_files_containing("r5\nr6\n") == 0
   })
 }
 

@@ -37,7 +37,11 @@ pub data Upload {
   pinned_before: Head?,
   verdict: Verdict,
   received_at: Moment,
+  is_past_quota: Bool = false,  // whether its log's owner had no room for it
 }
+
+// This many of a log's rewinds are recorded even though its owner has no room for them.
+pub const max_rewinds_past_quota = 10
 
 pub fn Upload.refusal(self) -> Refusal? {
   if @verdict is :refused(reason) { reason } else { none }
@@ -65,6 +69,7 @@ pub data UploadIndexes {
   pub rewind: store.Index<Text>,  // by the log's name
   pub contents: store.Index<(Text, Moment)>,  // by the segment's SHA-256, and when it came
   pub signed_head: store.Index<(Text, Int, Hash)>,  // by the log's name, the size and the root
+  pub past_quota: store.Index<Text>,  // by the log's name
 }
 
 UploadIndexes is store.Indexes<UploadKey, Upload> {
@@ -72,6 +77,7 @@ UploadIndexes is store.Indexes<UploadKey, Upload> {
     (name, number) = key
     if upload.pin(number) is some(pin) { @pin.add_unique((name, pin.head.size)) }
     if upload.is_rewind() { @rewind.add(name) }
+    if upload.is_past_quota { @past_quota.add(name) }
     @contents.add((upload.segment.sha256, upload.received_at))
     if upload.is_signed() { @signed_head.add((name, upload.head.size, upload.head.root)) }
   }
@@ -197,6 +203,17 @@ pub State is saved_state.Stored {
 
     kept_spending = tx.keeps_rule("an allowance is never renewed", spending_lasts)
     proved require kept_spending
+
+    excess_is_evidence = uploads.all_changes(before.uploads, (key, _, new_upload) => {
+      upload = new_upload else return true
+      not upload.is_past_quota
+        or (upload.is_rewind()
+          and not before.is_old_news(key, upload)
+          and uploads.count_by(it => it.past_quota, key.0) <= max_rewinds_past_quota)
+    })
+
+    kept_excess = tx.keeps_rule("only a few new rewinds pass a quota", excess_is_evidence)
+    proved require kept_excess
 
     // This is only checked, since a proof doesn't know that a file which was just stored is new.
     segments_are_apart = uploads.all_changes(before.uploads, (key, _, new_upload) => {

@@ -153,6 +153,31 @@ test "an allowance is never renewed" {
   ) == "an allowance is never renewed"
 }
 
+test "only a few new rewinds pass a quota" {
+  rule = "only a few new rewinds pass a quota"
+  fork = Upload { ..refused(altered(6, at: 0)), is_past_quota: true }
+  for (earlier, fits) in [(9, true), (10, false)] {
+    broken = rule_broken_after(
+      state => for n in 0..earlier {
+        other = Upload { ..refused(altered(7 + n, at: 0)), is_past_quota: true }
+        state.add_upload(("audit", 2 + n), other)
+      },
+      state => state.add_upload(("audit", 2 + earlier), fork),
+    )
+
+    expect if fits { broken is none } else { broken == rule }
+  }
+
+  expect rule_broken_by(state => {
+    state.pin(2, Upload { ..accepted(numbered(6)), is_past_quota: true })
+  }) == rule
+
+  expect rule_broken_after(
+    state => state.add_upload(("audit", 2), Upload { ..fork, segment: fake_file("first") }),
+    state => state.add_upload(("audit", 3), fork),
+  ) == rule
+}
+
 test "no two uploads hold the same segment" {
   rule = "no two uploads hold the same segment"
   taken = accepted(numbered(5)).segment

@@ -3,6 +3,7 @@ import error
 import io
 import json { Json }
 import multipart
+import settings
 import streams
 import server/api_keys
 import server/attachments
@@ -13,6 +14,7 @@ import server/slots
 import server/verbs { Verbs }
 import ./judging { Refusal }
 import ./pinning { Fate }
+import ./quotas { Quotas }
 import ./state { database, Upload }
 import ./upload_form { max_segment_bytes }
 import ./views { UploadView }
@@ -90,21 +92,26 @@ fn save(
     database,
     (state, tx, file) => {
       // The file that was just stored goes in at most one record, and no record gets any other.
-      claim before pinning.record(_, _, _, recorded, _) { identical(recorded, file) }
+      claim before pinning.record(_, _, _, recorded, _, _) { identical(recorded, file) }
       claim pinning.record.calls.size == 1
 
-      // What's judged is what was sent to this log, and only old news isn't saved.
-      claim before pinning.record(_, log_name, judged, _, _) { log_name == name and judged == sent }
+      // What's judged is what was sent to this log, and only an allowance or a quota stops it.
+      claim before pinning.record(_, log_name, judged, _, _, _) {
+        log_name == name and judged == sent
+      }
+
       claim fails == ((old state).logs.row(name) is none)
       claim if succeeds {
         if result.0 is :recorded(number) {
           state.uploads.row((name, number)) is some(row) and identical(row, result.1)
         } else {
           pinning.is_past_allowance(old state, name, result.1)
+            or (result.1.is_past_quota and not pinning.is_spared_rewind(old state, name, result.1))
         }
       }
 
-      pinning.record(edit state, name, sent, file, tx.now)
+      passed = settings.Given<Quotas>.get().passed_by(state, tx, owner, file.blob.size)
+      pinning.record(edit state, name, sent, file, passed, tx.now)
     },
   )
 }
@@ -128,6 +135,7 @@ fn response_to(fate: Fate, upload: Upload) -> Response {
     }
     :repeats_pin(number, first) => http.json_of(200, UploadView.of(number, first))
     :dropped(reason) => refusal(reason, none)
+    :over(quota) => fail quota.failure()
   }
 }
 

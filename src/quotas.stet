@@ -1,0 +1,41 @@
+// How much one account may store. server/attachments has quotas too, but they can't let a rewind
+// through, so main.stet turns those off.
+import error
+import settings
+import server/saved_state { Tx }
+import ./state { State }
+
+pub type Quota = bytes | uploads
+
+pub data Quotas { max_bytes: Int, max_uploads: Int }
+
+// Nothing is ever deleted, so an operator can raise these for a publisher who has reached one.
+pub fn Quotas.from_settings() -> Quotas {
+  Quotas {
+    max_bytes: settings.int("MAX_BYTES_PER_OWNER", 1, 1 << 56) else (10 << 30),
+    max_uploads: settings.int("MAX_UPLOADS_PER_OWNER", 1) else 1_000_000,
+  }
+}
+
+// Returns the quota that one more segment would take this owner past, if any.
+pub fn Quotas.passed_by(self, state: State, tx: Tx, owner: Text, segment_bytes: Size) -> Quota? {
+  if segment_bytes > 0 and tx.files.bytes_used_by(owner) + segment_bytes > @max_bytes {
+    return :bytes
+  }
+
+  names = state.logs.all_with_key(it => it.owner, owner).keys()
+  if names.sum(name => state.uploads.count_under(name)) >= @max_uploads { :uploads } else { none }
+}
+
+pub fn Quota.failure(self) -> error.Error {
+  match self {
+    :bytes => error.forbidden(
+      "the log's owner has no room for this in their quota of bytes",
+      code: "over_quota",
+    )
+    :uploads => error.with_client_message(
+      error.new(507, code: "too_many_files"),
+      "the log's owner has reached their quota of uploads",
+    )
+  }
+}
