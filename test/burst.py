@@ -1,52 +1,24 @@
 #!/usr/bin/env python3
 """One publisher's burst of uploads mustn't fail another's, or leave a segment with no record."""
-import http.client
-import json
 import os
 import subprocess
 import sys
-import time
 from collections import Counter
 from concurrent.futures import ThreadPoolExecutor, as_completed
 
 sys.dont_write_bytecode = True
 sys.path.append(os.path.join(os.path.dirname(__file__), "..", "examples"))
 import publish
+from client import call, field, new_log, running_server
 
-PASSWORD = "a long password"
 BURST = 300
-
-
-def call(method, path, body=None, token=None, content_type="application/json"):
-    headers = {"Content-Type": content_type} if body else {}
-    if token:
-        headers["Authorization"] = f"Bearer {token}"
-    connection = http.client.HTTPConnection("127.0.0.1", int(os.environ["PORT"]), timeout=300)
-    connection.request(method, path, json.dumps(body) if type(body) is dict else body, headers)
-    reply = connection.getresponse()
-    return reply.status, reply.read()
-
-
-def field(name, *request):
-    return json.loads(call(*request)[1])[name]
-
-
-def wait_for_server():
-    for _ in range(300):
-        try:
-            return call("GET", "/healthz")
-        except ConnectionRefusedError:
-            time.sleep(0.1)
-    sys.exit("the server didn't start")
 
 
 def new_publisher(name, record):
     """Returns a function that uploads 100,000 of this record to a new log, and gives the status."""
     subprocess.check_call(["openssl", "genpkey", "-algorithm", "ed25519", "-out", "key.pem"])
     public = subprocess.check_output("openssl pkey -in key.pem -pubout -outform DER".split())[-32:]
-    token = field("token", "POST", "/join", {"name": name, "password": PASSWORD})
-    call("POST", "/logs", {"name": name, "public_key": public.hex()}, token)
-    key = field("key", "POST", f"/logs/{name}/keys", {"label": "a", "password": PASSWORD}, token)
+    key = new_log(name, public)
 
     records = [record] * publish.MAX_RECORDS
     form, content_type = publish.form_for(name, "key.pem", records, 0)
@@ -74,12 +46,5 @@ def check_burst():
     assert segments == records == statuses[201] + 3, found
 
 
-with open("server.log", "w") as log:
-    settings = {**os.environ, "DATA": "data", "STET_MEMORY": "512M"}
-    server = subprocess.Popen([os.environ["PROGRAM"]], env=settings, stdout=log, stderr=log)
-try:
-    wait_for_server()
+with running_server("512M"):
     check_burst()
-finally:
-    server.terminate()
-    server.wait()

@@ -1,0 +1,55 @@
+"""What the Python scripts here share: starting the built server, and calling it."""
+import contextlib
+import http.client
+import json
+import os
+import subprocess
+import sys
+import time
+
+PASSWORD = "a long password"
+
+
+def call(method, path, body=None, token=None, content_type="application/json"):
+    headers = {"Content-Type": content_type} if body else {}
+    if token:
+        headers["Authorization"] = f"Bearer {token}"
+    connection = http.client.HTTPConnection("127.0.0.1", int(os.environ["PORT"]), timeout=300)
+    connection.request(method, path, json.dumps(body) if type(body) is dict else body, headers)
+    reply = connection.getresponse()
+    return reply.status, reply.read()
+
+
+def field(name, *request):
+    return json.loads(call(*request)[1])[name]
+
+
+def wait_for(server):
+    for _ in range(300):
+        if server.poll() is not None:
+            break
+        try:
+            return call("GET", "/healthz")
+        except ConnectionRefusedError:
+            time.sleep(0.1)
+    sys.exit("the server didn't start")
+
+
+@contextlib.contextmanager
+def running_server(memory):
+    with open("server.log", "w") as log:
+        settings = {**os.environ, "DATA": "data", "STET_MEMORY": memory}
+        server = subprocess.Popen([os.environ["PROGRAM"]], env=settings, stdout=log, stderr=log)
+    try:
+        wait_for(server)
+        yield
+    finally:
+        server.terminate()
+        server.wait()
+
+
+def new_log(name, public_key):
+    """Signs up an owner, registers a log of the same name, and returns an API key for it."""
+    token = field("token", "POST", "/join", {"name": name, "password": PASSWORD})
+    call("POST", "/logs", {"name": name, "public_key": public_key.hex()}, token)
+    return field("key", "POST", f"/logs/{name}/keys", {"label": "a", "password": PASSWORD}, token)
