@@ -64,8 +64,7 @@
 - A request that's malformed, too large or without the log's API key leaves no record.
 - Eight uploads are worked on at once, and logs take turns. One that has waited 30 seconds gets 503,
   leaves no record, and can be sent again.
-- A segment is written to the disk before it's judged, so on a full disk even old news that's past
-  its allowance gets 507.
+- While the disk or the memory is full, even old news that's past its allowance may get 507.
 - Every record counts toward the quotas, even a refusal, old news or a rewind that passed one. An
   upload that would pass both is told of the one on bytes, which an empty segment never passes.
 - A rewind that fits the quotas isn't one of its log's 10, and raising a quota gives none back.

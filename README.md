@@ -187,4 +187,5 @@ Only tested:
 - That every record keeps its segment through crashes, power cuts and a full disk, and that a
   segment with no record is deleted, at once or by the next restart.
 
-The scripts in test/ need Python 3, curl and OpenSSL 3.
+The scripts in test/ need Python 3, curl and OpenSSL 3. The gate doesn't run slow/full_memory.py,
+which checks that a server still starts when its history fills its memory.

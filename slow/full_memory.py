@@ -39,15 +39,14 @@ with running_server("512M"), ThreadPoolExecutor(8) as pool:
     key = new_log("ann", BASE_POINT)
     sizes = list(range(1, RECORDS - 99)) + [1] * 100
     assert set(pool.map(lambda size: upload(key, size)[0], sizes)) == {422}
-    assert json.loads(upload(key, 1)[1])["upload"] is None
 
-# Each start has a little less memory, until there's too little to count the old news.
+# Each start has a little less memory, until the store has no room even for the counts of old news.
 for megabytes in range(180, 60, -3):
     with running_server(f"{megabytes}M"):
+        status, reply = upload(key, 1)
         assert field("uploads", "GET", "/logs/ann") == RECORDS
-        if "old news" in open("server.log").read():
-            assert upload(key, 1)[0] == 507
-            assert field("uploads", "GET", "/logs/ann") == RECORDS
+        if status == 507:
             break
+        assert status == 422 and json.loads(reply)["upload"] is None, (megabytes, reply)
 else:
     sys.exit("memory was never full")

@@ -152,6 +152,28 @@ test "an upload that couldn't be saved uses none of the allowance" {
   })
 }
 
+test "after a restart, uploads that arrive at once share what's left of an allowance" {
+  with_server(() => {
+    (script, junk) = (nearly_spent_publisher(), unsigned(form_for(["junk"], from: 0)))
+    kill()
+    start([])
+    replies = simulate(only: [], () => tasks.map_index(4, _ => post_form(script, junk)))
+    expect replies.count(reply => has_record(reply)) == 1 and counts_of("audit") == (101, 0)
+  })
+}
+
+test "a start on a full disk still counts the old news" {
+  with_server(() => {
+    (script, junk) = (nearly_spent_publisher(), unsigned(form_for(["junk"], from: 0)))
+    kill()
+    set_disk_fault(:full)
+    start([])
+    expect counts_of("audit") == (100, 0)
+    set_disk_fault(:ok)
+    expect has_record(post_form(script, junk)) and not has_record(post_form(script, junk))
+  })
+}
+
 test "whatever fails, the last place in an allowance goes to one upload, and no segment strays" {
   set_time_limit(5m)
   with_server(() => {

@@ -10,7 +10,6 @@ import server/auth
 import server/config
 import server/http
 import server/members
-import server/rules
 import server/saved_state
 import server/slots
 import ./accounts
@@ -77,21 +76,18 @@ pub fn main() {
   with saved_state.Store = database.open(store_options),
       settings.Given = settings.give(admission),
       settings.Given = settings.give(quotas) {
-    database.change(rules.no_caller(), (state, tx) => {
-      tx.allow_when_full()
-      state.count_saved_old_news()
-    })
-
-    cores.each(config.core_count(port), _ => {
-      http.serve(
-        host,
-        port,
-        http_config,
-        sign_in,
-        http.coded_errors,
-        add_routes,
-        store: database.upkeep(),
-      )
-    })
+    with settings.Given = settings.give(database.state().count_old_news()) {
+      cores.each(config.core_count(port), _ => {
+        http.serve(
+          host,
+          port,
+          http_config,
+          sign_in,
+          http.coded_errors,
+          add_routes,
+          store: database.upkeep(),
+        )
+      })
+    }
   }
 }

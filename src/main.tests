@@ -60,13 +60,13 @@ test "whatever fails, an answered upload is kept with its segment, and a retry i
 }
 
 // Without `sync_unfinished_marks`, this power cut leaves the second segment with no record.
-test "a power cut during two uploads leaves no stray segment" {
+test "a power cut during two slow uploads leaves no stray segment" {
   with_server(() => {
     script = new_publisher(sign_up("ann"), "audit")
     _ = post_form(script, form_for(numbered(3), from: 0))
     (honest, forked) = (form_for(numbered(5), from: 3), form_for(altered(6, at: 0), from: 0))
     _ = simulate(
-      replay: "random_fault(step, 1), random_fault(step, 2), random_fault(step, 4), order(3595343648), dice(361965)",
+      replay: "random_fault(step, 1), random_fault(step, 2), random_fault(step, 9), random_fault(step, 10), order(3325060000), dice(831265)",
       () => (post_form(script, honest), post_form(script, forked)),
     )
 

@@ -51,16 +51,26 @@ pub fn State.is_old_news(self, key: UploadKey, upload: Upload) -> Bool {
   false
 }
 
-fn State.spend(edit self, log_name: Str, upload: Upload) {
-  allowance = upload.allowance(log_name)
-  @old_news.put(allowance, @spent(allowance).plus(upload))
+// What the saved records have spent. It's worked out at each start, so records from before there
+// were allowances count like any others.
+pub data SavedOldNews { by_log: Map<Text, Map<AllowanceKey, Spent>> = Map() }
+
+pub fn State.count_old_news(self) -> SavedOldNews {
+  var saved = SavedOldNews {}
+  for row in @uploads.all() {
+    (key, upload) = (row.key(), row.value())
+    if not @is_old_news(key, upload) { continue }
+    edit spent =
+      saved.by_log.get_or_insert(key.0, Map()).get_or_insert(upload.allowance(key.0), Spent {})
+    spent = spent.plus(upload)
+  }
+
+  saved
 }
 
-// `old_news` isn't saved, so call this once at each start. Records from before there were
-// allowances then count like any others.
-pub fn State.count_saved_old_news(edit self) {
-  saved = copy self
-  for row in saved.uploads.all() {
-    if saved.is_old_news(row.key(), row.value()) { @spend(row.key().0, row.value()) }
+// Starts a log's counts at what was saved. It leaves alone any that have already been started.
+pub fn State.recall_old_news(edit self, counts: Map<AllowanceKey, Spent>) {
+  for allowance, spent in counts {
+    if not @old_news.has(allowance) { @old_news.put(allowance, spent) }
   }
 }

@@ -3,7 +3,7 @@ import ./consistency { Head }
 import ./judging { Refusal }
 import ./plain_tree { path_from, root_of }
 import ./signer
-import ./state { AuditLog, Spent }
+import ./state { AuditLog }
 
 type Few = Int where 0 <= it <= 4
 
@@ -78,14 +78,9 @@ fn expect_plain_results(first: Few, steps: [Step]) {
     expect state.uploads.size() == history.size
   }
 
-  // Counting the saved records, as a restart does, finds each one again.
-  counted = state.old_news.all().to_list()
-  state.count_saved_old_news()
-  for (allowance, spent) in counted {
-    expect state.spent(allowance) == Spent { records: 2 * spent.records, bytes: 2 * spent.bytes }
-  }
-
-  expect state.old_news.size() == counted.size
+  // A restart finds the same counts.
+  recounted = state.count_old_news().by_log.get("audit") else Map()
+  expect recounted == state.old_news.all().to_map()
 }
 
 test "the pin and the history follow plain lists" (first: Few, steps: List<Step>) {

@@ -96,7 +96,11 @@ pub fn State.new() -> State { State {} }
 
 // This is the only way to change `uploads`, and main.stet says who may call it.
 pub fn State.add_upload(edit self, key: UploadKey, take upload: Upload) {
-  if @is_old_news(key, upload) { @spend(key.0, upload) }
+  if @is_old_news(key, upload) {
+    allowance = upload.allowance(key.0)
+    @old_news.put(allowance, @spent(allowance).plus(upload))
+  }
+
   @uploads.insert(key, upload)
 }
 

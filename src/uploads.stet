@@ -15,7 +15,7 @@ import server/verbs { Verbs }
 import ./judging { Refusal }
 import ./pinning { Fate }
 import ./quotas { Quotas }
-import ./state { database, Upload }
+import ./state { database, SavedOldNews, Upload }
 import ./upload_form { max_segment_bytes }
 import ./views { UploadView }
 
@@ -46,15 +46,31 @@ fn receive(
     }
   }
 
+  // A restart doesn't renew an allowance.
+  claim before save(_, _, log_name, _) { recall_old_news(log_name) returned _ }
+
   if api_keys.team_of(database.members(), caller) != name {
     fail error.forbidden("this key is for another log")
   }
 
+  recall_old_news(name)
   (fate, upload) = slots.run_when_free("uploads", () => max_uploads_at_once, 30s, () => {
     save(caller, request, name, body.read())
   }) else fail error.new(503, "too many uploads are waiting", code: "busy")
 
   response_to(fate, upload)
+}
+
+// A log's first upload since the start does this. `main` can't, since the store refuses changes
+// while its memory or its disk is full, and the server has to start anyway.
+fn recall_old_news(name: Str) {
+  saved = settings.Given<SavedOldNews>.get()
+  counts = saved.by_log.get(name) else return
+  if database.state().old_news.count_under(name) > 0 { return }
+  database.change(rules.no_caller(), (state, tx) => {
+    tx.allow_when_full()
+    state.recall_old_news(counts)
+  })
 }
 
 // Stores the form's segment, and returns what `pinning.record` made of it. A segment that gets no
