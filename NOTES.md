@@ -1,26 +1,9 @@
 # Notes
 
 ## Open questions
-- **Should an honest log ever have a rewind on its record?** Today it can, in three ways. The spec
-  calls any smaller tree a rewind, so an upload that's late, or sent again after the pin has moved
-  on, is `shrunk`. One that follows on from an upload that never arrived looks just like a fork, so
-  it's `rewritten`. And signed heads are public, so whoever has the log's API key can send one again
-  to cause either, without the signing key. The alternative is to refuse these without calling them
-  rewinds, but then some real rewinds wouldn't be called that either.
-- **How much memory may one account take?** Its 1,000,000 uploads can take 3 GB, at over 1,000 a
-  second, and none is ever freed. Once memory is full, every log's uploads get 507. The alternatives
-  are a lower default, which a busy publisher would reach, or keeping the history on disk, where
-  less can be proved of it.
-- **May auditors read the segments?** The spec gives them heads and history, and an audit log's
-  records may be private. So only a log's owner may download its segments, unless the log was
-  registered with `public_segments`.
-- **May auditors see a private segment's SHA-256 and length?** Yes, so that they can check a segment
-  that its owner hands them. That also lets them confirm a guess at a short one. Hiding the two
-  wouldn't stop that, since the root and the proof, which auditors need, confirm the same guess.
-- **May a log begin partway?** No. Its first segment starts at leaf 0, so that every pinned leaf has
-  been checked and kept. A long log catches up over several uploads.
-- **Can a log's signing key change, or a log be deleted?** No, since either would let a publisher
-  start again under the same name. One who loses the key registers a new log.
+- **Should a publisher be able to use up its own 10 rewinds?** Today it can. One that's over a quota
+  can sign 10 rewinds that look harmless, and a real fork after those leaves no record. Auditors do
+  see the 10. The alternative is to keep a few more for two signed roots of one size.
 
 ## Rules that must always hold
 1. A log's pinned tree size never decreases.
@@ -50,17 +33,21 @@
 - A log's name is 1 to 100 of a-z, 0-9, `-`, `_` and `.`, and doesn't start with `.`. An account has
   at most 100 logs, and a log at most 100 API keys.
 - A public key that isn't on the curve, or that anyone could sign for, can't be registered.
+- A log's signing key can't be changed, and a log can't be deleted. A publisher who loses the key
+  registers a new log.
 - An account can't be deleted, and its password can't be changed or reset.
 - A record is a line's bytes without the line feed. An empty line is a record, a carriage return is
   part of one, and the last line needs no line feed.
-- A segment starts at leaf 0 or at any size that the log has been pinned at. Pinned leaves that it
-  repeats have to be the same.
+- A segment starts at leaf 0 or at any size that the log has been pinned at, so a log can't begin
+  partway. Pinned leaves that it repeats have to be the same.
 - An upload of the head that's already pinned needs no proof, so a script can retry after a lost
   reply. It's old news, so the pin keeps its time and watchers hear nothing. An `idempotency-key`
   header on an upload is ignored.
 - A first upload may be of the empty tree. One that's refused pins nothing, and is never a rewind.
 - A larger tree whose proof and segment are both wrong is a `rewritten` rewind, even if a broken
   script was the cause. A `bad_signature` record says nothing about the log's publisher.
+- Signed heads are public, so whoever has a log's API key can send an earlier one again, and it's
+  called a rewind. That's old news, so the allowance limits how many are recorded.
 - A request that's malformed, too large or without the log's API key leaves no record.
 - Eight uploads are worked on at once, and logs take turns. One that has waited 30 seconds gets 503,
   leaves no record, and can be sent again.

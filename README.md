@@ -89,7 +89,7 @@ record as `upload`, whose `reason` is one of these:
 
 **Send a log's uploads one at a time, each from the size that's pinned now,** as examples/publish.py
 does. An honest upload that arrives after a larger one is `shrunk`, and one that follows on from an
-upload that never arrived is `rewritten`. Either stays on the log's record for good.
+upload that never arrived is `rewritten`. Once recorded, either stays for good.
 
 So a rewind doesn't always mean that a log was rewritten. Two signed roots for one size prove that
 it was. For any other rewind, an auditor has to compare the signed head with the log's records.
@@ -100,7 +100,7 @@ An upload is *old news* if it doesn't move the pin, and either its signature is 
 record of that log has the same size and root with a good signature. An API key is enough to send
 it, so each log has an allowance for each of six outcomes: accepted, and the five reasons. Old news
 is recorded while the log has fewer than 100 records of it with that outcome, and their segments
-total less than 16 MiB. Every record that was ever saved counts, and an allowance is never renewed.
+total less than 16 MiB. An allowance is never renewed, and records from before it count too.
 
 Past the allowance, old news is still judged, but leaves no record and no segment. If it's refused,
 it gets the usual reply with `upload` null. If it would be accepted, it gets 200 and the record that
@@ -111,6 +111,9 @@ pinned its head, so an idle publisher's script still succeeds. The quotas don't 
 An account's logs share its quotas. An upload that would be stored past one leaves no record, and
 gets 403 `over_quota` for bytes, or 507 `too_many_files` for uploads. But a rewind that isn't old
 news is still recorded with its segment, and gets 409. Each log may do that 10 times in all.
+
+Recorded old news counts toward the quotas. One log's can come to 600 records and nearly 192 MiB, so
+leave room for that.
 
 ## What a private log shows
 
