@@ -160,6 +160,7 @@ Proved of each upload whose form can be read, unless a failure stops it being st
 - It goes unrecorded in just two cases, and then changes nothing. One is old news whose allowance
   for its own outcome is used up. The other is an upload past a quota, unless it's one of those 10
   rewinds. Any other gets one new record in its own log. Its reply is made from what became of it.
+- It spends no allowance unless it's old news, and then only that of its own log and outcome.
 - A record holds the file that was just stored for it. No other code calls the function that adds
   a record, and only src/state.stet and its parts could add one without it. So no two hold the same
   segment, as long as the library gives each upload a new file.
@@ -168,9 +169,9 @@ Also proved:
 - For every size n of at least 2, a tree is split at a power of two k with k < n ≤ 2k.
 - The route that sends a segment sends it only to its log's owner, unless the log made it public.
   An upload's entry in the history shows only what's listed under "What a private log shows".
-- No route signs anyone up until the join code's check has passed in that request. With a code set,
-  the check passes just for a text that has the code's SHA-256. Reading the setting and the field is
-  only tested.
+- No route calls the library's sign-up with a password until the join code's check has passed in
+  that request. With a code set, the check passes just for a text that has the code's SHA-256.
+  Reading the setting and the field is only tested.
 - No route reads a form, hashes a record or stores a segment until it has waited for its turn.
 
 Checked at each change, as the server runs:

@@ -23,6 +23,11 @@ pub fn Upload.allowance(self, log_name: Str) -> AllowanceKey {
   (log_name, @refusal()?.name else "accepted")
 }
 
+pub proof fn allowances_are_apart(a: Upload, a_log: Text, b: Upload, b_log: Text) {
+  claim (a.allowance(a_log) == b.allowance(b_log))
+    == (a_log == b_log and a.refusal() == b.refusal())
+}
+
 pub fn State.spent(self, allowance: AllowanceKey) -> Spent {
   @old_news.get(allowance) else Spent {}
 }

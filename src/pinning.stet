@@ -49,6 +49,15 @@ pub fn record(
     (result.0 is :repeats_pin(_, _) | :dropped(_)) == is_past_allowance(old state, name, result.1)
   }
 
+  // An upload only spends its own allowance, and only if it's old news.
+  claim if succeeds and result.0 is :recorded(number) {
+    if (old state).is_old_news((name, number), result.1) {
+      state.old_news.differs_only_at((old state).old_news, result.1.allowance(name))
+    } else {
+      identical(state.old_news, (old state).old_news)
+    }
+  }
+
   // A quota stops any other upload, except a log's first 10 rewinds that aren't old news.
   claim if succeeds and not is_past_allowance(old state, name, result.1) {
     if passed is some(quota) and not is_spared_rewind(old state, name, result.1) {
