@@ -1,9 +1,7 @@
 # Notes
 
 ## Open questions
-- **Should a publisher be able to use up its own 10 rewinds?** Today it can. One that's over a quota
-  can sign 10 rewinds that look harmless, and a real fork after those leaves no record. Auditors do
-  see the 10. The alternative is to keep a few more for two signed roots of one size.
+None.
 
 ## Rules that must always hold
 1. A log's pinned tree size never decreases.
@@ -24,6 +22,16 @@
 10. No upload moves a pin without its record, and no segment is kept without one.
 11. A rewind that isn't old news is recorded even past a quota, until its log has done that 10
     times. That limit also holds when uploads arrive at once or the server restarts.
+12. A head is only called `forked` if the log's key signed it and the pinned tree contradicts it. So
+    a publisher who only signs heads of one growing list of records never has a fork, whatever
+    anyone sends, in whatever order.
+13. A record's standing only ever changes from `pending`, and is never `pending` once the pin has
+    reached its size, even after a crash.
+14. Each forked head of a record is listed as a fork, whatever its verdict or the quotas. A listed
+    fork is never changed, removed or listed twice, even when requests arrive at once or the server
+    restarts.
+15. A check moves no pin, adds no record or rewind, and makes nothing old news. Checks add at most
+    100 forks to a log, and a flood of them doesn't make uploads fail.
 
 ## Other rules
 - An empty `JOIN_CODE` is too short, and stops the server from starting. Setting or changing the
@@ -55,3 +63,9 @@
 - Every record counts toward the quotas, even a refusal, old news or a rewind that passed one. An
   upload that would pass both is told of the one on bytes, which an empty segment never passes.
 - A rewind that fits the quotas isn't one of its log's 10, and raising a quota gives none back.
+- An upload that leaves no record lists no fork, even if its head or its proof shows one. A check of
+  that head lists it, once the pin has reached its size.
+- A fork that has an `upload` has that record's signature. Any other has the one that was checked.
+- While the disk or the memory is full, a check that would list a new fork gets 507.
+- The forks among records from before there were standings count as found together, at the time of
+  the last of that log's uploads from then.
