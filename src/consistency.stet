@@ -66,6 +66,28 @@ pub fn is_proved(earlier: Head, later: Head, path: [Hash]) -> Bool {
   roots_from(path, earlier.size, later.size, known: earlier.root) == (earlier.root, later.root)
 }
 
+// Returns whether `path` is a valid proof to `later` from the size of `earlier`, but for another
+// root of that size. A proof from a power of two leaves that root out, and so never shows this.
+pub fn is_disproved(earlier: Head, later: Head, path: [Hash]) -> Bool {
+  claim if result { earlier.size < later.size }
+
+  // No proof counts against a tree that does begin with `earlier`, unless it shows a collision.
+  claim every tree: Tree {
+    if result and later.is_of(tree.leaves) and earlier.is_of_start_of(tree.leaves) {
+      shows_collision(path, earlier.size, tree.leaves, earlier.root)
+    }
+  } by {
+    if 0 < earlier.size < later.size {
+      folded_is_true(path, earlier.size, tree.leaves, earlier.root)
+    }
+  }
+
+  if not (0 < earlier.size < later.size) { return false }
+  roots_from(path, earlier.size, later.size, known: earlier.root) is some((first, whole))
+    and whole == later.root
+    and first != earlier.root
+}
+
 // Runs the RFC's SUBPROOF backward. Returns the roots of a subtree's first `shared` leaves and of
 // all its `size` leaves, or none if `path` is too long or too short. A proof leaves out the earlier
 // root when that's a node of the later tree, so it's passed as `known` down the left edge.

@@ -1,5 +1,5 @@
 import ./hex
-import ./plain_tree { numbered, path_from, root_of }
+import ./plain_tree { altered, numbered, path_from, root_of }
 
 fn head_of(records: [Text]) -> Head { Head { size: records.size, root: root_of(records) } }
 
@@ -61,9 +61,8 @@ test "a tree with an altered leaf fails, with its own proof or the honest one" {
   for size in 1..=12 {
     records = numbered(size)
     for shared in 1..=size {
-      for altered in 0..shared {
-        var forked = copy records
-        forked[altered] = "altered"
+      for at in 0..shared {
+        forked = altered(size, at)
         for path in [path_from(shared, forked), path_from(shared, records)] {
           expect not is_proved(head_of(records[..shared]), head_of(forked), path)
         }
@@ -75,4 +74,30 @@ test "a tree with an altered leaf fails, with its own proof or the honest one" {
 test "no made-up proof passes" (earlier: Head, size: Size, path: List<Hash>) {
   later = Head { size, root: root_of(["unrelated"]) }
   expect earlier.size == 0 or not is_proved(earlier, later, path)
+}
+
+test "a forked tree's own proof shows its fork, unless it's from a power of two" {
+  for size in 2..=18 {
+    for shared in 1..size {
+      earlier = head_of(numbered(shared))
+      for at in 0..size {
+        forked = altered(size, at)
+        expect is_disproved(earlier, head_of(forked), path_from(shared, forked))
+          == (at < shared and not [1, 2, 4, 8, 16].has(shared))
+      }
+    }
+  }
+}
+
+test "no proof of any tree, from any size, shows a fork in an honest head" {
+  for size in 0..=12 {
+    for shared in 0..=12 {
+      (earlier, later) = (head_of(numbered(shared)), head_of(numbered(size)))
+      for records in [numbered(size), altered(max(size, 1), at: 0), numbered(size + 1)] {
+        for from in 0..=size {
+          expect not is_disproved(earlier, later, path_from(from, records))
+        }
+      }
+    }
+  }
 }
