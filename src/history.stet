@@ -1,16 +1,17 @@
-// A log's accepted and refused uploads, for auditors.
+// A log's accepted and refused uploads, and its forks, for auditors.
 import error
 import json { Json }
 import server/attachments
 import server/http { Anyone, IfSignedIn, Request }
 import server/verbs { Verbs }
 import ./state { database, State }
-import ./views { PageSize, UploadView }
+import ./views { ForkView, PageSize, UploadView }
 
 pub fn add_routes(edit router: http.Router<Text>) {
   router.read("GET /logs/:name/uploads", list)
   router.read("GET /logs/:name/uploads/:number", show)
   router.stream("GET /logs/:name/uploads/:number/segment", download)
+  router.read("GET /logs/:name/forks", list_forks)
 }
 
 data Wanted is http.Query { from: Text = "", limit: PageSize = 50, only_rewinds: Bool = false }
@@ -39,6 +40,20 @@ fn show(_: Anyone, request: Request, name: Str, number: Int) -> UploadView {
     number,
     error.found(database.read(request, state => state.uploads.get((name, number)))),
   )
+}
+
+data WantedForks is http.Query { from: Text = "", limit: PageSize = 50 }
+
+data ForkPage { forks: List<ForkView>, next: Text? }
+ForkPage is Json { writes_null = true }
+
+fn list_forks(_: Anyone, request: Request, name: Str, wanted: WantedForks) -> ForkPage {
+  database.read(request, state => {
+    if not state.logs.has(name) { fail error.not_found() }
+    rows = state.forks.all().under(name)
+    page = rows.page(wanted.from, wanted.limit, ((_, number), fork) => ForkView.of(number, fork))
+    ForkPage { forks: page.items, next: page.next }
+  })
 }
 
 // Fails with 404 if there's no such log or upload, and with 403 if the segment isn't for this

@@ -103,6 +103,7 @@ test "each route keeps publishers apart, except in what auditors may see" {
     :shared("GET /logs/:name/watch"),
     :shared("GET /logs/:name/uploads"),
     :shared("GET /logs/:name/uploads/:number"),
+    :shared("GET /logs/:name/forks"),
     :untested("POST /logs"),  // A name only works once, so logs.tests covers this.
   ])
 }

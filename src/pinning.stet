@@ -1,13 +1,14 @@
-// Records an upload, and moves its log's pin if it's accepted.
+// Records an upload, moves its log's pin if it's accepted, and lists the forks that it shows.
 part pinning_terms
 
 import error
 import server/attachments
 import ./consistency
 import ./judging { Refusal, Submission }
-import ./merkle { Frontier, Tree }
+import ./merkle { Frontier, Hash, Tree }
 import ./quotas { Quota }
-import ./state { State, Upload, max_rewinds_past_quota }
+import ./settling
+import ./state { Fork, State, Upload, max_rewinds_past_quota }
 
 // What became of an upload once it was judged. Only `recorded` saves anything.
 pub type Fate =
@@ -113,10 +114,33 @@ pub fn record(
     if not is_spared { return (:over(quota), upload) }
   }
 
+  forks = forks_shown(state, name, number, upload, sent.leaves)
   state.add_upload((name, number), upload)
   if upload.pin(number) is some(pin) { _ = state.logs.update(name, log => log.pin = pin) }
+  for fork in forks { state.list_fork(name, fork) }
 
   (:recorded(number), upload)
+}
+
+// Returns the forks that an upload shows, before it's recorded as `number`. Some may be listed
+// already. `leaves` are its segment's.
+fn forks_shown(state: State, name: Str, number: Int, upload: Upload, leaves: [Hash]) -> List<Fork> {
+  if upload.pin(number) is not none {
+    start = upload.head.size - leaves.size
+    base = frontier_at(state, name, start) else panic("an accepted segment starts at a pin")
+    reached =
+      settling.suspects(state, name, upload.pinned_before, upload.head.size, upload.received_at)
+    return settling.contradicted(reached, base, start, leaves)
+  }
+
+  if not upload.is_signed() { return [] }
+  is_forked = settling.shows_fork(upload)
+    or settling.standing_of(state, state.forks, name, upload.head) == :forked
+  if not is_forked { return [] }
+
+  first = state.first_signed(name, upload.head) else number
+  signature = state.uploads.get((name, first))?.signature else upload.signature
+  [Fork { head: upload.head, signature, upload: first, found_at: upload.received_at }]
 }
 
 // Returns the record of an upload that arrives now. Fails with 404 if there's no such log.

@@ -94,3 +94,23 @@ pub fn counts_of(log: Str) -> (Int, Int) {
   shown = anonymous().get("/logs/{log}")
   (shown.int_at("uploads"), shown.int_at("rewinds"))
 }
+
+// The first short records, with "x" in place of r0.
+pub fn early_fork(count: Int) -> List<Text> {
+  List.filled_by(count, i => if i == 0 { "x" } else { "r{i}" })
+}
+
+// The first short records, with "y" in place of r7.
+pub fn late_fork(count: Int) -> List<Text> {
+  List.filled_by(count, i => if i == 7 { "y" } else { "r{i}" })
+}
+
+// Each of a log's forks in order, as its size and its upload.
+pub fn forks_of(log: Str) -> List<Text> {
+  page = anonymous().get("/logs/{log}/forks?limit=200")
+  expect page.int_at("forks.size") == anonymous().get("/logs/{log}").int_at("forks")
+  List.filled_by(page.int_at("forks.size"), at => {
+    expect page.int_at("forks.{at}.number") == at + 1
+    "size {page.int_at("forks.{at}.size")}, upload {page.json_at("forks.{at}.upload")}"
+  })
+}

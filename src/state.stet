@@ -1,5 +1,5 @@
 // The stored data, and the rules that every change to it has to pass.
-part old_news, validity
+part forks, old_news, validity
 
 import server/attachments
 import server/saved_state { Tx }
@@ -88,6 +88,7 @@ pub type State {
   pub readonly uploads: store.Table<UploadKey, Upload, store.InMemory, UploadIndexes> =
     store.Table(),
   pub readonly old_news: store.Table<AllowanceKey, Spent, store.Unsaved> = store.Table(),
+  pub readonly forks: Forks = store.Table(),
 }
 
 pub State is store.Tables
@@ -124,7 +125,7 @@ pub State is saved_state.Stored {
   keeps_files = true
 
   fn rules(before: State, after: State, edit tx: Tx) {
-    State { logs, uploads, old_news } = after
+    State { logs, uploads, old_news, forks } = after
 
     logs_last = logs.all_changes(before.logs, (_, old_log, new_log) => {
       was = old_log else return true
@@ -218,6 +219,22 @@ pub State is saved_state.Stored {
 
     kept_excess = tx.keeps_rule("only a few new rewinds pass a quota", excess_is_evidence)
     proved require kept_excess
+
+    forks_last = forks.all_changes(before.forks, ((name, _), old_fork, _) => {
+      old_fork is none and logs.has(name)
+    })
+
+    kept_forks = tx.keeps_rule("a fork belongs to a log, and never changes", forks_last)
+    proved require kept_forks
+
+    forks_are_signed = forks.all_changes(before.forks, ((name, _), _, new_fork) => {
+      fork = new_fork else return true
+      number = fork.upload else return true
+      after.first_signed(name, fork.head) == number
+        and uploads.get((name, number))?.signature == fork.signature
+    })
+
+    tx.guard_rule("a fork names the first signed record of its head", forks_are_signed)
 
     // This is only checked, since a proof doesn't know that a file which was just stored is new.
     segments_are_apart = uploads.all_changes(before.uploads, (key, _, new_upload) => {

@@ -193,3 +193,50 @@ test "no two uploads hold the same segment" {
     for number in [2, 3] { state.uploads.insert(("audit", number), fork) }
   }) == rule
 }
+
+// A log with a refused head as its uploads 2 and 3, and the fork that this would be.
+fn State.add_forked_uploads(edit self) -> Fork {
+  upload = refused(altered(5, at: 0))
+  for number in [2, 3] {
+    @add_upload(("audit", number), Upload { ..upload, segment: fake_file("{number}") })
+  }
+
+  Fork { head: upload.head, signature: upload.signature, upload: 2, found_at: Moment.epoch() }
+}
+
+test "a fork belongs to a log, and never changes" {
+  rule = "a fork belongs to a log, and never changes"
+  fork = Fork { head: head_of(["x"]), signature: [0; 64], upload: none, found_at: Moment.epoch() }
+  expect rule_broken_by(state => state.list_fork("missing", fork)) == rule
+  replacement = each(none, some(Fork { ..fork, found_at: Moment.epoch() + 1s }))
+  expect rule_broken_after(
+    state => state.list_fork("audit", fork),
+    state => match replacement {
+      some(other) => state.forks.put(("audit", 1), other)
+      none => state.forks.remove(("audit", 1))
+    },
+  ) == rule
+}
+
+test "a fork names the first signed record of its head" {
+  var scratch = State {}
+  fork = scratch.add_forked_uploads()
+  for listed in [
+    fork,
+    Fork { ..fork, upload: 3 },
+    Fork { ..fork, upload: 4 },
+    Fork { ..fork, signature: [1; 64] },
+    Fork { ..fork, head: head_of(["x"]) },
+  ] {
+    broken = rule_broken_after(
+      state => _ = state.add_forked_uploads(),
+      state => state.list_fork("audit", listed),
+    )
+
+    expect if listed == fork {
+      broken is none
+    } else {
+      broken == "a fork names the first signed record of its head"
+    }
+  }
+}

@@ -2,7 +2,7 @@
 import codec
 import json { Json }
 import ./judging { Refusal }
-import ./state { AuditLog, Pin, State, Upload }
+import ./state { AuditLog, Fork, Pin, State, Upload }
 
 pub type PageSize = Int where 1 <= it <= 200
 
@@ -25,6 +25,7 @@ pub data LogView {
   head: PinView?,
   uploads: Int,
   rewinds: Int,
+  forks: Int,
 }
 
 pub LogView is Json { writes_null = true }
@@ -37,6 +38,29 @@ pub fn LogView.of(state: State, name: Str, log: AuditLog) -> LogView {
     head: log.pin.map(pin => PinView.of(pin)),
     uploads: state.uploads.count_under(name),
     rewinds: state.uploads.count_by(it => it.rewind, name),
+    forks: state.forks.count_under(name),
+  }
+}
+
+pub data ForkView {
+  number: Int,
+  size: Int,
+  root: Text,
+  signature: Text,
+  found_at: Moment,
+  upload: Int?,
+}
+
+pub ForkView is Json { writes_null = true }
+
+pub fn ForkView.of(number: Int, fork: Fork) -> ForkView {
+  ForkView {
+    number,
+    size: fork.head.size,
+    root: codec.hex(fork.head.root),
+    signature: codec.hex(fork.signature),
+    found_at: fork.found_at,
+    upload: fork.upload,
   }
 }
 

@@ -1,0 +1,38 @@
+// A fork is a head that a log's key signed, and that its pinned tree contradicts.
+part of state
+
+// `upload` is the first record of the head with a good signature.
+pub data Fork { head: Head, signature: Signature, upload: Int?, found_at: Moment }
+
+// A log's name, and the fork's number, which counts from 1.
+pub type ForkKey = (Text, Int)
+
+pub data ForkIndexes {
+  pub head: store.Index<(Text, Int, Hash)>,  // by the log's name, the size and the root
+}
+
+pub ForkIndexes is store.Indexes<ForkKey, Fork> {
+  fn add_keys(edit self, key: ForkKey, fork: Fork) {
+    @head.add_unique((key.0, fork.head.size, fork.head.root))
+  }
+}
+
+pub type Forks = store.Table<ForkKey, Fork, store.InMemory, ForkIndexes>
+
+pub fn fork_number(forks: Forks, name: Str, head: Head) -> Int? {
+  ((_, number), _) = try forks.find(it => it.head, (name, head.size, head.root))
+  number
+}
+
+// Gives the fork the log's next number, unless its head is listed already.
+pub fn State.list_fork(edit self, name: Str, fork: Fork) {
+  if fork_number(@forks, name, fork.head) is none {
+    @forks.insert((name, @forks.count_under(name) + 1), fork)
+  }
+}
+
+// The number of the log's first record of this head with a good signature.
+pub fn State.first_signed(self, name: Str, head: Head) -> Int? {
+  alike = @uploads.all_with_key(it => it.signed_head, (name, head.size, head.root))
+  alike.limit(1).keys().first()?.1
+}

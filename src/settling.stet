@@ -1,0 +1,60 @@
+// Works out which signed heads the pinned tree contradicts.
+//
+// No standing is saved. The change that takes a pin to a recorded head's size, or records a head
+// that the pin has reached, also lists that head if it's forked. So the rest are consistent.
+import ./consistency { Head }
+import ./merkle { Frontier, Hash }
+import ./state { Fork, Forks, State, Upload, fork_number }
+
+pub type Standing = consistent | forked | pending
+
+// The standing of a head that the log's key signed. Returns none if that takes the root of a size
+// that was never pinned.
+pub fn standing_of(state: State, forks: Forks, name: Str, head: Head) -> Standing? {
+  if fork_number(forks, name, head) is not none { return :forked }
+  pin = state.logs.get(name)?.pin else return :pending
+  if head.size > pin.head.size { return :pending }
+  if state.first_signed(name, head) is not none { return :consistent }
+  (_, pinning) = try state.uploads.find(it => it.pin, (name, head.size))
+  if pinning.head == head { :consistent } else { :forked }
+}
+
+// Whether this record's own proof shows that its head doesn't extend the pin that it met.
+pub fn shows_fork(upload: Upload) -> Bool {
+  upload.is_signed()
+    and upload.pinned_before is some(pinned)
+    and consistency.is_disproved(pinned, upload.head, upload.path)
+}
+
+// The heads of signed records that are larger than `pinned` and no larger than `last_size`, each as
+// the fork that it would be, in order of size and then root.
+pub fn suspects(state: State, name: Str, pinned: Head?, last_size: Int, now: Moment) -> List<Fork> {
+  first_size = if pinned is some(head) { head.size + 1 } else { 0 }
+  rows = state.uploads.all_by(it => it.signed_head).from((name, first_size))
+  var found = List<Fork>()
+  for row in rows.through((name, last_size)) {
+    upload = row.value()
+    if found.last()?.head == upload.head { continue }
+    found.push(Fork {
+      head: upload.head,
+      signature: upload.signature,
+      upload: row.key().1,
+      found_at: now,
+    })
+  }
+
+  found
+}
+
+// Returns those of `suspects` that a tree contradicts. `base` stands for its first `start` leaves,
+// and `leaves` are the rest. The suspects are in order of size, and none is smaller than `start`.
+pub fn contradicted(suspects: [Fork], base: Frontier, start: Int, leaves: [Hash]) -> List<Fork> {
+  var frontier = copy base, added = 0, found = List<Fork>()
+  for suspect in suspects {
+    frontier = frontier.extended(leaves[added..suspect.head.size - start])
+    added = suspect.head.size - start
+    if frontier.root() != suspect.head.root { found.push(suspect) }
+  }
+
+  found
+}
