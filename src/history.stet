@@ -25,10 +25,10 @@ fn list(_: Anyone, request: Request, name: Str, wanted: Wanted) -> UploadPage {
     if not state.logs.has(name) { fail error.not_found() }
     page = if wanted.only_rewinds {
       rows = state.uploads.all_with_key(it => it.rewind, name)
-      rows.page(wanted.from, wanted.limit, ((_, number), upload) => UploadView.of(number, upload))
+      rows.page(wanted.from, wanted.limit, (key, upload) => UploadView.at(state, key, upload))
     } else {
       rows = state.uploads.all().under(name)
-      rows.page(wanted.from, wanted.limit, ((_, number), upload) => UploadView.of(number, upload))
+      rows.page(wanted.from, wanted.limit, (key, upload) => UploadView.at(state, key, upload))
     }
 
     UploadPage { uploads: page.items, next: page.next }
@@ -36,10 +36,9 @@ fn list(_: Anyone, request: Request, name: Str, wanted: Wanted) -> UploadPage {
 }
 
 fn show(_: Anyone, request: Request, name: Str, number: Int) -> UploadView {
-  UploadView.of(
-    number,
-    error.found(database.read(request, state => state.uploads.get((name, number)))),
-  )
+  database.read(request, state => {
+    UploadView.at(state, (name, number), error.found(state.uploads.get((name, number))))
+  })
 }
 
 data WantedForks is http.Query { from: Text = "", limit: PageSize = 50 }

@@ -20,6 +20,7 @@ import ./logs
 import ./merkle
 import ./pinning
 import ./quotas { Quotas }
+import ./segments
 import ./state { database }
 import ./uploads
 import ./watching
@@ -31,13 +32,14 @@ claim before account.sign_up_with_rules(_, _, _, _, _) inside accounts.join {
 
 // A record is only made by `pinning.record`, for a segment that `uploads.receive` has just stored.
 claim before state.State.add_upload(_, _, _) inside pinning.record { true }
-claim before pinning.record(_, _, _, _, _, _) inside uploads.receive { true }
-claim before pinning.record(_, _, _, _, _, _) inside attachments.create { true }
+claim before pinning.record(_, _, _, _, _, _, _) inside uploads.receive { true }
+claim before pinning.record(_, _, _, _, _, _, _) inside attachments.create { true }
 
 // A form and its leaves take far more memory than the server sets aside for a request. So no route
 // reads a form, hashes a record or stores a segment until it has one of a limited number of slots.
 claim before multipart.read_with_files(_, _) inside slots.run_when_free { true }
 claim before merkle.leaf_hash(_) inside slots.run_when_free { true }
+claim before segments.pinned_head(_, _) inside slots.run_when_free { true }
 claim before attachments.create(_, _, _, _, _, _, _) inside slots.run_when_free { true }
 
 // Only one route sends a stored file.

@@ -3,7 +3,7 @@ part pinning_terms
 
 import error
 import server/attachments
-import ./consistency
+import ./consistency { Head }
 import ./judging { Refusal, Submission }
 import ./merkle { Frontier, Hash, Tree }
 import ./quotas { Quota }
@@ -16,9 +16,11 @@ pub type Fate =
   | repeats_pin(Int, Upload)  // old news past its allowance, with the record that pinned its head
   | dropped(Refusal)          // the same, but refused
   | over(Quota)
+  | unsettled  // its standing takes the pinned tree's head at its size, so try again with that
 
 // Returns the upload's fate, and the record that it has or would have had. `passed` is the quota
-// that it would pass, if any. Fails with 404 if there's no such log.
+// that it would pass, if any, and `stored` is as for `settling.standing_of`. Fails with 404 if
+// there's no such log.
 pub fn record(
   edit state: State,
   name: Str,
@@ -26,6 +28,7 @@ pub fn record(
   segment: attachments.File,
   passed: Quota?,
   now: Moment,
+  stored: Head? = none,
 ) -> (Fate, Upload) {
   claim fails == ((old state).logs.row(name) is none)
   claim if succeeds {
@@ -64,7 +67,7 @@ pub fn record(
     if passed is some(quota) and not is_spared_rewind(old state, name, result.1) {
       result.0 is :over(named) and named == quota
     } else {
-      result.0 is :recorded(_)
+      result.0 is :recorded(_) or (result.0 is :unsettled and stored is none)
     }
   }
 
@@ -114,7 +117,8 @@ pub fn record(
     if not is_spared { return (:over(quota), upload) }
   }
 
-  forks = forks_shown(state, name, number, upload, sent.leaves)
+  forks =
+    forks_shown(state, name, number, upload, sent.leaves, stored) else return (:unsettled, upload)
   state.add_upload((name, number), upload)
   if upload.pin(number) is some(pin) { _ = state.logs.update(name, log => log.pin = pin) }
   for fork in forks { state.list_fork(name, fork) }
@@ -123,8 +127,15 @@ pub fn record(
 }
 
 // Returns the forks that an upload shows, before it's recorded as `number`. Some may be listed
-// already. `leaves` are its segment's.
-fn forks_shown(state: State, name: Str, number: Int, upload: Upload, leaves: [Hash]) -> List<Fork> {
+// already. `leaves` are its segment's. Returns none if there's no telling without `stored`.
+fn forks_shown(
+  state: State,
+  name: Str,
+  number: Int,
+  upload: Upload,
+  leaves: [Hash],
+  stored: Head?,
+) -> List<Fork>? {
   if upload.pin(number) is not none {
     start = upload.head.size - leaves.size
     base = frontier_at(state, name, start) else panic("an accepted segment starts at a pin")
@@ -135,7 +146,7 @@ fn forks_shown(state: State, name: Str, number: Int, upload: Upload, leaves: [Ha
 
   if not upload.is_signed() { return [] }
   is_forked = settling.shows_fork(upload)
-    or settling.standing_of(state, state.forks, name, upload.head) == :forked
+    or (try settling.standing_of(state, state.forks, name, upload.head, stored)) == :forked
   if not is_forked { return [] }
 
   first = state.first_signed(name, upload.head) else number
@@ -243,7 +254,7 @@ fn judged(
 }
 
 // Returns the frontier of a log's first `size` leaves, if it was ever pinned at that size.
-fn frontier_at(state: State, name: Str, size: Int) -> Frontier? {
+pub fn frontier_at(state: State, name: Str, size: Int) -> Frontier? {
   claim if size == 0 or was_pinned_at(state, name, size) { result is not none }
 
   // What it finds was saved by this log, at this size.

@@ -59,7 +59,10 @@ fn expect_plain_results(first: Few, steps: [Step]) {
     is_old_news = not moves_pin and (refusal == :bad_signature or was_signed)
     alike = history.count(entry => entry.is_old_news and entry.refusal == refusal)
 
-    (fate, upload) = record(edit state, "audit", sent, fake_file("{at}"), none, Moment.epoch())
+    start = pinned[..min(sent.head.size, pinned.size)]
+    stored = Head { size: start.size, root: root_of(start) }
+    (fate, upload) =
+      record(edit state, "audit", sent, fake_file("{at}"), none, Moment.epoch(), stored)
     expect upload.refusal() == refusal
     if not is_old_news or alike < 100 {
       history.push(Entry { head: sent.head, refusal, is_old_news })

@@ -114,3 +114,12 @@ pub fn forks_of(log: Str) -> List<Text> {
     "size {page.int_at("forks.{at}.size")}, upload {page.json_at("forks.{at}.upload")}"
   })
 }
+
+// The standing of each of a log's uploads, in order.
+pub fn standings_of(log: Str) -> List<Text> {
+  page = anonymous().get("/logs/{log}/uploads?limit=200")
+  List.filled_by(
+    page.int_at("uploads.size"),
+    at => page.json_at("uploads.{at}.standing").replace("\"", ""),
+  )
+}

@@ -8,15 +8,16 @@ import ./state { Fork, Forks, State, Upload, fork_number }
 
 pub type Standing = consistent | forked | pending
 
-// The standing of a head that the log's key signed. Returns none if that takes the root of a size
-// that was never pinned.
-pub fn standing_of(state: State, forks: Forks, name: Str, head: Head) -> Standing? {
+// The standing of a head that the log's key signed. `stored` is the pinned tree's head at that
+// size, if that has been read from its segments. Returns none if there's no telling without it.
+pub fn standing_of(state: State, forks: Forks, name: Str, head: Head, stored: Head?) -> Standing? {
   if fork_number(forks, name, head) is not none { return :forked }
   pin = state.logs.get(name)?.pin else return :pending
   if head.size > pin.head.size { return :pending }
   if state.first_signed(name, head) is not none { return :consistent }
-  (_, pinning) = try state.uploads.find(it => it.pin, (name, head.size))
-  if pinning.head == head { :consistent } else { :forked }
+  pinned = try (state.uploads.find(it => it.pin, (name, head.size))?.1.head else stored)
+  if pinned.size != head.size { panic("it was read for this head") }
+  if pinned.root == head.root { :consistent } else { :forked }
 }
 
 // Whether this record's own proof shows that its head doesn't extend the pin that it met.

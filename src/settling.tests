@@ -1,11 +1,104 @@
 import tasks
-import server/scenarios { anonymous, kill, start }
+import server/scenarios { Reply, anonymous, count_files_containing, kill, start }
 import ./scenes {
   Form, counts_of, early_fork, fork_form, forks_of, form_for, late_fork, new_publisher,
-  pinned_publisher, post_form, short_records, sign_up, unsigned, with_server,
+  pinned_publisher, post_form, short_records, sign_up, standings_of, unsigned, with_server,
 }
 
 with scenarios
+
+// A refusal's status, its record's number, its reason and its standing.
+fn refusal_in(reply: Reply) -> Text {
+  (number, standing) = (reply.int_at("upload.number"), reply.text_at("upload.standing"))
+  "{reply.status()} {number} {reply.text_at("upload.reason")} {standing}"
+}
+
+test "an honest log's late and lost uploads are rewinds, but end up consistent" {
+  with_server(() => {
+    script = pinned_publisher(sign_up("ann"))
+    late = post_form(script, form_for(short_records(3), from: 0))
+    expect refusal_in(late) == "409 2 shrunk consistent"
+    early = post_form(script, form_for(short_records(15), from: 10))
+    expect refusal_in(early) == "409 3 rewritten pending"
+
+    next = post_form(script, form_for(short_records(12), from: 5))
+    expect next.status() == 201 and next.text_at("standing") == "consistent"
+    expect standings_of("audit") == ["consistent", "consistent", "pending", "consistent"]
+    expect post_form(script, form_for(short_records(20), from: 12)).status() == 201
+    settled = anonymous().get("/logs/audit/uploads/3")
+    expect settled.body == early.json_at("upload").replace("pending", "consistent")
+    expect settled.body
+      == anonymous().get("/logs/audit/uploads?only_rewinds=true").json_at("uploads.1")
+    expect counts_of("audit") == (5, 2) and forks_of("audit") == []
+  })
+}
+
+test "a rewritten log's heads are forked, in every record of them" {
+  with_server(() => {
+    script = pinned_publisher(sign_up("ann"))
+    expect refusal_in(post_form(script, form_for(early_fork(9), from: 0)))
+      == "409 2 rewritten pending"
+    expect refusal_in(post_form(script, form_for(early_fork(9), from: 5)))
+      == "409 3 rewritten forked"
+    expect refusal_in(post_form(script, form_for(early_fork(3), from: 0))) == "409 4 shrunk forked"
+    expect post_form(script, unsigned(fork_form("x"))).json_at("upload.standing") == "null"
+    expect standings_of("audit") == ["consistent", "forked", "forked", "forked", "null"]
+    expect forks_of("audit") == ["size 9, upload 2", "size 3, upload 4"]
+    expect counts_of("audit") == (5, 3) and count_files_containing("x\nr1\nr2\n") == 3
+  })
+}
+
+test "a smaller head is settled from the segment that has its size, however that was written" {
+  with_server(() => {
+    script = new_publisher(sign_up("ann"), "audit")
+    records: List<Text> = ["a", "", "b\r", "c".repeat(300_000), "", "", "d", "e", "f", ""]
+    _ = post_form(script, form_for([], from: 0))
+    _ = post_form(script, form_for(records[..3], from: 0))
+    repeating = Form { ..form_for(records[..8], from: 3), segment: records[..8].join("\n") }
+    expect post_form(script, repeating).status() == 201
+    expect post_form(script, form_for(records, from: 8)).status() == 201
+    for size in 0..records.size {
+      honest = post_form(script, form_for(records[..size], from: size))
+      expect honest.text_at("upload.standing") == "consistent"
+      forked = post_form(script, form_for(records[..size] + ["z"], from: size))
+      expect forked.text_at("upload.standing") == "forked"
+    }
+
+    expect forks_of("audit").size == records.size
+  })
+}
+
+test "a head that races with the upload that passes it is settled, whichever comes first" {
+  with_server(() => {
+    script = pinned_publisher(sign_up("ann"))
+    forms =
+      [short_records(12), late_fork(8), short_records(9)].map(records => form_for(records, from: 5))
+    _ = simulate(only: [], () => tasks.map_index(3, at => {
+      post_form(script, if at == 0 { forms[0] } else { Form { ..forms[at], segment: "" } })
+    }))
+
+    expect standings_of("audit").sorted() == ["consistent", "consistent", "consistent", "forked"]
+    expect forks_of("audit").size == 1 and forks_of("audit")[0].starts_with("size 8,")
+  })
+}
+
+test "whatever fails, a record is settled together with the pin that reaches it" {
+  set_time_limit(5m)
+  with_server(() => {
+    script = pinned_publisher(sign_up("ann"))
+    _ = post_form(script, Form { ..form_for(late_fork(8), from: 5), segment: "" })
+    (growing, shrunk) = (form_for(short_records(12), from: 5), form_for(early_fork(3), from: 0))
+    _ = simulate(() => (post_form(script, growing), post_form(script, shrunk)))
+    kill()
+    start([])
+    (standings, (uploads, rewinds)) = (standings_of("audit"), counts_of("audit"))
+    has_grown = anonymous().get("/logs/audit/head").int_at("size") == 12
+    expect standings[1] == if has_grown { "forked" } else { "pending" }
+    expect standings[2..].count(standing => standing == "forked") == rewinds
+    expect standings[2..].count(standing => standing == "consistent") == uploads - 2 - rewinds
+    expect forks_of("audit").size == min(rewinds, 1) + if has_grown { 1 } else { 0 }
+  })
+}
 
 test "a larger head is a fork once a proof shows another root of the pinned size" {
   with_server(() => {
@@ -32,12 +125,12 @@ test "a fork whose proof is from a power of two is found when the pin reaches it
     expect post_form(script, form_for(short_records(8), from: 5)).status() == 201
     reply = post_form(script, form_for(early_fork(12), from: 8))
     expect reply.status() == 409 and reply.text_at("upload.reason") == "rewritten"
-    expect forks_of("audit") == []
+    expect forks_of("audit") == [] and standings_of("audit")[2] == "pending"
 
     kill()
     start([])
     expect post_form(script, form_for(short_records(12), from: 8)).status() == 201
-    expect forks_of("audit") == ["size 12, upload 3"]
+    expect forks_of("audit") == ["size 12, upload 3"] and standings_of("audit")[2] == "forked"
   })
 }
 

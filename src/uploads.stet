@@ -12,10 +12,12 @@ import server/rules
 import server/saved_state
 import server/slots
 import server/verbs { Verbs }
-import ./judging { Refusal }
+import ./consistency { Head }
+import ./judging { Refusal, Submission }
 import ./pinning { Fate }
 import ./quotas { Quotas }
-import ./state { database, SavedOldNews, Upload }
+import ./segments
+import ./state { database, SavedOldNews, State, Upload }
 import ./upload_form { max_segment_bytes }
 import ./views { UploadView }
 
@@ -58,7 +60,7 @@ fn receive(
     save(caller, request, name, body.read())
   }) else fail error.new(503, "too many uploads are waiting", code: "busy")
 
-  response_to(fate, upload)
+  response_to(database.state(), name, fate, upload)
 }
 
 // A log's first upload since the start does this. `main` can't, since the store refuses changes
@@ -73,8 +75,7 @@ fn recall_old_news(name: Str) {
   })
 }
 
-// Stores the form's segment, and returns what `pinning.record` made of it. A segment that gets no
-// record is deleted again.
+// Reads the form, and returns what `pinning.record` made of it.
 fn save(
   caller: SignedIn<Text>,
   request: Request,
@@ -86,14 +87,34 @@ fn save(
     upload_form.segment_in failed
       or Request.compute failed
       or saved_state.Database.read failed
-      or attachments.create failed
+      or store failed
+      or segments.pinned_head failed
   }
 
-  claim if succeeds { attachments.create returned _ }
+  claim if succeeds { store returned _ }
 
   segment = upload_form.segment_in(form)
   sent = request.compute(() => upload_form.submission_in(form))
   owner = database.read(request, state => error.found(state.logs.get(name)).owner)
+  outcome = store(caller, name, owner, segment, sent, none)
+  if outcome.0 is not :unsettled { return outcome }
+
+  // A change can't read a file. Reading it beforehand wouldn't always do, since the pin may pass
+  // this size at any moment, and would let an API key alone set off a read with each request.
+  store(caller, name, owner, segment, sent, segments.pinned_head(name, sent.head.size))
+}
+
+// Stores the segment, and has the upload judged. A segment that gets no record is deleted again.
+fn store(
+  caller: SignedIn<Text>,
+  name: Str,
+  owner: Str,
+  segment: [u8],
+  sent: Submission,
+  stored: Head?,
+) -> (Fate, Upload) {
+  claim if fails { attachments.create failed }
+  claim if succeeds { attachments.create returned _ }
 
   var at: Size = 0
   attachments.create(
@@ -108,11 +129,11 @@ fn save(
     database,
     (state, tx, file) => {
       // The file that was just stored goes in at most one record, and no record gets any other.
-      claim before pinning.record(_, _, _, recorded, _, _) { identical(recorded, file) }
+      claim before pinning.record(_, _, _, recorded, _, _, _) { identical(recorded, file) }
       claim pinning.record.calls.size == 1
 
       // What's judged is what was sent to this log, and only an allowance or a quota stops it.
-      claim before pinning.record(_, log_name, judged, _, _, _) {
+      claim before pinning.record(_, log_name, judged, _, _, _, _) {
         log_name == name and judged == sent
       }
 
@@ -123,11 +144,12 @@ fn save(
         } else {
           pinning.is_past_allowance(old state, name, result.1)
             or (result.1.is_past_quota and not pinning.is_spared_rewind(old state, name, result.1))
+            or (result.0 is :unsettled and stored is none)
         }
       }
 
       passed = settings.Given<Quotas>.get().passed_by(state, tx, owner, file.blob.size)
-      pinning.record(edit state, name, sent, file, passed, tx.now)
+      pinning.record(edit state, name, sent, file, passed, tx.now, stored)
     },
   )
 }
@@ -142,16 +164,17 @@ fn sync_unfinished_marks() {
   }
 }
 
-fn response_to(fate: Fate, upload: Upload) -> Response {
+fn response_to(state: State, name: Str, fate: Fate, upload: Upload) -> Response {
   match fate {
     :recorded(number) => {
-      view = UploadView.of(number, upload)
+      view = UploadView.at(state, (name, number), upload)
       reason = upload.refusal() else return http.json_of(201, view)
       refusal(reason, view)
     }
-    :repeats_pin(number, first) => http.json_of(200, UploadView.of(number, first))
+    :repeats_pin(number, first) => http.json_of(200, UploadView.at(state, (name, number), first))
     :dropped(reason) => refusal(reason, none)
     :over(quota) => fail quota.failure()
+    :unsettled => panic("`save` tries again with what was missing")
   }
 }
 

@@ -2,7 +2,8 @@
 import codec
 import json { Json }
 import ./judging { Refusal }
-import ./state { AuditLog, Fork, Pin, State, Upload }
+import ./settling { Standing }
+import ./state { AuditLog, Fork, Pin, State, Upload, UploadKey }
 
 pub type PageSize = Int where 1 <= it <= 200
 
@@ -72,6 +73,7 @@ pub data UploadView {
   accepted: Bool,
   rewind: Bool,
   reason: Refusal?,
+  standing: Standing?,
   size: Int,
   root: Text,
   signature: Text,
@@ -83,12 +85,22 @@ pub data UploadView {
 
 pub UploadView is Json { writes_null = true }
 
-pub fn UploadView.of(number: Int, upload: Upload) -> UploadView {
+// A record, with the standing that its head has now.
+pub fn UploadView.at(state: State, key: UploadKey, upload: Upload) -> UploadView {
+  (name, number) = key
+  if not upload.is_signed() { return UploadView.of(number, upload, none) }
+  standing = settling.standing_of(state, state.forks, name, upload.head, none)
+    else panic("a record's standing is known")
+  UploadView.of(number, upload, standing)
+}
+
+fn UploadView.of(number: Int, upload: Upload, standing: Standing?) -> UploadView {
   UploadView {
     number,
     accepted: upload.refusal() is none,
     rewind: upload.is_rewind(),
     reason: upload.refusal(),
+    standing,
     size: upload.head.size,
     root: codec.hex(upload.head.root),
     signature: codec.hex(upload.signature),
@@ -107,11 +119,11 @@ pub fn UploadView.of(number: Int, upload: Upload) -> UploadView {
 }
 
 // Anyone may see an upload, so its view has nothing of a segment but its hash and its two sizes.
-pub proof fn view_hides_the_rest(number: Int, a: Upload, b: Upload) {
+pub proof fn view_hides_the_rest(state: State, key: UploadKey, a: Upload, b: Upload) {
   require (a.head, a.signature, a.path) == (b.head, b.signature, b.path)
   require (a.pinned_before, a.refusal(), a.received_at)
     == (b.pinned_before, b.refusal(), b.received_at)
   require (a.segment.sha256, a.segment.blob.size, a.leaf_count)
     == (b.segment.sha256, b.segment.blob.size, b.leaf_count)
-  claim UploadView.of(number, a) == UploadView.of(number, b)
+  claim UploadView.at(state, key, a) == UploadView.at(state, key, b)
 }

@@ -1,0 +1,57 @@
+// Reads a log's pinned tree back from its stored segments, since memory has none of its leaves.
+import error
+import server/blobs
+import ./consistency { Head }
+import ./merkle { Frontier, Hash }
+import ./pinning
+import ./state { database, Upload }
+
+// The leaves that one upload pinned. `base` stands for the `start` leaves before them.
+pub data Span { base: Frontier, start: Int, leaves: List<Hash> }
+
+// Returns the head of the first `size` records of a log whose pin has reached that size. No later
+// upload can change it.
+pub fn pinned_head(name: Str, size: Size) -> Head {
+  pins = database.state().uploads.all_by(it => it.pin).under(name).from((name, size))
+  [upload] = pins.limit(1).values() else panic("the pin has reached this size")
+  span = span_of(name, upload)
+  Head { size, root: span.base.extended(span.leaves[..size - span.start]).root() }
+}
+
+// Fails unless the stored segment still leads to the upload's root, so that a damaged file can't
+// get an honest head called a fork.
+pub fn span_of(name: Str, upload: Upload) -> Span {
+  claim if succeeds {
+    result.base.extended(result.leaves).root() == upload.head.root
+  }
+
+  start = upload.head.size - upload.leaf_count
+  base = pinning.frontier_at(database.state(), name, start)
+    else panic("an accepted segment starts at a pin")
+  leaves = leaves_of(upload)
+  if base.extended(leaves).root() != upload.head.root {
+    fail error.other("the segment that pinned {name} at size {upload.head.size} is damaged")
+  }
+
+  Span { base, start, leaves }
+}
+
+// One record may be as long as the segment, so each is hashed as its bytes arrive.
+fn leaves_of(upload: Upload) -> List<Hash> {
+  var leaves = List<Hash>(), record = merkle.leaf_hasher()
+  blob = upload.segment.blob
+  blobs.read(database.upload_folder(), blob, 0, blob.size, chunk => {
+    var at: Size = 0
+    while chunk[at..].find('\n') is some(length) {
+      leaves.push(record.digest_with(chunk[at..at + length]))
+      record = merkle.leaf_hasher()
+      at += length + 1
+    }
+
+    record.add(chunk[at..])
+  })
+
+  // The last line needs no line feed.
+  if leaves.size < upload.leaf_count { leaves.push(record.digest()) }
+  leaves
+}
