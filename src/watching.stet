@@ -1,20 +1,21 @@
-// Tells auditors about each new head, by long polling.
+// Tells auditors about each new head or fork, by long polling.
 import error
 import json { Json }
 import server/http { Anyone, Request }
 import server/updates
 import server/verbs { Verbs }
 import ./state { database, State }
-import ./views { PinView }
+import ./views { ForkView, PinView }
 
 const batch_size = 100
 
 pub fn add_routes(edit router: http.Router<Text>) { router.stream("GET /logs/:name/watch", watch) }
 
-// `after` is the size of the last head that the auditor heard of.
-data Seen is http.Query { after: Size? }
+// `after` is the size of the last head that the auditor heard of, and `forks_after` is the number
+// of the last fork. One who leaves that out isn't told of forks.
+data Seen is http.Query { after: Size?, forks_after: Size? }
 
-data News is Json { heads: List<PinView> }
+data News is Json { heads: List<PinView>, forks: List<ForkView>? }
 
 // A new watcher starts with the head that's pinned now, and one who's behind gets all they missed.
 fn watch(_: Anyone, edit out: http.Stream, request: Request, name: Str, seen: Seen) {
@@ -25,11 +26,17 @@ fn watch(_: Anyone, edit out: http.Stream, request: Request, name: Str, seen: Se
   }
 
   _ = updates.long_poll(request, "", updates.PollOptions {}, edit out, () => {
-    database.state().logs.get(name)?.pin is some(pin) and pin.head.size >= first_size
+    state = database.state()
+    (state.logs.get(name)?.pin is some(pin) and pin.head.size >= first_size)
+      or (seen.forks_after is some(last) and state.forks.has((name, last + 1)))
   })
 
-  heads = database.read(request, state => heads_from(state, name, first_size))
-  out.send(http.json_of(200, News { heads }))
+  news = database.read(request, state => News {
+    heads: heads_from(state, name, first_size),
+    forks: seen.forks_after.map(last => forks_after(state, name, last)),
+  })
+
+  out.send(http.json_of(200, news))
 }
 
 fn heads_from(state: State, name: Str, first_size: Int) -> List<PinView> {
@@ -37,4 +44,9 @@ fn heads_from(state: State, name: Str, first_size: Int) -> List<PinView> {
   rows.to_list().map((((_, number), upload)) => {
     PinView.of(upload.pin(number) else panic("the index only has uploads that set a pin"))
   })
+}
+
+fn forks_after(state: State, name: Str, last: Int) -> List<ForkView> {
+  rows = state.forks.all().under(name).after((name, last)).limit(batch_size)
+  rows.to_list().map((((_, number), fork)) => ForkView.of(number, fork))
 }
