@@ -1,19 +1,24 @@
 // A fork is a head that a log's key signed, and that its pinned tree contradicts.
 part of state
 
-// `upload` is the first record of the head with a good signature.
+// `upload` is the first record of the head with a good signature, or none if a check found it.
 pub data Fork { head: Head, signature: Signature, upload: Int?, found_at: Moment }
+
+// Anyone can send a check, so they may only add this many forks to a log.
+pub const max_checked_forks = 100
 
 // A log's name, and the fork's number, which counts from 1.
 pub type ForkKey = (Text, Int)
 
 pub data ForkIndexes {
   pub head: store.Index<(Text, Int, Hash)>,  // by the log's name, the size and the root
+  pub checked: store.Index<Text>,            // by the log's name
 }
 
 pub ForkIndexes is store.Indexes<ForkKey, Fork> {
   fn add_keys(edit self, key: ForkKey, fork: Fork) {
     @head.add_unique((key.0, fork.head.size, fork.head.root))
+    if fork.upload is none { @checked.add(key.0) }
   }
 }
 

@@ -14,6 +14,7 @@ import server/saved_state
 import server/slots
 import ./accounts
 import ./admission { Admission }
+import ./checks
 import ./history
 import ./log_keys
 import ./logs
@@ -51,6 +52,7 @@ fn add_routes(edit router: http.Router<Text>) {
   log_keys.add_routes(edit router)
   uploads.add_routes(edit router)
   history.add_routes(edit router)
+  checks.add_routes(edit router)
   watching.add_routes(edit router)
   router.health("/healthz", () => true)
 }

@@ -5,7 +5,8 @@ import server/request_search
 import server/scenarios { anonymous, count_files_containing, kill, start, wait }
 import ./plain_tree { altered, numbered }
 import ./scenes {
-  add_key, form_for, is_pinned_at, new_publisher, post_form, script_with, sign_up, with_server,
+  add_key, check_body, form_for, is_pinned_at, new_publisher, post_form, script_with, sign_up,
+  with_server,
 }
 
 with scenarios
@@ -87,6 +88,10 @@ fn expect_no_stray_segment() {
 fn set_up_customer(name: Str) -> Customer {
   owner = sign_up(name)
   script = new_publisher(owner, name)
+
+  // Nothing is pinned yet, so the search can list this head by checking it again later.
+  hidden = form_for(["{name} hid this"], from: 0, log: name)
+  _ = owner.post("/logs/{name}/checks", check_body(hidden))
   _ = post_form(script, form_for(["{name} wrote this"], from: 0, log: name))
   _ = post_form(script, form_for(["{name} rewrote this"], from: 0, log: name))
   key = add_key(owner, name)
@@ -104,6 +109,7 @@ test "each route keeps publishers apart, except in what auditors may see" {
     :shared("GET /logs/:name/uploads"),
     :shared("GET /logs/:name/uploads/:number"),
     :shared("GET /logs/:name/forks"),
+    :shared("POST /logs/:name/checks"),
     :untested("POST /logs"),  // A name only works once, so logs.tests covers this.
   ])
 }

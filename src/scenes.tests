@@ -65,6 +65,15 @@ pub fn post_form(script: TestClient, form: Form) -> Reply {
     .call_with_bytes("POST", "/logs/{form.log}/uploads", encoded.body)
 }
 
+pub fn check_body(form: Form) -> Text {
+  "\{\"size\":{form.size},\"root\":\"{form.root}\",\"signature\":\"{form.signature}\"}"
+}
+
+// Checks the form's signed head, without signing in.
+pub fn check_head(form: Form) -> Reply {
+  anonymous().post("/logs/{form.log}/checks", check_body(form))
+}
+
 pub fn is_pinned_at(records: [Text]) -> Bool {
   head = anonymous().get("/logs/audit/head")
   head.int_at("size") == records.size and head.text_at("root") == codec.hex(root_of(records))

@@ -229,12 +229,23 @@ pub State is saved_state.Stored {
 
     forks_are_signed = forks.all_changes(before.forks, ((name, _), _, new_fork) => {
       fork = new_fork else return true
-      number = fork.upload else return true
-      after.first_signed(name, fork.head) == number
-        and uploads.get((name, number))?.signature == fork.signature
+      after.first_signed(name, fork.head) == fork.upload
+        and if fork.upload is some(number) {
+          uploads.get((name, number))?.signature == fork.signature
+        } else {
+          true
+        }
     })
 
     tx.guard_rule("a fork names the first signed record of its head", forks_are_signed)
+
+    checks_are_few = forks.all_changes(before.forks, ((name, _), _, new_fork) => {
+      fork = new_fork else return true
+      fork.upload is not none or forks.count_by(it => it.checked, name) <= max_checked_forks
+    })
+
+    kept_checks = tx.keeps_rule("checks only add a few forks", checks_are_few)
+    proved require kept_checks
 
     // This is only checked, since a proof doesn't know that a file which was just stored is new.
     segments_are_apart = uploads.all_changes(before.uploads, (key, _, new_upload) => {

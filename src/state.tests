@@ -206,7 +206,7 @@ fn State.add_forked_uploads(edit self) -> Fork {
 
 test "a fork belongs to a log, and never changes" {
   rule = "a fork belongs to a log, and never changes"
-  fork = Fork { head: head_of(["x"]), signature: [0; 64], upload: none, found_at: Moment.epoch() }
+  fork = checked_fork("x")
   expect rule_broken_by(state => state.list_fork("missing", fork)) == rule
   replacement = each(none, some(Fork { ..fork, found_at: Moment.epoch() + 1s }))
   expect rule_broken_after(
@@ -225,6 +225,7 @@ test "a fork names the first signed record of its head" {
     fork,
     Fork { ..fork, upload: 3 },
     Fork { ..fork, upload: 4 },
+    Fork { ..fork, upload: none },
     Fork { ..fork, signature: [1; 64] },
     Fork { ..fork, head: head_of(["x"]) },
   ] {
@@ -238,5 +239,20 @@ test "a fork names the first signed record of its head" {
     } else {
       broken == "a fork names the first signed record of its head"
     }
+  }
+}
+
+fn checked_fork(record: Str) -> Fork {
+  Fork { head: head_of([record]), signature: [0; 64], upload: none, found_at: Moment.epoch() }
+}
+
+test "checks only add a few forks" {
+  for (earlier, fits) in [(99, true), (100, false)] {
+    broken = rule_broken_after(
+      state => for n in 0..earlier { state.list_fork("audit", checked_fork("{n}")) },
+      state => state.list_fork("audit", checked_fork("last")),
+    )
+
+    expect if fits { broken is none } else { broken == "checks only add a few forks" }
   }
 }

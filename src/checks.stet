@@ -1,0 +1,82 @@
+// Lets anyone ask for the standing of a signed head that they were shown.
+import error
+import json { Json }
+import server/http { Anyone, NoLimit, Request }
+import server/rules
+import server/slots
+import server/verbs { Verbs }
+import ./consistency { Head }
+import ./ed25519 { Signature }
+import ./hex
+import ./judging
+import ./segments
+import ./settling { Standing }
+import ./state { database, Fork, State, fork_number, max_checked_forks }
+
+// Without a `time_limit`, a check never takes one of the server's places for uploads. Its low
+// priority leaves room for other short requests, such as a publisher's read of its head.
+const options = http.Options { priority: :low, cpu: 2s }
+
+// Each may hash a whole segment. The rest wait.
+const max_checks_at_once = 2
+
+pub fn add_routes(edit router: http.Router<Text>) {
+  router.with(options, group => group.write("POST /logs/:name/checks", receive))
+}
+
+data SignedHead is Json { size: Size, root: Text, signature: Text }
+
+data Finding { standing: Standing, fork: Int? }
+Finding is Json { writes_null = true }
+
+fn receive(_: Anyone<NoLimit>, request: Request, name: Str, sent: SignedHead) -> Finding {
+  root = error.check_field("root", hex.to_array<32>(sent.root), "must be 64 hex digits")
+  signature =
+    error.check_field("signature", hex.to_array<64>(sent.signature), "must be 128 hex digits")
+  head = Head { size: sent.size, root }
+  slots.run_when_free("checks", () => max_checks_at_once, 10s, () => {
+    examine(request, name, head, signature)
+  }) else fail error.new(503, "too many checks are waiting", code: "busy")
+}
+
+fn examine(request: Request, name: Str, head: Head, signature: Signature) -> Finding {
+  // This comes first, so that nobody can try a guess at a private log's records here.
+  key = database.read(request, state => error.found(state.logs.get(name)).public_key)
+  if not request.compute(() => judging.is_signed(name, key, head, signature)) {
+    fail error.new(422, "the log's key didn't sign this size and root", code: "bad_signature")
+  }
+
+  finding = look_up(request, name, head, none)
+    else look_up(request, name, head, segments.pinned_head(name, head.size))
+    else panic("it was given the pinned tree's head")
+  if finding.standing != :forked or finding.fork is not none { return finding }
+
+  // Once a log has no room, a check doesn't even wait among the store's writers.
+  fork = if has_room(database.state(), name) {
+    database.change(rules.no_caller(), (state, tx) => {
+      list(edit state, name, Fork { head, signature, upload: none, found_at: tx.now })
+    })
+  } else {
+    fork_number(database.state().forks, name, head)
+  }
+
+  Finding { standing: :forked, fork }
+}
+
+fn look_up(request: Request, name: Str, head: Head, stored: Head?) -> Finding? {
+  database.read(request, state => {
+    standing = settling.standing_of(state, state.forks, name, head, stored) else return none
+    Finding { standing, fork: fork_number(state.forks, name, head) }
+  })
+}
+
+fn has_room(state: State, name: Str) -> Bool {
+  state.forks.count_by(it => it.checked, name) < max_checked_forks
+}
+
+// Returns the fork's number, or none if it wasn't listed and the log has no room for it.
+fn list(edit state: State, name: Str, fork: Fork) -> Int? {
+  _ = error.found(state.logs.get(name))
+  if has_room(state, name) { state.list_fork(name, fork) }
+  fork_number(state.forks, name, fork.head)
+}
