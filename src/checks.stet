@@ -5,6 +5,7 @@ import server/http { Anyone, NoLimit, Request }
 import server/rules
 import server/slots
 import server/verbs { Verbs }
+import ./backlog
 import ./consistency { Head }
 import ./ed25519 { Signature }
 import ./hex
@@ -51,6 +52,8 @@ fn examine(request: Request, name: Str, head: Head, signature: Signature) -> Fin
     else panic("it was given the pinned tree's head")
   if finding.standing != :forked or finding.fork is not none { return finding }
 
+  backlog.save(name)
+
   // Once a log has no room, a check doesn't even wait among the store's writers.
   fork = if has_room(database.state(), name) {
     database.change(rules.no_caller(), (state, tx) => {
@@ -65,8 +68,10 @@ fn examine(request: Request, name: Str, head: Head, signature: Signature) -> Fin
 
 fn look_up(request: Request, name: Str, head: Head, stored: Head?) -> Finding? {
   database.read(request, state => {
-    standing = settling.standing_of(state, state.forks, name, head, stored) else return none
-    Finding { standing, fork: fork_number(state.forks, name, head) }
+    found = backlog.get()
+    forks = found.forks_of(state, name)
+    standing = settling.standing_of(state, forks, name, head, stored) else return none
+    Finding { standing, fork: fork_number(forks, name, head) }
   })
 }
 

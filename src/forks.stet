@@ -30,11 +30,13 @@ pub fn fork_number(forks: Forks, name: Str, head: Head) -> Int? {
 }
 
 // Gives the fork the log's next number, unless its head is listed already.
-pub fn State.list_fork(edit self, name: Str, fork: Fork) {
-  if fork_number(@forks, name, fork.head) is none {
-    @forks.insert((name, @forks.count_under(name) + 1), fork)
+pub fn add_fork(edit forks: Forks, name: Str, fork: Fork) {
+  if fork_number(forks, name, fork.head) is none {
+    forks.insert((name, forks.count_under(name) + 1), fork)
   }
 }
+
+pub fn State.list_fork(edit self, name: Str, fork: Fork) { add_fork(edit @forks, name, fork) }
 
 // The number of the log's first record of this head with a good signature.
 pub fn State.first_signed(self, name: Str, head: Head) -> Int? {

@@ -4,6 +4,7 @@ import json { Json }
 import server/attachments
 import server/http { Anyone, IfSignedIn, Request }
 import server/verbs { Verbs }
+import ./backlog
 import ./state { database, State }
 import ./views { ForkView, PageSize, UploadView }
 
@@ -49,7 +50,8 @@ ForkPage is Json { writes_null = true }
 fn list_forks(_: Anyone, request: Request, name: Str, wanted: WantedForks) -> ForkPage {
   database.read(request, state => {
     if not state.logs.has(name) { fail error.not_found() }
-    rows = state.forks.all().under(name)
+    found = backlog.get()
+    rows = found.forks_of(state, name).all().under(name)
     page = rows.page(wanted.from, wanted.limit, ((_, number), fork) => ForkView.of(number, fork))
     ForkPage { forks: page.items, next: page.next }
   })

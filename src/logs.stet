@@ -41,7 +41,13 @@ fn register(caller: SignedIn<Text>, request: Request, new: NewLog) -> Response {
       fail error.conflict("you have too many logs", code: "too_many_logs")
     }
 
-    log = AuditLog { owner: tx.user_id, public_key, has_public_segments: new.public_segments }
+    log = AuditLog {
+      owner: tx.user_id,
+      public_key,
+      has_public_segments: new.public_segments,
+      has_saved_forks: true,
+    }
+
     state.logs.insert(new.name, log)
     Created(LogView.of(state, new.name, log)).respond()
   })

@@ -1,6 +1,8 @@
 // Pins the signed root of each append-only log, and records any attempt to rewind one. NOTES.md
 // lists the rules that must always hold.
 import cores
+import error
+import io
 import multipart
 import settings
 import system
@@ -14,6 +16,7 @@ import server/saved_state
 import server/slots
 import ./accounts
 import ./admission { Admission }
+import ./backlog { Backlog }
 import ./checks
 import ./history
 import ./log_keys
@@ -22,7 +25,7 @@ import ./merkle
 import ./pinning
 import ./quotas { Quotas }
 import ./segments
-import ./state { database }
+import ./state { database, State }
 import ./uploads
 import ./watching
 
@@ -54,11 +57,22 @@ fn add_routes(edit router: http.Router<Text>) {
   history.add_routes(edit router)
   checks.add_routes(edit router)
   watching.add_routes(edit router)
+  router.background(backlog.save_all)
   router.health("/healthz", () => true)
 }
 
 fn sign_in(request: http.SignInRequest) -> auth.SignIn<Text> {
   members.identify_caller(request, database.members())
+}
+
+// A build's first start on older data adds a few KB to the store, and the library won't take those
+// from the room that it keeps for a full disk. So that room is given up, and the library sets it
+// aside again once it can.
+fn open_store(options: saved_state.Options) -> saved_state.OpenStore<State> {
+  database.open(options) catch error.Error { status: 507, .. } {
+    io.remove("{settings.path("DATA") else "data"}/state.room")
+    database.open(options)
+  }
 }
 
 pub fn main() {
@@ -77,10 +91,11 @@ pub fn main() {
 
   // The settings are checked first, since opening the data may upgrade it for good.
   http_config.validate(host)
-  with saved_state.Store = database.open(store_options),
+  with saved_state.Store = open_store(store_options),
       settings.Given = settings.give(admission),
       settings.Given = settings.give(quotas) {
-    with settings.Given = settings.give(database.state().count_old_news()) {
+    with settings.Given = settings.give(database.state().count_old_news()),
+        settings.Given = settings.give(Backlog.find()) {
       cores.each(config.core_count(port), _ => {
         http.serve(
           host,

@@ -147,11 +147,11 @@ fn forks_shown(
   if not upload.is_signed() { return [] }
   is_forked = settling.shows_fork(upload)
     or (try settling.standing_of(state, state.forks, name, upload.head, stored)) == :forked
-  if not is_forked { return [] }
-
-  first = state.first_signed(name, upload.head) else number
-  signature = state.uploads.get((name, first))?.signature else upload.signature
-  [Fork { head: upload.head, signature, upload: first, found_at: upload.received_at }]
+  if is_forked {
+    [settling.as_fork(state, (name, number), upload, upload.received_at)]
+  } else {
+    []
+  }
 }
 
 // Returns the record of an upload that arrives now. Fails with 404 if there's no such log.

@@ -4,7 +4,7 @@
 // that the pin has reached, also lists that head if it's forked. So the rest are consistent.
 import ./consistency { Head }
 import ./merkle { Frontier, Hash }
-import ./state { Fork, Forks, State, Upload, fork_number }
+import ./state { Fork, Forks, State, Upload, UploadKey, fork_number }
 
 pub type Standing = consistent | forked | pending
 
@@ -25,6 +25,14 @@ pub fn shows_fork(upload: Upload) -> Bool {
   upload.is_signed()
     and upload.pinned_before is some(pinned)
     and consistency.is_disproved(pinned, upload.head, upload.path)
+}
+
+// The fork that a signed record's head would be. `key` is where it's recorded, or will be.
+pub fn as_fork(state: State, key: UploadKey, upload: Upload, now: Moment) -> Fork {
+  (name, number) = key
+  first = state.first_signed(name, upload.head) else number
+  signature = state.uploads.get((name, first))?.signature else upload.signature
+  Fork { head: upload.head, signature, upload: first, found_at: now }
 }
 
 // The heads of signed records that are larger than `pinned` and no larger than `last_size`, each as

@@ -25,6 +25,7 @@ pub data AuditLog {
   public_key: PublicKey,
   has_public_segments: Bool = false,
   pin: Pin? = none,
+  has_saved_forks: Bool = false,  // false for an older log, until src/backlog.stet has saved them
 }
 
 // What was sent, what was pinned when it arrived, and what became of it.
@@ -246,6 +247,15 @@ pub State is saved_state.Stored {
 
     kept_checks = tx.keeps_rule("checks only add a few forks", checks_are_few)
     proved require kept_checks
+
+    backlog_goes_first = uploads.all_changes(before.uploads, ((name, _), _, _) => {
+      logs.get(name)?.has_saved_forks == true
+    })
+      and forks.all_changes(before.forks, ((name, _), _, new_fork) => {
+        new_fork?.upload is not none or logs.get(name)?.has_saved_forks == true
+      })
+
+    tx.guard_rule("a log's old forks are saved before it gets anything new", backlog_goes_first)
 
     // This is only checked, since a proof doesn't know that a file which was just stored is new.
     segments_are_apart = uploads.all_changes(before.uploads, (key, _, new_upload) => {

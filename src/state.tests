@@ -40,7 +40,7 @@ fn rule_broken_by(make_edit: fn(edit State)) -> Text? {
 // The same, once `prepare` has made edits that no rule sees.
 fn rule_broken_after(prepare: fn(edit State), make_edit: fn(edit State)) -> Text? {
   var before = State {}
-  before.logs.insert("audit", AuditLog { owner: "ann", public_key: [1; 32] })
+  before.logs.insert("audit", AuditLog { owner: "ann", public_key: [1; 32], has_saved_forks: true })
   before.pin(1, Upload { ..accepted(numbered(5)), pinned_before: none })
   prepare(edit before)
   var after = copy before, tx = saved_state.fake_tx("ann", Moment.epoch())
@@ -185,7 +185,7 @@ test "no two uploads hold the same segment" {
   expect rule_broken_by(state => state.pin(2, Upload { ..accepted(numbered(6)), segment: taken }))
     == rule
   expect rule_broken_by(state => {
-    state.logs.insert("new", AuditLog { owner: "bo", public_key: [2; 32] })
+    state.logs.insert("new", AuditLog { owner: "bo", public_key: [2; 32], has_saved_forks: true })
     state.uploads.insert(("new", 1), Upload { ..fork, segment: taken, pinned_before: none })
   }) == rule
 
@@ -255,4 +255,16 @@ test "checks only add a few forks" {
 
     expect if fits { broken is none } else { broken == "checks only add a few forks" }
   }
+}
+
+test "a log's old forks are saved before it gets anything new" {
+  is_upload = each(true, false)
+  expect rule_broken_after(
+    state => state.edit_log(log => log.has_saved_forks = false),
+    state => if is_upload {
+      state.pin(2, accepted(numbered(6)))
+    } else {
+      state.list_fork("audit", checked_fork("x"))
+    },
+  ) == "a log's old forks are saved before it gets anything new"
 }

@@ -12,6 +12,7 @@ import server/rules
 import server/saved_state
 import server/slots
 import server/verbs { Verbs }
+import ./backlog
 import ./consistency { Head }
 import ./judging { Refusal, Submission }
 import ./pinning { Fate }
@@ -56,6 +57,7 @@ fn receive(
   }
 
   recall_old_news(name)
+  backlog.save(name)
   (fate, upload) = slots.run_when_free("uploads", () => max_uploads_at_once, 30s, () => {
     save(caller, request, name, body.read())
   }) else fail error.new(503, "too many uploads are waiting", code: "busy")

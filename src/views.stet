@@ -1,6 +1,7 @@
 // The JSON that clients are sent.
 import codec
 import json { Json }
+import ./backlog
 import ./judging { Refusal }
 import ./settling { Standing }
 import ./state { AuditLog, Fork, Pin, State, Upload, UploadKey }
@@ -39,7 +40,7 @@ pub fn LogView.of(state: State, name: Str, log: AuditLog) -> LogView {
     head: log.pin.map(pin => PinView.of(pin)),
     uploads: state.uploads.count_under(name),
     rewinds: state.uploads.count_by(it => it.rewind, name),
-    forks: state.forks.count_under(name),
+    forks: backlog.get().forks_of(state, name).count_under(name),
   }
 }
 
@@ -89,8 +90,13 @@ pub UploadView is Json { writes_null = true }
 pub fn UploadView.at(state: State, key: UploadKey, upload: Upload) -> UploadView {
   (name, number) = key
   if not upload.is_signed() { return UploadView.of(number, upload, none) }
-  standing = settling.standing_of(state, state.forks, name, upload.head, none)
-    else panic("a record's standing is known")
+  standing = settling.standing_of(
+    state,
+    backlog.get().forks_of(state, name),
+    name,
+    upload.head,
+    none,
+  ) else panic("a record's standing is known")
   UploadView.of(number, upload, standing)
 }
 

@@ -4,7 +4,8 @@ import json { Json }
 import server/http { Anyone, Request }
 import server/updates
 import server/verbs { Verbs }
-import ./state { database, State }
+import ./backlog
+import ./state { database, Forks, State }
 import ./views { ForkView, PinView }
 
 const batch_size = 100
@@ -28,12 +29,15 @@ fn watch(_: Anyone, edit out: http.Stream, request: Request, name: Str, seen: Se
   _ = updates.long_poll(request, "", updates.PollOptions {}, edit out, () => {
     state = database.state()
     (state.logs.get(name)?.pin is some(pin) and pin.head.size >= first_size)
-      or (seen.forks_after is some(last) and state.forks.has((name, last + 1)))
+      or (seen.forks_after is some(last)
+        and backlog.get().forks_of(state, name).has((name, last + 1)))
   })
 
   news = database.read(request, state => News {
     heads: heads_from(state, name, first_size),
-    forks: seen.forks_after.map(last => forks_after(state, name, last)),
+    forks: seen.forks_after.map(
+      last => forks_after(backlog.get().forks_of(state, name), name, last)
+    ),
   })
 
   out.send(http.json_of(200, news))
@@ -46,7 +50,7 @@ fn heads_from(state: State, name: Str, first_size: Int) -> List<PinView> {
   })
 }
 
-fn forks_after(state: State, name: Str, last: Int) -> List<ForkView> {
-  rows = state.forks.all().under(name).after((name, last)).limit(batch_size)
+fn forks_after(forks: Forks, name: Str, last: Int) -> List<ForkView> {
+  rows = forks.all().under(name).after((name, last)).limit(batch_size)
   rows.to_list().map((((_, number), fork)) => ForkView.of(number, fork))
 }

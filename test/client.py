@@ -36,10 +36,11 @@ def wait_for(server):
 
 
 @contextlib.contextmanager
-def running_server(memory):
+def running_server(memory, wrapper=()):
     with open("server.log", "w") as log:
         settings = {**os.environ, "DATA": "data", "STET_MEMORY": memory}
-        server = subprocess.Popen([os.environ["PROGRAM"]], env=settings, stdout=log, stderr=log)
+        command = [*wrapper, os.environ["PROGRAM"]]
+        server = subprocess.Popen(command, env=settings, stdout=log, stderr=log)
     try:
         wait_for(server)
         yield

@@ -1,0 +1,139 @@
+// test/old_data is a data folder of the last build that had no standings. Each log in it was pinned
+// at 5 short records, and was then sent these, each with its proof from the size in brackets:
+// - honest: 3 (0), 15 (10), 12 (5) and 20 (12) short records.
+// - rewritten: early forks of 9 (0), 9 (5) and 3 (0), and an unsigned one of 5.
+// - broken: late forks of 10, 8 and 7 (5) with empty segments, and then 12 short records (5).
+// - waiting: a late fork of 8 (5) with an empty segment, and an early fork of 3 (0).
+import tasks
+import server/scenarios {
+  TestClient, anonymous, read_file, write_file, as_user, checkpoint, kill, power_loss,
+  set_disk_fault, start, stored_rows, wait,
+}
+import ./main
+import ./scenes {
+  check_head, counts_of, early_fork, forks_of, form_for, late_fork, post_form, short_records,
+  standings_of,
+}
+import ./state { database }
+
+with scenarios
+
+const old_data = embed "../test/old_data/"
+const old_logs: List<Text> = ["honest", "rewritten", "broken", "waiting"]
+
+// The API key that the log "waiting" has in that folder.
+fn waiting_script() -> TestClient {
+  as_user("script").with_header("authorization", "Bearer [REDACTED]")
+}
+
+fn open_or_serve() -> u8 {
+  if Env.get("ONLY_OPEN") != "yes" { return main.main() }
+  _ = database.open() catch e { panic("it has room: {e}") }
+  0
+}
+
+// Starts the server on a disk that had room for the store's new layout, but has none for forks.
+fn start_on_full_disk() {
+  start(["ONLY_OPEN=yes"])
+  set_disk_fault(:full)
+  start(["ONLY_OPEN=no"])
+}
+
+// The scene has to start the server.
+fn with_old_data(scene: fn()) {
+  paths = old_data.map(((name, _)) => "data/{name}")
+  files = List.filled_by(paths.size, at => (paths[at][..], old_data[at].1))
+  scenarios.run(open_or_serve, autostart: false, files: files, scene)
+}
+
+fn count_saved_forks() -> Int { stored_rows().count(row => row.table == "forks") }
+
+// Returns all that's shown of the logs' forks.
+fn expect_old_results() -> List<Text> {
+  expect standings_of("honest") == List.filled(5, "consistent")
+  expect forks_of("honest") == [] and counts_of("honest") == (5, 2)
+  expect standings_of("rewritten") == ["consistent", "forked", "forked", "forked", "null"]
+  expect forks_of("rewritten") == ["size 3, upload 4", "size 9, upload 2"]
+  expect standings_of("broken") == ["consistent", "forked", "forked", "consistent", "consistent"]
+  expect forks_of("broken") == ["size 8, upload 3", "size 10, upload 2"]
+  expect standings_of("waiting") == ["consistent", "pending", "forked"]
+  expect check_head(form_for(late_fork(10), from: 0, log: "broken")).int_at("fork") == 2
+  expect anonymous().get("/logs/broken/watch?after=12&forks_after=1").int_at("forks.0.size") == 10
+  old_logs.map(log => anonymous().get("/logs/{log}/forks").body)
+}
+
+test "old records get standings and forks, which are saved and stay the same" {
+  with_old_data(() => {
+    start([])
+    shown = expect_old_results()
+    wait(1m)
+    expect count_saved_forks() == 5
+    power_loss()
+    start([])
+    expect expect_old_results() == shown
+  })
+}
+
+test "old records get the same standings and forks on a full disk" {
+  with_old_data(() => {
+    start_on_full_disk()
+    shown = expect_old_results()
+    expect check_head(form_for(early_fork(4), from: 0, log: "broken")).status() == 507
+    expect count_saved_forks() == 0
+    wait(1h)
+    kill()
+    start([])
+    expect expect_old_results() == shown
+
+    set_disk_fault(:ok)
+    wait(2m)
+    expect count_saved_forks() == 5 and expect_old_results() == shown
+  })
+}
+
+test "whatever fails, new forks come after a log's old ones" {
+  set_time_limit(5m)
+  with_old_data(() => {
+    // The full disk keeps the old forks from being saved before the requests come.
+    start_on_full_disk()
+    first = anonymous().get("/logs/waiting/forks").json_at("forks.0")
+    wait(10s)
+    set_disk_fault(:ok)
+    growing = form_for(short_records(12), from: 5, log: "waiting")
+    hidden = form_for(early_fork(4), from: 0, log: "waiting")
+    _ = simulate(
+      () => tasks.all(() => post_form(waiting_script(), growing), () => check_head(hidden))
+    )
+    expect post_form(waiting_script(), growing).status() == 201
+    expect check_head(hidden).status() == 200
+    expect anonymous().get("/logs/waiting/forks").json_at("forks.0") == first
+    expect forks_of("waiting").sorted()
+      == ["size 3, upload 3", "size 4, upload null", "size 8, upload 2"]
+  })
+}
+
+test "an old log's first upload saves its forks, if nothing else has yet" {
+  with_old_data(() => {
+    start_on_full_disk()
+    wait(10s)
+    set_disk_fault(:ok)
+    expect count_saved_forks() == 0
+    shrunk = form_for(early_fork(2), from: 0, log: "waiting")
+    expect post_form(waiting_script(), shrunk).text_at("upload.standing") == "forked"
+    expect forks_of("waiting") == ["size 3, upload 3", "size 2, upload 4"]
+  })
+}
+
+// A scene's full disk stays full whatever is deleted, so test/full_disk.py has the start succeed.
+test "a first start that finds no room gives up the store's reserve, and loses nothing" {
+  with_old_data(() => {
+    write_file("data/state.room", List.filled(4096, u8(0)))
+    set_disk_fault(:full)
+    since = checkpoint()
+    start([])
+    expect since.exit_codes() == [1] and read_file("data/state.room") is none
+    set_disk_fault(:ok)
+    start([])
+    _ = expect_old_results()
+  })
+}

@@ -1,0 +1,2 @@
+
+1733659408 22530 36 2 4156
