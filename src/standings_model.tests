@@ -1,0 +1,137 @@
+// Compares the server with a plain reading of README.md's rules for standings, forks and checks.
+import codec
+import server/scenarios { TestClient, kill, start }
+import ./plain_tree { root_of }
+import ./scenes {
+  Form, check_head, early_fork, forks_of, form_for, late_fork, new_publisher, post_form,
+  short_records, sign_up, standings_of, unsigned, with_server,
+}
+
+with scenarios
+
+type Count = Int where 0 <= it <= 13
+type Writer = honest | early | late
+
+// How an upload is made. All but `from` start at the pinned size.
+type Way = whole | empty | forged | from(Count)
+type Step = send(Writer, Count, Way) | grow(Writer) | check(Writer, Count) | restart
+
+fn Writer.records(self, count: Int) -> List<Text> {
+  match self {
+    :honest => short_records(count)
+    :early => early_fork(count)
+    :late => late_fork(count)
+  }
+}
+
+// A head is given by its records. `is_disproved` is whether this record's proof showed a fork.
+data PlainUpload { records: List<Text>, is_signed: Bool, is_disproved: Bool }
+data PlainFork { records: List<Text>, upload: Int? }
+
+// None of these runs gets near an allowance, a quota or the limit on checks.
+data PlainLog {
+  pinned: List<Text>? = none,
+  uploads: List<PlainUpload> = [],
+  forks: List<PlainFork> = [],
+}
+
+fn PlainLog.standing(self, records: [Text]) -> Str {
+  pinned = @pinned else return "pending"
+  if records.size <= pinned.size {
+    return if pinned[..records.size] == records { "consistent" } else { "forked" }
+  }
+
+  is_shown = @uploads.any(it => it.records == records and it.is_signed and it.is_disproved)
+  if is_shown { "forked" } else { "pending" }
+}
+
+fn PlainLog.fork_number(self, records: [Text]) -> Int? {
+  @forks.find_where(fork => fork.records == records).map(at => at + 1)
+}
+
+fn PlainLog.send(edit self, script: TestClient, records: [Text], way: Way) {
+  pinned = @pinned else List<Text>()
+  from = min(if way is :from(count) { count } else { pinned.size }, records.size)
+  form = form_for(records, from)
+  reply = post_form(script, match way {
+    :whole | :from(_) => form
+    :empty => Form { ..form, segment: "" }
+    :forged => unsigned(form)
+  })
+
+  is_disproved = from == pinned.size
+    and from < records.size
+    and not from.is_power_of_two()
+    and records[..from] != pinned
+  @uploads.push(PlainUpload { records, is_signed: way != :forged, is_disproved })
+  if reply.status() == 201 { @pinned = copy records }
+
+  var found = List<PlainFork>()
+  for at, upload in @uploads {
+    is_listed = (@forks + found).any(fork => fork.records == upload.records)
+    if upload.is_signed and @standing(upload.records) == "forked" and not is_listed {
+      found.push(PlainFork { records: upload.records, upload: at + 1 })
+    }
+  }
+
+  @forks.append(found.sorted_by(fork => (fork.records.size, codec.hex(root_of(fork.records)))))
+}
+
+fn PlainLog.check(edit self, records: [Text]) {
+  if @standing(records) == "forked" and @fork_number(records) is none {
+    @forks.push(PlainFork { records, upload: none })
+  }
+
+  reply = check_head(form_for(records, from: 0))
+  expect reply.text_at("standing") == @standing(records)
+  expect reply.json_at("fork") == or_null(@fork_number(records))
+}
+
+fn or_null(number: Int?) -> Text {
+  if number is some(n) { "{n}" } else { "null" }
+}
+
+type FewSteps = List<Step> where it.size <= 16
+
+// Takes the steps, and returns how many forks the log ends with.
+fn expect_plain_results(steps: [Step]) -> Int {
+  var log = PlainLog {}
+  with_server(() => {
+    script = new_publisher(sign_up("ann"), "audit")
+    for step in steps {
+      match step {
+        :send(writer, count, way) => log.send(script, writer.records(count), way)
+        :grow(writer) => log.send(script, writer.records((log.pinned?.size else 0) + 3), :whole)
+        :check(writer, count) => log.check(writer.records(count))
+        :restart => {
+          kill()
+          start([])
+        }
+      }
+
+      expect standings_of("audit")
+        == log.uploads.map(it => if it.is_signed { "{log.standing(it.records)}" } else { "null" })
+      expect forks_of("audit")
+        == log.forks.map(fork => "size {fork.records.size}, upload {or_null(fork.upload)}")
+    }
+  })
+
+  log.forks.size
+}
+
+test "standings, forks and checks follow a plain model" (steps: FewSteps) {
+  set_time_limit(3m)
+  _ = expect_plain_results(steps)
+}
+
+test "a publisher who only signs heads of one list never has a fork" (steps: FewSteps) {
+  set_time_limit(3m)
+  honest: List<Step> = steps.map(step => match step {
+    :send(_, count, way) => :send(:honest, count, way)
+    :grow(_) => :grow(:honest)
+    :check(_, count) => :check(:honest, count)
+    :restart => :restart
+  })
+
+  expect expect_plain_results(honest) == 0
+}
