@@ -1,5 +1,6 @@
 // Reads a log's pinned tree back from its stored segments, since memory has none of its leaves.
 import error
+import tasks
 import server/blobs
 import ./consistency { Head }
 import ./merkle { Frontier, Hash }
@@ -49,6 +50,7 @@ fn leaves_of(upload: Upload) -> List<Hash> {
     }
 
     record.add(chunk[at..])
+    if not tasks.yield_now() { fail error.new(503, "the read was stopped") }
   })
 
   // The last line needs no line feed.

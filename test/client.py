@@ -1,5 +1,6 @@
 """What the Python scripts here share: starting the built server, and calling it."""
 import contextlib
+import hashlib
 import http.client
 import json
 import os
@@ -8,6 +9,8 @@ import sys
 import time
 
 PASSWORD = "a long password"
+BASE_POINT = bytes.fromhex("58" + "66" * 31)
+GROUP_ORDER = 2**252 + 27742317777372353535851937790883648493
 
 
 def call(method, path, body=None, token=None, content_type="application/json"):
@@ -54,3 +57,25 @@ def new_log(name, public_key):
     token = field("token", "POST", "/join", {"name": name, "password": PASSWORD})
     call("POST", "/logs", {"name": name, "public_key": public_key.hex()}, token)
     return field("key", "POST", f"/logs/{name}/keys", {"label": "a", "password": PASSWORD}, token)
+
+
+def sign_head(name, size, root):
+    """Signs for the key BASE_POINT as src/signer.tests does, with 1 for the scalar and the nonce."""
+    message = f"log-root/v1\n{name}\n{size}\n{root.hex()}\n".encode()
+    k = int.from_bytes(hashlib.sha512(BASE_POINT * 2 + message).digest(), "little")
+    return BASE_POINT + ((k + 1) % GROUP_ORDER).to_bytes(32, "little")
+
+
+def upload(name, key, size, root, proof=(), segment=b""):
+    """Sends a signed head to a log whose public key is BASE_POINT."""
+    fields = {
+        "size": size,
+        "root": root.hex(),
+        "signature": sign_head(name, size, root).hex(),
+        "proof": ",".join(node.hex() for node in proof),
+    }
+    part = "--end\r\nContent-Disposition: form-data; name="
+    form = "".join(f'{part}"{field}"\r\n\r\n{value}\r\n' for field, value in fields.items())
+    form += f'{part}"segment"; filename="segment.log"\r\n\r\n'
+    body = form.encode() + segment + b"\r\n--end--\r\n"
+    return call("POST", f"/logs/{name}/uploads", body, key, "multipart/form-data; boundary=end")
