@@ -1,81 +1,107 @@
 // Finds the forks among records that were saved before forks were listed.
 //
 // The store refuses changes while its memory or its disk is full, and the server has to start and
-// show them anyway. So they're worked out at each start until they're saved. A log gets no new
-// record or fork before that, so they come out the same each time, numbers and times included.
+// show them anyway. So they're worked out at each start until they're saved, and routes read a
+// log's forks through this module. A log gets no new record or fork before that, so they come out
+// the same each time, numbers and times included.
 import error
 import settings
 import server/rules
-import server/store
+import ./consistency { Head }
 import ./segments
 import ./settling
-import ./state { database, Forks, State, add_fork }
+import ./state { database, Fork, State }
 
 // Other writers wait while a batch is saved.
 const batch_size = 5000
 
-pub type Backlog { logs: List<Text> = [], forks: Forks = store.Table() }
+// Each log whose forks weren't all saved at the start, with the number of each fork's first record,
+// in order of size and then root. Memory may have no room for more than those numbers.
+pub type Backlog { by_log: Map<Text, List<Int>> = Map() }
 
 // Fails if a segment that it needs can't be read.
 pub fn Backlog.find() -> Backlog {
   var backlog = Backlog {}
   state = database.state()
   for row in state.logs.all() {
-    if row.value().has_saved_forks { continue }
-    backlog.logs.push(row.key())
-    backlog.find_in(state, row.key())
+    if not row.value().has_saved_forks { backlog.by_log[row.key()] = find_in(state, row.key()) }
   }
 
   backlog
 }
 
-fn Backlog.find_in(edit self, state: State, name: Str) {
-  pin = state.logs.get(name)?.pin else return
-  last = state.uploads.get((name, state.uploads.count_under(name))) else panic("a pin has a record")
+fn find_in(state: State, name: Str) -> List<Int> {
+  var found = List<Int>()
+  pin = state.logs.get(name)?.pin else return found
   for row in state.uploads.all_by(it => it.pin).under(name) {
     upload = row.value()
-    var reached =
-      settling.suspects(state, name, upload.pinned_before, upload.head.size, last.received_at)
-    reached.retain(suspect => suspect.head != upload.head)
-    if reached.is_empty() { continue }
-    span = segments.span_of(name, upload)
-    for fork in settling.contradicted(reached, span.base, span.start, span.leaves) {
-      add_fork(edit @forks, name, fork)
+    if settling.reaches_other_heads(state, name, upload) {
+      span = segments.span_of(name, upload)
+      found.append(settling.contradicted(state, name, upload, span.base, span.leaves))
     }
   }
 
   for row in state.uploads.all_by(it => it.signed_head).under(name).after((name, pin.head.size)) {
     upload = row.value()
-    if settling.shows_fork(upload) {
-      fork = settling.as_fork(state, (name, row.key().1), upload, last.received_at)
-      add_fork(edit @forks, name, fork)
-    }
+    if not settling.shows_fork(upload) { continue }
+    first = state.first_signed(name, upload.head) else panic("this record is signed")
+    if found.last() != first { found.push(first) }
   }
+
+  found
 }
 
-pub fn get() -> Frozen<Backlog> { settings.Given<Backlog>.get() }
+// Passes `f` the first records of a log's forks. Returns none if its forks are all in the store.
+fn with_unsaved<R: Owned>(state: State, name: Str, f: fn([Int]) -> R) -> R? {
+  if try state.logs.get(name)?.has_saved_forks { return none }
+  backlog = settings.Given<Backlog>.get()
+  f(backlog.by_log.get(name) else panic("a log that's registered now has no backlog"))
+}
 
-// The table that has this log's forks. Read them through this, and not from the State.
-pub fn Backlog.forks_of(self, state: State, name: Str) -> read Forks {
-  if state.logs.get(name)?.has_saved_forks == false { @forks } else { state.forks }
+// An old fork counts as found when its log's last upload came.
+fn old_fork(state: State, name: Str, first_record: Int) -> Fork {
+  last = state.uploads.get((name, state.uploads.count_under(name))) else panic("it has a record")
+  state.fork_of(name, first_record, last.received_at)
+}
+
+pub fn count_forks(state: State, name: Str) -> Int {
+  with_unsaved(state, name, records => records.size) else state.forks.count_under(name)
+}
+
+pub fn fork_number(state: State, name: Str, head: Head) -> Int? {
+  with_unsaved(state, name, records => {
+    at = records.partition_point(record => {
+      listed = state.uploads.get((name, record))?.head else panic("it was found in the records")
+      (listed.size, listed.root) < (head.size, head.root)
+    })
+
+    if state.uploads.get((name, try records.get(at)))?.head == head { at + 1 } else { none }
+  }) else state.fork_number(name, head)
+}
+
+// Up to `limit` of a log's forks, starting with the one after number `last`.
+pub fn forks_after(state: State, name: Str, last: Size, limit: Size) -> List<Fork> {
+  with_unsaved(state, name, records => {
+    records[min(last, records.size)..].first_items(limit)
+      .map(record => old_fork(state, name, record))
+  }) else state.forks.all().under(name).after((name, last)).limit(limit).values()
 }
 
 // If this fails, the server runs it again later.
 pub fn save_all() {
-  for name in get().logs { save(name) }
+  for name, _ in settings.Given<Backlog>.get().by_log { save(name) }
 }
 
 // Call this before adding a record or a fork to a log.
 pub fn save(name: Str) {
   while database.state().logs.get(name)?.has_saved_forks == false {
-    database.change(rules.no_caller(), (state, _) => get().save_batch(edit state, name))
+    database.change(rules.no_caller(), (state, _) => save_batch(edit state, name))
   }
 }
 
-fn Backlog.save_batch(self, edit state: State, name: Str) {
+fn save_batch(edit state: State, name: Str) {
   _ = error.found(state.logs.get(name))
-  rest = @forks.all().under(name).after((name, state.forks.count_under(name)))
-  batch = rest.limit(batch_size).values()
+  batch = forks_after(state, name, state.forks.count_under(name), batch_size)
   for fork in batch { state.list_fork(name, fork) }
   if batch.size < batch_size {
     _ = state.logs.update(name, log => log.has_saved_forks = true)

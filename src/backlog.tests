@@ -5,6 +5,7 @@
 // - broken: late forks of 10, 8 and 7 (5) with empty segments, and then 12 short records (5).
 // - waiting: a late fork of 8 (5) with an empty segment, and an early fork of 3 (0).
 import tasks
+import server/attachments { fake_file }
 import server/scenarios {
   TestClient, anonymous, read_file, write_file, as_user, checkpoint, kill, power_loss,
   set_disk_fault, start, stored_rows, wait,
@@ -14,7 +15,7 @@ import ./scenes {
   check_head, counts_of, early_fork, forks_of, form_for, late_fork, post_form, short_records,
   standings_of,
 }
-import ./state { database }
+import ./state { AuditLog, Upload }
 
 with scenarios
 
@@ -136,4 +137,35 @@ test "a first start that finds no room gives up the store's reserve, and loses n
     start([])
     _ = expect_old_results()
   })
+}
+
+test "a backlog is saved in batches, and reads the same after each" {
+  count = each(batch_size, batch_size + 1)
+  var state = State()
+  state.logs.insert("audit", AuditLog { owner: "ann", public_key: [1; 32] })
+  for size in 1..=count {
+    state.add_upload(("audit", size), Upload {
+      head: Head { size, root: [7; 32] },
+      signature: [0; 64],
+      path: [],
+      segment: fake_file(),
+      leaf_count: 0,
+      pinned_before: none,
+      verdict: :refused(:bad_segment),
+      received_at: Moment.from_seconds(size),
+    })
+  }
+
+  found = Backlog { by_log: Map.of_pairs([("audit", List.filled_by(count, at => at + 1))]) }
+  with settings.Given = settings.give(found) {
+    unsaved = forks_after(state, "audit", 0, 2 * batch_size)
+    for is_last in [false, true] {
+      save_batch(edit state, "audit")
+      expect state.logs.get("audit")?.has_saved_forks == is_last
+      expect forks_after(state, "audit", 0, 2 * batch_size) == unsaved
+      expect count_forks(state, "audit") == count
+      expect fork_number(state, "audit", Head { size: count, root: [7; 32] }) == count
+      expect fork_number(state, "audit", Head { size: count, root: [8; 32] }) is none
+    }
+  }
 }

@@ -12,7 +12,7 @@ import ./hex
 import ./judging
 import ./segments
 import ./settling { Standing }
-import ./state { database, Fork, State, fork_number, max_checked_forks }
+import ./state { database, Fork, State, max_checked_forks }
 
 // Without a `time_limit`, a check never takes one of the server's places for uploads. Its low
 // priority leaves room for other short requests, such as a publisher's read of its head.
@@ -60,7 +60,7 @@ fn examine(request: Request, name: Str, head: Head, signature: Signature) -> Fin
       list(edit state, name, Fork { head, signature, upload: none, found_at: tx.now })
     })
   } else {
-    fork_number(database.state().forks, name, head)
+    database.state().fork_number(name, head)
   }
 
   Finding { standing: :forked, fork }
@@ -68,10 +68,9 @@ fn examine(request: Request, name: Str, head: Head, signature: Signature) -> Fin
 
 fn look_up(request: Request, name: Str, head: Head, stored: Head?) -> Finding? {
   database.read(request, state => {
-    found = backlog.get()
-    forks = found.forks_of(state, name)
-    standing = settling.standing_of(state, forks, name, head, stored) else return none
-    Finding { standing, fork: fork_number(forks, name, head) }
+    fork = backlog.fork_number(state, name, head)
+    standing = settling.standing_of(state, name, head, fork is not none, stored) else return none
+    Finding { standing, fork }
   })
 }
 
@@ -83,5 +82,5 @@ fn has_room(state: State, name: Str) -> Bool {
 fn list(edit state: State, name: Str, fork: Fork) -> Int? {
   _ = error.found(state.logs.get(name))
   if has_room(state, name) { state.list_fork(name, fork) }
-  fork_number(state.forks, name, fork.head)
+  state.fork_number(name, fork.head)
 }

@@ -15,28 +15,29 @@ pub data ForkIndexes {
   pub checked: store.Index<Text>,            // by the log's name
 }
 
-pub ForkIndexes is store.Indexes<ForkKey, Fork> {
+ForkIndexes is store.Indexes<ForkKey, Fork> {
   fn add_keys(edit self, key: ForkKey, fork: Fork) {
     @head.add_unique((key.0, fork.head.size, fork.head.root))
     if fork.upload is none { @checked.add(key.0) }
   }
 }
 
-pub type Forks = store.Table<ForkKey, Fork, store.InMemory, ForkIndexes>
-
-pub fn fork_number(forks: Forks, name: Str, head: Head) -> Int? {
-  ((_, number), _) = try forks.find(it => it.head, (name, head.size, head.root))
+pub fn State.fork_number(self, name: Str, head: Head) -> Int? {
+  ((_, number), _) = try @forks.find(it => it.head, (name, head.size, head.root))
   number
 }
 
 // Gives the fork the log's next number, unless its head is listed already.
-pub fn add_fork(edit forks: Forks, name: Str, fork: Fork) {
-  if fork_number(forks, name, fork.head) is none {
-    forks.insert((name, forks.count_under(name) + 1), fork)
+pub fn State.list_fork(edit self, name: Str, fork: Fork) {
+  if @fork_number(name, fork.head) is none {
+    @forks.insert((name, @forks.count_under(name) + 1), fork)
   }
 }
 
-pub fn State.list_fork(edit self, name: Str, fork: Fork) { add_fork(edit @forks, name, fork) }
+pub fn State.fork_of(self, name: Str, first_record: Int, found_at: Moment) -> Fork {
+  upload = @uploads.get((name, first_record)) else panic("a fork's record is saved")
+  Fork { head: upload.head, signature: upload.signature, upload: first_record, found_at }
+}
 
 // The number of the log's first record of this head with a good signature.
 pub fn State.first_signed(self, name: Str, head: Head) -> Int? {

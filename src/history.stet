@@ -42,18 +42,20 @@ fn show(_: Anyone, request: Request, name: Str, number: Int) -> UploadView {
   })
 }
 
+// A page's `next` is the number of its last fork. As in the history, any other text gets the first
+// page.
 data WantedForks is http.Query { from: Text = "", limit: PageSize = 50 }
 
 data ForkPage { forks: List<ForkView>, next: Text? }
 ForkPage is Json { writes_null = true }
 
 fn list_forks(_: Anyone, request: Request, name: Str, wanted: WantedForks) -> ForkPage {
+  last = Size.of(wanted.from.to_int() else 0) else 0
   database.read(request, state => {
     if not state.logs.has(name) { fail error.not_found() }
-    found = backlog.get()
-    rows = found.forks_of(state, name).all().under(name)
-    page = rows.page(wanted.from, wanted.limit, ((_, number), fork) => ForkView.of(number, fork))
-    ForkPage { forks: page.items, next: page.next }
+    forks = ForkView.after(state, name, last, wanted.limit)
+    has_more = last + forks.size < backlog.count_forks(state, name)
+    ForkPage { forks, next: if has_more { "{last + forks.size}" } else { none } }
   })
 }
 

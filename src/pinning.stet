@@ -8,7 +8,7 @@ import ./judging { Refusal, Submission }
 import ./merkle { Frontier, Hash, Tree }
 import ./quotas { Quota }
 import ./settling
-import ./state { Fork, State, Upload, max_rewinds_past_quota }
+import ./state { State, Upload, max_rewinds_past_quota }
 
 // What became of an upload once it was judged. Only `recorded` saves anything.
 pub type Fate =
@@ -121,13 +121,14 @@ pub fn record(
     forks_shown(state, name, number, upload, sent.leaves, stored) else return (:unsettled, upload)
   state.add_upload((name, number), upload)
   if upload.pin(number) is some(pin) { _ = state.logs.update(name, log => log.pin = pin) }
-  for fork in forks { state.list_fork(name, fork) }
+  for first in forks { state.list_fork(name, state.fork_of(name, first, now)) }
 
   (:recorded(number), upload)
 }
 
-// Returns the forks that an upload shows, before it's recorded as `number`. Some may be listed
-// already. `leaves` are its segment's. Returns none if there's no telling without `stored`.
+// Returns the first record of each fork that an upload shows, before it's recorded as `number`.
+// Some may be listed already. `leaves` are its segment's. Returns none if there's no telling
+// without `stored`.
 fn forks_shown(
   state: State,
   name: Str,
@@ -135,23 +136,17 @@ fn forks_shown(
   upload: Upload,
   leaves: [Hash],
   stored: Head?,
-) -> List<Fork>? {
+) -> List<Int>? {
   if upload.pin(number) is not none {
-    start = upload.head.size - leaves.size
-    base = frontier_at(state, name, start) else panic("an accepted segment starts at a pin")
-    reached =
-      settling.suspects(state, name, upload.pinned_before, upload.head.size, upload.received_at)
-    return settling.contradicted(reached, base, start, leaves)
+    base = frontier_at(state, name, upload.head.size - leaves.size)
+      else panic("an accepted segment starts at a pin")
+    return settling.contradicted(state, name, upload, base, leaves)
   }
 
-  if not upload.is_signed() { return [] }
+  if not upload.is_signed() or state.fork_number(name, upload.head) is not none { return [] }
   is_forked = settling.shows_fork(upload)
-    or (try settling.standing_of(state, state.forks, name, upload.head, stored)) == :forked
-  if is_forked {
-    [settling.as_fork(state, (name, number), upload, upload.received_at)]
-  } else {
-    []
-  }
+    or (try settling.standing_of(state, name, upload.head, is_listed: false, stored)) == :forked
+  if is_forked { [state.first_signed(name, upload.head) else number] } else { [] }
 }
 
 // Returns the record of an upload that arrives now. Fails with 404 if there's no such log.

@@ -4,14 +4,21 @@
 // that the pin has reached, also lists that head if it's forked. So the rest are consistent.
 import ./consistency { Head }
 import ./merkle { Frontier, Hash }
-import ./state { Fork, Forks, State, Upload, UploadKey, fork_number }
+import ./state { State, Upload }
 
 pub type Standing = consistent | forked | pending
 
-// The standing of a head that the log's key signed. `stored` is the pinned tree's head at that
-// size, if that has been read from its segments. Returns none if there's no telling without it.
-pub fn standing_of(state: State, forks: Forks, name: Str, head: Head, stored: Head?) -> Standing? {
-  if fork_number(forks, name, head) is not none { return :forked }
+// The standing of a head that the log's key signed. `is_listed` is whether it's among the log's
+// forks, and `stored` is the pinned tree's head at that size, if that has been read from its
+// segments. Returns none if there's no telling without it.
+pub fn standing_of(
+  state: State,
+  name: Str,
+  head: Head,
+  is_listed: Bool,
+  stored: Head?,
+) -> Standing? {
+  if is_listed { return :forked }
   pin = state.logs.get(name)?.pin else return :pending
   if head.size > pin.head.size { return :pending }
   if state.first_signed(name, head) is not none { return :consistent }
@@ -27,42 +34,41 @@ pub fn shows_fork(upload: Upload) -> Bool {
     and consistency.is_disproved(pinned, upload.head, upload.path)
 }
 
-// The fork that a signed record's head would be. `key` is where it's recorded, or will be.
-pub fn as_fork(state: State, key: UploadKey, upload: Upload, now: Moment) -> Fork {
-  (name, number) = key
-  first = state.first_signed(name, upload.head) else number
-  signature = state.uploads.get((name, first))?.signature else upload.signature
-  Fork { head: upload.head, signature, upload: first, found_at: now }
+// The smallest size that an upload takes the pin to, or past, for the first time.
+fn first_size_reached(pinning: Upload) -> Int {
+  if pinning.pinned_before is some(pinned) { pinned.size + 1 } else { 0 }
 }
 
-// The heads of signed records that are larger than `pinned` and no larger than `last_size`, each as
-// the fork that it would be, in order of size and then root.
-pub fn suspects(state: State, name: Str, pinned: Head?, last_size: Int, now: Moment) -> List<Fork> {
-  first_size = if pinned is some(head) { head.size + 1 } else { 0 }
-  rows = state.uploads.all_by(it => it.signed_head).from((name, first_size))
-  var found = List<Fork>()
-  for row in rows.through((name, last_size)) {
-    upload = row.value()
-    if found.last()?.head == upload.head { continue }
-    found.push(Fork {
-      head: upload.head,
-      signature: upload.signature,
-      upload: row.key().1,
-      found_at: now,
-    })
+// Whether an upload that set a pin reached any signed record's head, apart from its own.
+pub fn reaches_other_heads(state: State, name: Str, pinning: Upload) -> Bool {
+  rows = state.uploads.all_by(it => it.signed_head).from((name, first_size_reached(pinning)))
+  for row in rows.through((name, pinning.head.size)) {
+    if row.value().head != pinning.head { return true }
   }
 
-  found
+  false
 }
 
-// Returns those of `suspects` that a tree contradicts. `base` stands for its first `start` leaves,
-// and `leaves` are the rest. The suspects are in order of size, and none is smaller than `start`.
-pub fn contradicted(suspects: [Fork], base: Frontier, start: Int, leaves: [Hash]) -> List<Fork> {
-  var frontier = copy base, added = 0, found = List<Fork>()
-  for suspect in suspects {
-    frontier = frontier.extended(leaves[added..suspect.head.size - start])
-    added = suspect.head.size - start
-    if frontier.root() != suspect.head.root { found.push(suspect) }
+// Of the heads that an upload takes the pin to or past, returns the first signed record of each
+// that its tree contradicts, in order of size and then root. `leaves` are its segment's, and `base`
+// stands for those before them.
+pub fn contradicted(
+  state: State,
+  name: Str,
+  pinning: Upload,
+  base: Frontier,
+  leaves: [Hash],
+) -> List<Int> {
+  start = pinning.head.size - leaves.size
+  var frontier = copy base, added = 0, previous: Head? = none, found = List<Int>()
+  rows = state.uploads.all_by(it => it.signed_head).from((name, first_size_reached(pinning)))
+  for row in rows.through((name, pinning.head.size)) {
+    head = row.value().head
+    if previous == head { continue }
+    frontier = frontier.extended(leaves[added..head.size - start])
+    added = head.size - start
+    previous = head
+    if frontier.root() != head.root { found.push(row.key().1) }
   }
 
   found

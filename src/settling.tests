@@ -172,7 +172,12 @@ test "an auditor pages through one log's forks" {
     last_page = anonymous().get("/logs/audit/forks?from={first_page.text_at("next")}")
     expect last_page.int_at("forks.0.number") == 3 and last_page.int_at("forks.size") == 1
     expect last_page.json_at("next") == "null"
-    expect anonymous().get("/logs/audit/forks?limit=201").status() == 400
+    for list in ["forks", "uploads"] {
+      expect anonymous().get("/logs/audit/{list}?limit=201").status() == 400
+      expect anonymous().get("/logs/audit/{list}?from=junk").int_at("{list}.0.number") == 1
+    }
+
+    expect anonymous().get("/logs/audit/forks?from=&limit=3").json_at("next") == "null"
     expect anonymous().get("/logs/missing/forks").status() == 404
   })
 }

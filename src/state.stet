@@ -89,7 +89,7 @@ pub type State {
   pub readonly uploads: store.Table<UploadKey, Upload, store.InMemory, UploadIndexes> =
     store.Table(),
   pub readonly old_news: store.Table<AllowanceKey, Spent, store.Unsaved> = store.Table(),
-  pub readonly forks: Forks = store.Table(),
+  pub readonly forks: store.Table<ForkKey, Fork, store.InMemory, ForkIndexes> = store.Table(),
 }
 
 pub State is store.Tables

@@ -40,7 +40,7 @@ pub fn LogView.of(state: State, name: Str, log: AuditLog) -> LogView {
     head: log.pin.map(pin => PinView.of(pin)),
     uploads: state.uploads.count_under(name),
     rewinds: state.uploads.count_by(it => it.rewind, name),
-    forks: backlog.get().forks_of(state, name).count_under(name),
+    forks: backlog.count_forks(state, name),
   }
 }
 
@@ -55,7 +55,13 @@ pub data ForkView {
 
 pub ForkView is Json { writes_null = true }
 
-pub fn ForkView.of(number: Int, fork: Fork) -> ForkView {
+// Up to `limit` of a log's forks, starting with the one after number `last`.
+pub fn ForkView.after(state: State, name: Str, last: Size, limit: Size) -> List<ForkView> {
+  forks = backlog.forks_after(state, name, last, limit)
+  List.filled_by(forks.size, at => ForkView.of(last + at + 1, forks[at]))
+}
+
+fn ForkView.of(number: Int, fork: Fork) -> ForkView {
   ForkView {
     number,
     size: fork.head.size,
@@ -90,13 +96,9 @@ pub UploadView is Json { writes_null = true }
 pub fn UploadView.at(state: State, key: UploadKey, upload: Upload) -> UploadView {
   (name, number) = key
   if not upload.is_signed() { return UploadView.of(number, upload, none) }
-  standing = settling.standing_of(
-    state,
-    backlog.get().forks_of(state, name),
-    name,
-    upload.head,
-    none,
-  ) else panic("a record's standing is known")
+  is_listed = backlog.fork_number(state, name, upload.head) is not none
+  standing = settling.standing_of(state, name, upload.head, is_listed, none)
+    else panic("a record's standing is known")
   UploadView.of(number, upload, standing)
 }
 

@@ -5,7 +5,7 @@ import server/http { Anyone, Request }
 import server/updates
 import server/verbs { Verbs }
 import ./backlog
-import ./state { database, Forks, State }
+import ./state { database, State }
 import ./views { ForkView, PinView }
 
 const batch_size = 100
@@ -29,15 +29,12 @@ fn watch(_: Anyone, edit out: http.Stream, request: Request, name: Str, seen: Se
   _ = updates.long_poll(request, "", updates.PollOptions {}, edit out, () => {
     state = database.state()
     (state.logs.get(name)?.pin is some(pin) and pin.head.size >= first_size)
-      or (seen.forks_after is some(last)
-        and backlog.get().forks_of(state, name).has((name, last + 1)))
+      or (seen.forks_after is some(last) and backlog.count_forks(state, name) > last)
   })
 
   news = database.read(request, state => News {
     heads: heads_from(state, name, first_size),
-    forks: seen.forks_after.map(
-      last => forks_after(backlog.get().forks_of(state, name), name, last)
-    ),
+    forks: seen.forks_after.map(last => ForkView.after(state, name, last, batch_size)),
   })
 
   out.send(http.json_of(200, news))
@@ -48,9 +45,4 @@ fn heads_from(state: State, name: Str, first_size: Int) -> List<PinView> {
   rows.to_list().map((((_, number), upload)) => {
     PinView.of(upload.pin(number) else panic("the index only has uploads that set a pin"))
   })
-}
-
-fn forks_after(forks: Forks, name: Str, last: Int) -> List<ForkView> {
-  rows = forks.all().under(name).after((name, last)).limit(batch_size)
-  rows.to_list().map((((_, number), fork)) => ForkView.of(number, fork))
 }
