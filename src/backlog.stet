@@ -4,7 +4,6 @@
 // show them anyway. So they're worked out at each start until they're saved, and routes read a
 // log's forks through this module. A log gets no new record or fork before that, so they come out
 // the same each time, numbers and times included.
-import error
 import settings
 import server/rules
 import ./consistency { Head }
@@ -58,10 +57,10 @@ fn with_unsaved<R: Owned>(state: State, name: Str, f: fn([Int]) -> R) -> R? {
   f(backlog.by_log.get(name) else panic("a log that's registered now has no backlog"))
 }
 
-// An old fork counts as found when its log's last upload came.
-fn old_fork(state: State, name: Str, first_record: Int) -> Fork {
-  last = state.uploads.get((name, state.uploads.count_under(name))) else panic("it has a record")
-  state.fork_of(name, first_record, last.received_at)
+// A log's old forks count as found when its last upload came.
+fn found_at(state: State, name: Str) -> Moment {
+  state.uploads.get((name, state.uploads.count_under(name)))?.received_at
+    else panic("a log with an old fork has a record")
 }
 
 pub fn count_forks(state: State, name: Str) -> Int {
@@ -83,7 +82,7 @@ pub fn fork_number(state: State, name: Str, head: Head) -> Int? {
 pub fn forks_after(state: State, name: Str, last: Size, limit: Size) -> List<Fork> {
   with_unsaved(state, name, records => {
     records[min(last, records.size)..].first_items(limit)
-      .map(record => old_fork(state, name, record))
+      .map(record => state.fork_of(name, record, found_at(state, name)))
   }) else state.forks.all().under(name).after((name, last)).limit(limit).values()
 }
 
@@ -100,9 +99,10 @@ pub fn save(name: Str) {
 }
 
 fn save_batch(edit state: State, name: Str) {
-  _ = error.found(state.logs.get(name))
-  batch = forks_after(state, name, state.forks.count_under(name), batch_size)
-  for fork in batch { state.list_fork(name, fork) }
+  saved = state.forks.count_under(name)
+  batch =
+    with_unsaved(state, name, records => copy records[saved..].first_items(batch_size)) else return
+  if not batch.is_empty() { state.list_records(name, batch, found_at(state, name)) }
   if batch.size < batch_size {
     _ = state.logs.update(name, log => log.has_saved_forks = true)
   }

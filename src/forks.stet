@@ -34,6 +34,30 @@ pub fn State.list_fork(edit self, name: Str, fork: Fork) {
   }
 }
 
+// Lists the heads of these records, in order. Each is its head's first signed record.
+pub fn State.list_records(edit self, name: Str, first_records: [Int], found_at: Moment) {
+  claim @adds_only_forks_of(old self, name, first_records)
+
+  for record in first_records {
+    invariant @adds_only_forks_of(old self, name, first_records)
+
+    @list_fork(name, @fork_of(name, record, found_at))
+  }
+}
+
+// Whether each fork is as it was `before`, or else is new, and is the head of one of these records.
+pub spec fn State.adds_only_forks_of(self, before: State, name: Str, records: [Int]) -> Bool {
+  every key: ForkKey {
+    identical(@forks.row(key), before.forks.row(key))
+      or (before.forks.row(key) is none
+        and key.0 == name
+        and @forks.row(key) is some(fork)
+        and fork.upload is some(record)
+        and records.has(record)
+        and @uploads.row((name, record))?.head == fork.head)
+  }
+}
+
 pub fn State.fork_of(self, name: Str, first_record: Int, found_at: Moment) -> Fork {
   upload = @uploads.get((name, first_record)) else panic("a fork's record is saved")
   Fork { head: upload.head, signature: upload.signature, upload: first_record, found_at }

@@ -121,7 +121,7 @@ pub fn record(
     forks_shown(state, name, number, upload, sent.leaves, stored) else return (:unsettled, upload)
   state.add_upload((name, number), upload)
   if upload.pin(number) is some(pin) { _ = state.logs.update(name, log => log.pin = pin) }
-  for first in forks { state.list_fork(name, state.fork_of(name, first, now)) }
+  state.list_records(name, forks, now)
 
   (:recorded(number), upload)
 }

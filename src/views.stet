@@ -127,11 +127,11 @@ fn UploadView.of(number: Int, upload: Upload, standing: Standing?) -> UploadView
 }
 
 // Anyone may see an upload, so its view has nothing of a segment but its hash and its two sizes.
-pub proof fn view_hides_the_rest(state: State, key: UploadKey, a: Upload, b: Upload) {
+pub proof fn view_hides_the_rest(number: Int, a: Upload, b: Upload, standing: Standing?) {
   require (a.head, a.signature, a.path) == (b.head, b.signature, b.path)
   require (a.pinned_before, a.refusal(), a.received_at)
     == (b.pinned_before, b.refusal(), b.received_at)
   require (a.segment.sha256, a.segment.blob.size, a.leaf_count)
     == (b.segment.sha256, b.segment.blob.size, b.leaf_count)
-  claim UploadView.at(state, key, a) == UploadView.at(state, key, b)
+  claim UploadView.of(number, a, standing) == UploadView.of(number, b, standing)
 }
