@@ -41,11 +41,21 @@ fn receive(_: Anyone<NoLimit>, request: Request, name: Str, sent: SignedHead) ->
 }
 
 fn examine(request: Request, name: Str, head: Head, signature: Signature) -> Finding {
-  // This comes first, so that nobody can try a guess at a private log's records here.
-  key = database.read(request, state => error.found(state.logs.get(name)).public_key)
-  if not request.compute(() => judging.is_signed(name, key, head, signature)) {
-    fail error.new(422, "the log's key didn't sign this size and root", code: "bad_signature")
+  // No standing is looked up, and no fork is listed, for a head that the log's key didn't sign.
+  claim before look_up(_, log_name, looked_up, _) {
+    log_name == name
+      and looked_up == head
+      and verify(name: name, head: head, signature: signature) returned _
   }
+
+  claim before list(_, log_name, fork) {
+    log_name == name
+      and (fork.head, fork.signature) == (head, signature)
+      and verify(name: name, head: head, signature: signature) returned _
+  }
+
+  // This comes first, so that nobody can try a guess at a private log's records here.
+  verify(request, name, head, signature)
 
   finding = look_up(request, name, head, none)
     else look_up(request, name, head, segments.pinned_head(name, head.size))
@@ -66,6 +76,14 @@ fn examine(request: Request, name: Str, head: Head, signature: Signature) -> Fin
   Finding { standing: :forked, fork }
 }
 
+// Fails with 404 if there's no such log, and with 422 if its key didn't sign the head.
+fn verify(request: Request, name: Str, head: Head, signature: Signature) {
+  key = database.read(request, state => error.found(state.logs.get(name)).public_key)
+  if not request.compute(() => judging.is_signed(name, key, head, signature)) {
+    fail error.new(422, "the log's key didn't sign this size and root", code: "bad_signature")
+  }
+}
+
 fn look_up(request: Request, name: Str, head: Head, stored: Head?) -> Finding? {
   database.read(request, state => {
     fork = backlog.fork_number(state, name, head)
@@ -80,6 +98,11 @@ fn has_room(state: State, name: Str) -> Bool {
 
 // Returns the fork's number, or none if it wasn't listed and the log has no room for it.
 fn list(edit state: State, name: Str, fork: Fork) -> Int? {
+  claim identical(
+    (state.logs, state.uploads, state.old_news),
+    ((old state).logs, (old state).uploads, (old state).old_news),
+  )
+
   _ = error.found(state.logs.get(name))
   if has_room(state, name) { state.list_fork(name, fork) }
   state.fork_number(name, fork.head)

@@ -41,7 +41,7 @@ proof fn honest_path_folds(shared: Int, leaves: [Hash], known: Hash?) {
 
 // Whether `path` gives some node of this tree its true hash, from children that aren't its own.
 // It only looks at the hashes that the check works out, since some collision always exists.
-spec fn shows_collision(path: [Hash], shared: Int, leaves: [Hash], known: Hash?) -> Bool {
+pub spec fn shows_collision(path: [Hash], shared: Int, leaves: [Hash], known: Hash?) -> Bool {
   decreases path.size
 
   if not (0 < shared < leaves.size) { return false }

@@ -37,6 +37,7 @@ pub fn State.list_fork(edit self, name: Str, fork: Fork) {
 // Lists the heads of these records, in order. Each is its head's first signed record.
 pub fn State.list_records(edit self, name: Str, first_records: [Int], found_at: Moment) {
   claim @adds_only_forks_of(old self, name, first_records)
+  claim if first_records.is_empty() { identical(@forks, old @forks) }
 
   for record in first_records {
     invariant @adds_only_forks_of(old self, name, first_records)

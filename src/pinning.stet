@@ -96,6 +96,17 @@ pub fn record(
     }
   }
 
+  // A publisher who only signs heads of one list never gets a fork, whatever anyone sends.
+  claim every whole: Tree {
+    if succeeds
+        and follows(old state, name, whole)
+        and signs_only(old state, name, whole)
+        and fits(result.1, sent.leaves, whole)
+        and was_read_from(stored, whole) {
+      identical(state.forks, (old state).forks) and signs_only(state, name, whole)
+    }
+  }
+
   // `State.rules` asks this of every change.
   claim if (old state).has_true_trees() { state.has_true_trees() }
 
@@ -137,6 +148,17 @@ fn forks_shown(
   leaves: [Hash],
   stored: Head?,
 ) -> List<Int>? {
+  claim if result is none { stored is none }
+  claim every whole: Tree {
+    if follows(state, name, whole)
+        and signs_only(state, name, whole)
+        and fits(upload, leaves, whole)
+        and was_read_from(stored, whole)
+        and upload.pinned_before == state.logs.row(name)?.pin?.head {
+      if result is some(found) { found.is_empty() }
+    }
+  }
+
   if upload.pin(number) is not none {
     base = frontier_at(state, name, upload.head.size - leaves.size)
       else panic("an accepted segment starts at a pin")

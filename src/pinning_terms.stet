@@ -64,3 +64,36 @@ spec fn has_honest_path(state: State, name: Str, sent: Submission, tree: Tree) -
   pin.head.is_of_start_of(tree.leaves)
     and sent.path == consistency.honest_path(pin.head.size, tree.leaves)
 }
+
+// Whether every signed record of the log has a head of `whole`.
+spec fn signs_only(state: State, name: Str, whole: Tree) -> Bool {
+  every number: Int {
+    if state.uploads.row((name, number)) is some(upload) and upload.is_signed() {
+      upload.head.is_of_start_of(whole.leaves)
+    }
+  }
+}
+
+// Whether an upload could come to a log that only signs heads of `whole`. Anyone may have sent it,
+// with any proof and any segment, so long as neither makes a collision in SHA-256.
+spec fn fits(upload: Upload, leaves: [Hash], whole: Tree) -> Bool {
+  (head, start) = (upload.head, upload.head.size - leaves.size)
+  if not upload.is_signed() { return true }
+  head.is_of_start_of(whole.leaves)
+    and (if upload.verdict is :accepted(_) {
+      start >= 0 and leaves == whole.leaves[start..head.size]
+    })
+    and if upload.pinned_before is some(pinned) {
+      not consistency.shows_collision(
+        upload.path,
+        pinned.size,
+        whole.leaves[..head.size],
+        pinned.root,
+      )
+    }
+}
+
+// Whether the head that was read from the log's segments, if any, is one of `whole`.
+spec fn was_read_from(stored: Head?, whole: Tree) -> Bool {
+  if stored is some(head) { head.is_of_start_of(whole.leaves) }
+}

@@ -3,7 +3,7 @@
 // No standing is saved. The change that takes a pin to a recorded head's size, or records a head
 // that the pin has reached, also lists that head if it's forked. So the rest are consistent.
 import ./consistency { Head }
-import ./merkle { Frontier, Hash }
+import ./merkle { Frontier, Hash, Tree }
 import ./state { State, Upload }
 
 pub type Standing = consistent | forked | pending
@@ -18,6 +18,23 @@ pub fn standing_of(
   is_listed: Bool,
   stored: Head?,
 ) -> Standing? {
+  spec pin_size = state.logs.row(name)?.pin?.head.size
+
+  claim (result == :pending)
+    == (not is_listed and not (pin_size is some(size) and head.size <= size))
+  claim if result is none { stored is none }
+
+  // An unlisted head is only forked if another root is pinned, or was read, at its size.
+  claim if result == :forked and not is_listed {
+    (stored is some(other) and other.size == head.size and other.root != head.root)
+      or any number: Int {
+        state.uploads.row((name, number)) is some(upload)
+          and upload.verdict is :accepted(_)
+          and upload.head.size == head.size
+          and upload.head.root != head.root
+      }
+  }
+
   if is_listed { return :forked }
   pin = state.logs.get(name)?.pin else return :pending
   if head.size > pin.head.size { return :pending }
@@ -41,7 +58,8 @@ fn first_size_reached(pinning: Upload) -> Int {
 
 // Whether an upload that set a pin reached any signed record's head, apart from its own.
 pub fn reaches_other_heads(state: State, name: Str, pinning: Upload) -> Bool {
-  rows = state.uploads.all_by(it => it.signed_head).from((name, first_size_reached(pinning)))
+  rows =
+    state.uploads.all_by(it => it.signed_head).under(name).from((name, first_size_reached(pinning)))
   for row in rows.through((name, pinning.head.size)) {
     if row.value().head != pinning.head { return true }
   }
@@ -59,17 +77,54 @@ pub fn contradicted(
   base: Frontier,
   leaves: [Hash],
 ) -> List<Int> {
+  claim every earlier: Tree {
+    if base.stands_for(earlier) and earlier.leaves.size == pinning.head.size - leaves.size {
+      every record in result { is_contradicted(state, name, record, earlier.plus(leaves)) }
+    }
+  }
+
   start = pinning.head.size - leaves.size
   var frontier = copy base, added = 0, previous: Head? = none, found = List<Int>()
-  rows = state.uploads.all_by(it => it.signed_head).from((name, first_size_reached(pinning)))
+  rows =
+    state.uploads.all_by(it => it.signed_head).under(name).from((name, first_size_reached(pinning)))
   for row in rows.through((name, pinning.head.size)) {
+    invariant 0 <= added <= leaves.size
+    invariant every earlier: Tree {
+      if base.stands_for(earlier) and earlier.leaves.size == start {
+        frontier.stands_for(earlier.plus(leaves[..added]))
+          and every record in found { is_contradicted(state, name, record, earlier.plus(leaves)) }
+      }
+    }
+
     head = row.value().head
     if previous == head { continue }
     frontier = frontier.extended(leaves[added..head.size - start])
     added = head.size - start
     previous = head
-    if frontier.root() != head.root { found.push(row.key().1) }
+    if frontier.root() == head.root { continue }
+
+    record = row.key().1
+    prove state.uploads.row((name, record)) is some(upload)
+      and upload.is_signed()
+      and upload.head == head
+    prove every earlier: Tree {
+      if base.stands_for(earlier) and earlier.leaves.size == start {
+        earlier.plus(leaves).leaves[..head.size] == earlier.plus(leaves[..added]).leaves
+          and frontier.stands_for(earlier.plus(leaves[..added]))
+          and is_contradicted(state, name, record, earlier.plus(leaves))
+      }
+    }
+
+    found.push(record)
   }
 
   found
+}
+
+// Whether this is a signed record, whose size the tree reaches with another root.
+pub spec fn is_contradicted(state: State, name: Str, record: Int, tree: Tree) -> Bool {
+  state.uploads.row((name, record)) is some(upload)
+    and upload.is_signed()
+    and upload.head.size <= tree.leaves.size
+    and not upload.head.is_of_start_of(tree.leaves)
 }

@@ -23,12 +23,12 @@ pub spec fn Upload.has_tree(self, tree: Tree) -> Bool {
     and if @pinned_before is some(pinned) { pinned.is_of_start_of(tree.leaves) }
 }
 
-// An upload that was accepted, or that counts as a rewind, was signed by its own log's key.
+// An upload that wasn't refused for its signature was signed by its own log's key. That covers
+// those that were accepted, count as rewinds or have a standing.
 // The check isn't proved to return, so this also has to say that it did.
 spec fn State.has_true_signatures(self) -> Bool {
   every key: UploadKey {
-    if @uploads.row(key) is some(upload)
-        and (upload.verdict is :accepted(_) or upload.is_rewind()) {
+    if @uploads.row(key) is some(upload) and upload.is_signed() {
       @logs.row(key.0) is some(log)
         and judging.is_signed(key.0, log.public_key, upload.head, upload.signature) returns _
         and judging.is_signed(key.0, log.public_key, upload.head, upload.signature)
