@@ -1,7 +1,10 @@
 # Notes
 
 ## Open questions
-None.
+- **Should a log have a limit on its pending heads?** Today only the quota limits them. One upload
+  settles all that it reaches in one change, and other writers wait: about 3 seconds for 200,000
+  forks. With several times that many, the upload may be too large to save, and the pin stays put.
+  Only the log's own key can sign that many heads.
 
 ## Rules that must always hold
 1. A log's pinned tree size never decreases.
@@ -66,6 +69,10 @@ None.
 - An upload that leaves no record lists no fork, even if its head or its proof shows one. A check of
   that head lists it, once the pin has reached its size.
 - A fork that has an `upload` has that record's signature. Any other has the one that was checked.
+- Two checks are worked on at once. One that has waited 10 seconds gets 503, as may any while the
+  server is busy.
+- A check, or an upload of a smaller tree, gets 503 if its standing takes a stored segment that
+  can't be read. That upload leaves no record.
 - While the disk or the memory is full, a check that would list a new fork gets 507.
 - The forks among records from before there were standings count as found together, at the time of
   the last of that log's uploads from then.

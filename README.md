@@ -3,7 +3,8 @@
 An HTTP service that lets outsiders notice if an append-only log is rewritten. Publishers upload
 each new segment with a signed Merkle root. The service pins a log's first root, and replaces it
 only with one that's shown to extend it. An upload that shrinks the tree or alters earlier leaves is
-refused as a rewind, and kept as evidence that anyone can fetch.
+refused as a rewind, and kept as evidence that anyone can fetch. The service tells real forks from
+false alarms, and anyone can ask it about a signed head that they were shown.
 
 ## Running it
 
@@ -18,8 +19,15 @@ account can fill the server's memory for good. With it, `POST /join` needs the s
 `code`, or gets 403 `bad_join_code`. The server doesn't start with a code of under 16 characters.
 Guesses aren't limited, so use a random one, as from `openssl rand -hex 16`.
 
-Give it at least 512 MB of memory, and 1 to 3 KB more for each upload that it will ever keep. While
-memory is full, uploads fail, and some may leave a file with no record until the next restart.
+Give it at least 512 MB of memory, and 1 to 3 KB more for each upload that it will ever keep, and
+0.5 KB for each fork. While memory is full, uploads fail, and some may leave a file with no record
+until the next restart.
+
+The first start on data from before there were forks reads the segments that it takes to settle the
+old records, and stops if one is missing or damaged. That start also adds a few KB to the store. On
+a full disk it takes them from the store's reserve, the file `state.room`, and only fails if that
+frees no room. Old forks are shown at once, and saved when there's room. An older build refuses the
+data from then on, so take a backup first.
 
 In another shell, sign up, register a log with its public key, and get an API key for its script:
 
@@ -53,16 +61,20 @@ Then publish two records, try to rewrite one, and look as an auditor would:
 | `POST /logs/:name/keys` | its owner | Takes `label` and `password`, and shows the API `key` once |
 | `GET /logs/:name/keys`, `DELETE /logs/:name/keys/:id` | its owner | List and revoke keys |
 | `POST /logs/:name/uploads` | its API keys | Takes the form below |
-| `GET /logs`, `GET /logs/:name` | anyone | The public key, the head, and counts of uploads and rewinds |
+| `GET /logs`, `GET /logs/:name` | anyone | The public key, the head, and counts of uploads, rewinds and forks |
 | `GET /logs/:name/head` | anyone | The pinned size, root and signature |
 | `GET /logs/:name/uploads`, `…/uploads/:number` | anyone | The history, oldest first, or `?only_rewinds=true` |
 | `GET /logs/:name/uploads/:number/segment` | its owner, or anyone if public | The segment as it was sent. Don't send an API key, which gets 401 |
+| `GET /logs/:name/forks` | anyone | The `forks`, in the order that they were found |
+| `POST /logs/:name/checks` | anyone | Takes `size`, `root` and `signature`, and returns that head's `standing` and `fork` |
 | `GET /logs/:name/watch?after=SIZE` | anyone | The `heads` pinned since that size, as soon as there is one |
 
 A list takes `limit`, up to 200, and `from`, which is the last page's `next`.
 
 A watch returns up to 100 heads, oldest first, or none after 25 seconds. Ask again with the last
-one's size, and you miss none. Without `after`, it starts at the head that's pinned now.
+one's size, and you miss none. Without `after`, it starts at the head that's pinned now. With
+`forks_after=NUMBER`, it also returns as soon as there's a fork with a higher number, and its reply
+has the first 100 of those as `forks`.
 
 ## An upload
 
@@ -91,8 +103,7 @@ record as `upload`, whose `reason` is one of these:
 does. An honest upload that arrives after a larger one is `shrunk`, and one that follows on from an
 upload that never arrived is `rewritten`. Once recorded, either stays for good.
 
-So a rewind doesn't always mean that a log was rewritten. Two signed roots for one size prove that
-it was. For any other rewind, an auditor has to compare the signed head with the log's records.
+So a rewind doesn't always mean that a log was rewritten. Its `standing` says whether it was.
 
 ### Old news
 
@@ -115,13 +126,51 @@ news is still recorded with its segment, and gets 409. Each log may do that 10 t
 Recorded old news counts toward the quotas. One log's can come to 600 records and nearly 192 MiB, so
 leave room for that.
 
+## Standings and forks
+
+Each size and root that a log's key signed has one standing. Wherever an upload's record is shown,
+it has its head's present `standing`, or null if its signature is bad.
+
+| `standing` | When |
+|-|-|
+| `consistent` | The pinned tree's first `size` records have that root. A rewind with this standing was a false alarm |
+| `forked` | They have another root. Or the head is larger than the pin, and a record of it has a valid proof from the size that was pinned then, but for another root of that size |
+| `pending` | Neither is known yet, since the head is larger than the pin, or nothing is pinned. The upload that takes the pin to its size or beyond settles it |
+
+**A proof from a power of two shows nothing,** since it leaves out the earlier root. So a larger
+fork that arrives while the pinned size is 1, 2, 4, 8 and so on stays `pending` until the pin
+reaches it, and so does one that's sent without its proof.
+
+Each forked head of a record is listed once as a *fork*, whatever its verdict or the quotas. A fork
+has its `number`, `size`, `root`, `signature` and `found_at`, and `upload`, which is the first record
+of that head with a good signature. Forks are numbered from 1, and those that are found together go
+by size and then root.
+
+### Checking a head
+
+A publisher could show you a forked head, and never upload it. So send the service each signed head
+that you're shown. You don't need an account:
+
+    curl -s $url/logs/audit/checks --json '{"size": 2, "root": "ROOT", "signature": "SIGNATURE"}'
+    curl -s $url/logs/audit/forks
+    curl -s "$url/logs/audit/watch?after=2&forks_after=0"    # waits for a larger head or a fork
+
+The reply has the head's `standing`, and `fork`, which is its number in the list or null. A bad
+signature gets 422 `bad_signature`, whatever the root is. A busy server may answer 503, so try again.
+
+A forked head that isn't listed yet becomes a fork, with `upload` null. Checks may add 100 forks to
+a log in all. After that a new one is still called `forked`, but isn't listed, so keep its signature.
+Nothing else is kept, so **if you hear `pending`, ask again** once the pin has reached that size.
+
 ## What a private log shows
 
 Unless a log was registered with `public_segments`, only its owner can download its segments. Anyone
 can still see its name and public key, and for each upload, accepted or refused:
-- when it came, and what became of it
+- when it came, what became of it, and its head's standing
 - its size, root, signature and proof
 - its segment's SHA-256, its length in bytes and its number of records
+
+They can also see its forks, and learn the standing of any head that its key signed.
 
 **Those hashes let an outsider confirm a guess.** The SHA-256 confirms one at a whole segment. So do
 the root and the proof, and a hash in a proof may cover just one record. If a record could be
@@ -139,13 +188,14 @@ Proved of the saved data, for every route, starting from an empty store:
 - Every accepted upload has a tree with its signed root, which reproduces that pinned root from its
   first pinned-size leaves. Its consistency proof passes, and the summary of leaves that's saved
   with it, for later segments to build on, is of that same tree.
-- Every accepted upload and every rewind was signed by its own log's key.
+- Every record that wasn't refused for its signature was signed by its own log's key.
 - Each record belongs to one log, and is never changed or removed. A log keeps its owner and its
   key, and private segments are never made public.
 - A record of old news is only added while its allowance has room, and is then counted against it.
   No count goes down while the server runs. Counting them again at each start is only tested.
 - A log has at most 10 records that were found to pass a quota, and each is a rewind that wasn't old
   news. Working out whether an upload passes a quota is only tested.
+- A saved fork belongs to one log, and is never changed or removed. Checks add at most 100 to a log.
 
 Proved of each upload whose form can be read, unless a failure stops it being stored:
 - A refused one leaves every pin exactly as it was. An accepted one leaves its own head pinned,
@@ -157,9 +207,13 @@ Proved of each upload whose form can be read, unless a failure stops it being st
 - Say that all a log has accepted was cut from one growing list of records. Then a signed upload of
   that list, no smaller than the pin, whose segment starts at 0 or at a size that was once pinned,
   is never called a rewind. With the RFC's proof, it's accepted, unless a quota stops it.
+- Say that a log has only ever signed heads of one growing list. Then no upload adds a fork, whoever
+  sends it, unless its proof or its segment makes a collision in SHA-256. This takes a root that's
+  read back from a stored segment to be the pinned tree's.
 - It goes unrecorded in just two cases, and then changes nothing. One is old news whose allowance
   for its own outcome is used up. The other is an upload past a quota, unless it's one of those 10
-  rewinds. Any other gets one new record in its own log. Its reply is made from what became of it.
+  rewinds. Any other gets one new record in its own log, though it may first ask, once, for a root
+  from a stored segment. Its reply is made from what became of it.
 - It spends no allowance unless it's old news, and then only that of its own log and outcome.
 - A record holds the file that was just stored for it. No other code calls the function that adds
   a record, and only src/state.stet and its parts could add one without it. So no two hold the same
@@ -172,11 +226,19 @@ Also proved:
 - No route calls the library's sign-up with a password until the join code's check has passed in
   that request. With a code set, the check passes just for a text that has the code's SHA-256.
   Reading the setting and the field is only tested.
+- A signed head is `pending` just when it isn't listed and the pin hasn't reached its size.
+- A check looks up no standing and lists no fork until its signature check has passed. That check's
+  use of the right key is only tested. Listing its fork changes no pin, record or allowance.
 - No route reads a form, hashes a record or stores a segment until it has waited for its turn.
 
 Checked at each change, as the server runs:
 - That a new record doesn't hold another's segment. It's compared with the latest 8 records whose
   segments have the same bytes, and not with older ones.
+- That no head is listed twice, and that a fork's `upload` is the first signed record of its head.
+- That a log's old forks are saved before it gets a new record, or a fork from a check.
+
+Checked each time that a stored segment is read back:
+- That it still leads to the root that it pinned.
 
 Only tested:
 - That leaves and nodes are hashed, and signatures are checked, as the RFCs say. The tests use
@@ -184,6 +246,10 @@ Only tested:
   test/signatures.stet compares it with OpenSSL's on 1,931 honest, damaged and crafted signatures.
   No cryptographer has reviewed it, or Stet's SHA-256.
 - Reading the form, and that the leaves which are judged are those of the file that's stored.
+- That every forked head of a record is found, and so that the rest are rightly called `consistent`.
+  The same goes for a check's standing, and for records from before there were forks. The tests use
+  a plain model, crashes and a data folder from the previous build.
+- That a flood of checks doesn't fail an upload.
 - Who is signed in, who may call each route, the replies and watching.
 - That the join code is in no reply or log line.
 - That a burst of uploads fits in 512 MB, and doesn't fail another log's.
@@ -191,5 +257,6 @@ Only tested:
 - That every record keeps its segment through crashes, power cuts and a full disk, and that a
   segment with no record is deleted, at once or by the next restart.
 
-The scripts in test/ need Python 3, curl and OpenSSL 3. The gate doesn't run slow/full_memory.py,
-which checks that a server still starts when its history fills its memory.
+The scripts in test/ need Python 3, curl and OpenSSL 3, and test/full_disk.py is skipped without
+strace. The gate doesn't run slow/full_memory.py, which checks that a server still starts when its
+history fills its memory.

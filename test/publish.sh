@@ -63,6 +63,15 @@ start
 expect "$(pinned_size)" 11
 expect "$(curl -fsS "$log" | field rewinds)" 2
 
+# Only the second of those is a fork. An auditor can check its head, or the pinned one.
+head_in() { python3 -c 'import json, sys
+shown = json.load(sys.stdin)
+print(json.dumps({name: shown[name] for name in ["size", "root", "signature"]}))'; }
+check() { curl -fsS "$log/checks" --json "$(curl -fsS "$1" | head_in)"; }
+expect "$(curl -fsS "$log/uploads/3" | field standing)" consistent
+expect "$(check "$log/uploads/4")" '{"standing":"forked","fork":1}'
+expect "$(check "$log/head")" '{"standing":"consistent","fork":null}'
+
 # The largest segment, 100,000 records in 16 MiB, is kept whole.
 python3 -c '
 import sys
