@@ -142,9 +142,9 @@ fork that arrives while the pinned size is 1, 2, 4, 8 and so on stays `pending` 
 reaches it, and so does one that's sent without its proof.
 
 Each forked head of a record is listed once as a *fork*, whatever its verdict or the quotas. A fork
-has its `number`, `size`, `root`, `signature` and `found_at`, and `upload`, which is the first record
-of that head with a good signature. Forks are numbered from 1, and those that are found together go
-by size and then root.
+has its `number`, `size`, `root`, `signature` and `found_at`, and `upload`, which is the first
+record of that head with a good signature. Forks are numbered from 1, and those that are found
+together go by size and then root.
 
 ### Checking a head
 
@@ -156,11 +156,13 @@ that you're shown. You don't need an account:
     curl -s "$url/logs/audit/watch?after=2&forks_after=0"    # waits for a larger head or a fork
 
 The reply has the head's `standing`, and `fork`, which is its number in the list or null. A bad
-signature gets 422 `bad_signature`, whatever the root is. A busy server may answer 503, so try again.
+signature gets 422 `bad_signature`, whatever the root is. A busy server may answer 503, so try
+again.
 
 A forked head that isn't listed yet becomes a fork, with `upload` null. Checks may add 100 forks to
-a log in all. After that a new one is still called `forked`, but isn't listed, so keep its signature.
-Nothing else is kept, so **if you hear `pending`, ask again** once the pin has reached that size.
+a log in all. After that a new one is still called `forked`, but isn't listed, so keep its
+signature. Nothing else is kept, so **if you hear `pending`, ask again** once the pin has reached
+that size.
 
 ## What a private log shows
 

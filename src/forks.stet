@@ -39,11 +39,7 @@ pub fn State.list_records(edit self, name: Str, first_records: [Int], found_at: 
   claim @adds_only_forks_of(old self, name, first_records)
   claim if first_records.is_empty() { identical(@forks, old @forks) }
 
-  for record in first_records {
-    invariant @adds_only_forks_of(old self, name, first_records)
-
-    @list_fork(name, @fork_of(name, record, found_at))
-  }
+  for record in first_records { @list_fork(name, @fork_of(name, record, found_at)) }
 }
 
 // Whether each fork is as it was `before`, or else is new, and is the head of one of these records.
