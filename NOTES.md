@@ -2,7 +2,7 @@
 
 ## Open questions
 - **Should a log have a limit on its pending heads?** Today only the quota limits them. One upload
-  settles all that it reaches in one change, and other writers wait: about 3 seconds for 200,000
+  settles all that it reaches in one change, and other writers wait: about 4 seconds for 200,000
   forks. With several times that many, the upload may be too large to save, and the pin stays put.
   Only the log's own key can sign that many heads.
 
