@@ -1,10 +1,10 @@
 # Notes
 
 ## Open questions
-- **Should a log have a limit on its pending heads?** Today only the quota limits them. One upload
-  settles all that it reaches in one change, and other writers wait: about 4 seconds for 200,000
-  forks. With several times that many, the upload may be too large to save, and the pin stays put.
-  Only the log's own key can sign that many heads.
+- **Should a key be replaceable after it has signed a refused upload?** A first upload with a good
+  signature and a wrong segment pins nothing, but today it makes the key final. Its record's head
+  is `pending`, so a new key's tree could have it called a fork that the log's key never signed,
+  against rule 12. To allow it, such records would need a standing that says their key was replaced.
 
 ## Rules that must always hold
 1. A log's pinned tree size never decreases.
@@ -35,6 +35,9 @@
     restarts.
 15. A check moves no pin, adds no record or rewind, and makes nothing old news. Checks add at most
     100 forks to a log, and a flood of them doesn't make uploads fail.
+16. Once a log has a pinned head, or any record with a good signature, its key never changes, even
+    when a request to replace it and a first upload arrive at once.
+17. Nobody can replace a log's key without its owner's session and password.
 
 ## Other rules
 - An empty `JOIN_CODE` is too short, and stops the server from starting. Setting or changing the
@@ -43,9 +46,13 @@
   public key is theirs.
 - A log's name is 1 to 100 of a-z, 0-9, `-`, `_` and `.`, and doesn't start with `.`. An account has
   at most 100 logs, and a log at most 100 API keys.
-- A public key that isn't on the curve, or that anyone could sign for, can't be registered.
-- A log's signing key can't be changed, and a log can't be deleted. A publisher who loses the key
-  registers a new log.
+- A public key that isn't on the curve, or that anyone could sign for, can't be registered, or
+  replace another.
+- A log can't be deleted. A publisher who loses a key that's in use registers a new log.
+- A request to replace a key is refused for its caller first, then its password, then the new key,
+  and last because the present one is in use. A malformed body gets 400 from any member.
+- Only a record puts a key in use, so a check doesn't, and nor does an upload that a quota stopped.
+- A check that arrives as the key is replaced may be judged by the old key. It lists no fork.
 - An account can't be deleted, and its password can't be changed or reset.
 - A record is a line's bytes without the line feed. An empty line is a record, a carriage return is
   part of one, and the last line needs no line feed.
@@ -68,6 +75,7 @@
 - A rewind that fits the quotas isn't one of its log's 10, and raising a quota gives none back.
 - An upload that leaves no record lists no fork, even if its head or its proof shows one. A check of
   that head lists it, once the pin has reached its size.
+- Pending heads have no limit but the quotas, since only the log's key can sign them.
 - A fork that has an `upload` has that record's signature. Any other has the one that was checked.
 - Two checks are worked on at once. One that has waited 10 seconds gets 503, as may any while the
   server is busy.
