@@ -106,6 +106,18 @@ pub fn State.add_upload(edit self, key: UploadKey, take upload: Upload) {
   @uploads.insert(key, upload)
 }
 
+// A key is final once it has signed a record, even a refused one that pinned nothing. That record's
+// head gets a standing, and another key's tree could make it a fork that the log never signed.
+pub fn State.is_key_in_use(self, name: Str) -> Bool {
+  claim result
+    == (@logs.row(name)?.pin is not none or any number: Int {
+      @uploads.row((name, number)) is some(upload) and upload.verdict != :refused(:bad_signature)
+    })
+
+  for _ in @uploads.all_by(it => it.signed_head).under(name) { return true }
+  @logs.get(name)?.pin is not none
+}
+
 // A File has no id to index by, and can only be compared with those that have its contents. An idle
 // publisher sends the empty segment again and again, so only the latest of those are looked at.
 const max_compared_segments = 8
@@ -130,11 +142,28 @@ pub State is saved_state.Stored {
 
     logs_last = logs.all_changes(before.logs, (_, old_log, new_log) => {
       was = old_log else return true
-      new_log is some(log) and log.owner == was.owner and log.public_key == was.public_key
+      new_log is some(log) and log.owner == was.owner
     })
 
-    kept_logs = tx.keeps_rule("a log keeps its name, its owner and its key", logs_last)
+    kept_logs = tx.keeps_rule("a log keeps its name and its owner", logs_last)
     proved require kept_logs
+
+    keys_last = logs.all_changes(before.logs, (name, old_log, new_log) => {
+      was = old_log else return true
+      new_log?.public_key == was.public_key
+        or not (before.is_key_in_use(name) or after.is_key_in_use(name))
+    })
+
+    kept_keys = tx.keeps_rule("a key that's in use never changes", keys_last)
+    proved require kept_keys
+
+    owners_set_keys = logs.all_changes(before.logs, (_, old_log, new_log) => {
+      was = old_log else return true
+      new_log?.public_key == was.public_key or was.owner == tx.user_id
+    })
+
+    kept_owners = tx.keeps_rule("only its owner replaces a log's key", owners_set_keys)
+    proved require kept_owners
 
     secrets_last = logs.all_changes(before.logs, (_, old_log, new_log) => {
       not (old_log?.has_public_segments == false and new_log?.has_public_segments == true)

@@ -61,11 +61,52 @@ test "a new log, an accepted upload, a repeated one and a refused one break no r
   }
 }
 
-test "a log keeps its name, its owner and its key" {
-  rule = "a log keeps its name, its owner and its key"
+test "a log keeps its name and its owner" {
+  rule = "a log keeps its name and its owner"
   expect rule_broken_by(state => state.logs.remove("audit")) == rule
   expect rule_broken_by(state => state.edit_log(log => log.owner = "bo")) == rule
-  expect rule_broken_by(state => state.edit_log(log => log.public_key = [2; 32])) == rule
+}
+
+fn State.replace_key(edit self) { @edit_log(log => log.public_key = [2; 32]) }
+
+fn State.unpin(edit self) {
+  @uploads.remove(("audit", 1))
+  @edit_log(log => log.pin = none)
+}
+
+test "a key that's in use never changes" {
+  rule = "a key that's in use never changes"
+  expect rule_broken_by(state => state.replace_key()) == rule
+
+  first = Upload { ..accepted(numbered(5)), pinned_before: none }
+  expect rule_broken_after(
+    state => state.unpin(),
+    state => {
+      state.replace_key()
+      state.pin(1, first)
+    },
+  ) == rule
+
+  reason = each(Refusal.bad_signature, Refusal.bad_segment)
+  broken = rule_broken_after(
+    state => {
+      state.unpin()
+      state.add_upload(("audit", 1), Upload { ..first, verdict: :refused(reason) })
+    },
+    state => state.replace_key(),
+  )
+
+  expect if reason == :bad_signature { broken is none } else { broken == rule }
+}
+
+test "only its owner replaces a log's key" {
+  expect rule_broken_after(
+    state => {
+      state.unpin()
+      state.edit_log(log => log.owner = "bo")
+    },
+    state => state.replace_key(),
+  ) == "only its owner replaces a log's key"
 }
 
 test "private segments stay private" {
