@@ -14,7 +14,7 @@ pub fn add_routes(edit router: http.Router<Text>) {
   router.write("DELETE /logs/:name/keys/:id", revoke)
 }
 
-fn check_owner(state: State, name: Str, member_id: Str) {
+pub fn check_owner(state: State, name: Str, member_id: Str) {
   if error.found(state.logs.get(name)).owner != member_id {
     fail error.forbidden("only the log's owner may manage its keys")
   }

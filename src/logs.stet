@@ -1,10 +1,13 @@
-// Registering a log, and looking one up.
+// Registering a log, correcting its public key, and looking one up.
 import error
 import json { Json }
+import server/account
 import server/http { Anyone, Created, Reply, Request, Response, SignedIn }
+import server/members
 import server/verbs { Verbs }
 import ./ed25519 { PublicKey }
 import ./hex
+import ./log_keys
 import ./state { database, AuditLog, LogName }
 import ./views { LogView, PageSize, PinView }
 
@@ -12,26 +15,22 @@ const max_logs_per_owner = 100
 
 pub fn add_routes(edit router: http.Router<Text>) {
   router.write("POST /logs", register)
+  router.with(members.slow, group => group.write("PUT /logs/:name/public_key", replace_key))
   router.read("GET /logs", list)
   router.read("GET /logs/:name", show)
   router.read("GET /logs/:name/head", show_head)
 }
 
-// A log keeps its key for good, so one that could never sign is refused now.
-fn public_key_of(text: Str) -> PublicKey? {
-  key = try hex.to_array<32>(text)
-  if ed25519.is_usable(key) { key } else { none }
+// Fails with 400 for a key that nobody could sign for, or that anyone could.
+fn public_key_of(text: Str) -> PublicKey {
+  usable = if hex.to_array<32>(text) is some(key) and ed25519.is_usable(key) { key } else { none }
+  error.check_field("public_key", usable, "must be an Ed25519 public key, as 64 hex digits")
 }
 
 data NewLog is Json { name: LogName, public_key: Text, public_segments: Bool = false }
 
 fn register(caller: SignedIn<Text>, request: Request, new: NewLog) -> Response {
-  public_key = error.check_field(
-    "public_key",
-    public_key_of(new.public_key),
-    "must be an Ed25519 public key, as 64 hex digits",
-  )
-
+  public_key = public_key_of(new.public_key)
   database.write(request, caller, (state, tx) => {
     if state.logs.has(new.name) {
       fail error.conflict("that name is taken", code: "name_taken")
@@ -50,6 +49,27 @@ fn register(caller: SignedIn<Text>, request: Request, new: NewLog) -> Response {
 
     state.logs.insert(new.name, log)
     Created(LogView.of(state, new.name, log)).respond()
+  })
+}
+
+data NewPublicKey is Json { public_key: Text, password: account.Password }
+
+// This takes the password, so that a stolen session can't take over a log.
+fn replace_key(caller: SignedIn<Text>, request: Request, name: Str, new: NewPublicKey) -> Response {
+  database.read(request, state => log_keys.check_owner(state, name, caller.id))
+  members.confirm_password(request, caller, new.password, database)
+  public_key = public_key_of(new.public_key)
+
+  // An upload is judged inside its own change, so it either comes before this or meets the new key.
+  database.write(request, caller, (state, tx) => {
+    log_keys.check_owner(state, name, tx.user_id)
+    if state.is_key_in_use(name) {
+      fail error.conflict("the log already has a head that its key signed", code: "key_in_use")
+    }
+
+    log = AuditLog { ..error.found(state.logs.get(name)), public_key }
+    state.logs.put(name, log)
+    http.json_of(200, LogView.of(state, name, log))
   })
 }
 

@@ -5,9 +5,10 @@ import server/request_search
 import server/scenarios { anonymous, count_files_containing, kill, start, wait }
 import ./plain_tree { altered, numbered }
 import ./scenes {
-  add_key, check_body, form_for, is_pinned_at, new_publisher, post_form, script_with, sign_up,
-  with_server,
+  add_key, add_log, check_body, form_for, is_pinned_at, new_publisher, post_form, public_key,
+  script_with, set_key, sign_up, with_server,
 }
+import ./signer { KeyPair }
 
 with scenarios
 
@@ -94,6 +95,11 @@ fn set_up_customer(name: Str) -> Customer {
   _ = owner.post("/logs/{name}/checks", check_body(hidden))
   _ = post_form(script, form_for(["{name} wrote this"], from: 0, log: name))
   _ = post_form(script, form_for(["{name} rewrote this"], from: 0, log: name))
+
+  // Only a log with no pin can have its key replaced.
+  _ = add_log(owner, "{name}-new", public_key())
+  _ = set_key(owner, KeyPair.b.point, "{name}-new")
+
   key = add_key(owner, name)
   revocation = owner.new_request("DELETE", "/logs/{name}/keys/{key.text_at("id")}", "")
   Customer { people: [owner, script], leavers: [(script_with(key), revocation)] }

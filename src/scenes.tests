@@ -5,7 +5,7 @@ import multipart
 import server/scenarios { Reply, TestClient, anonymous, as_user }
 import ./main
 import ./plain_tree { path_from, root_of }
-import ./signer
+import ./signer { KeyPair }
 
 pub fn with_server(scene: fn()) { scenarios.run(main.main, scene) }
 
@@ -20,6 +20,12 @@ pub fn add_log(owner: TestClient, name: Str, public_key: Str) -> Reply {
 pub fn add_key(owner: TestClient, log_name: Str) -> Reply {
   body = json.object().put("label", "script").put("password", "{owner.name} password").finish()
   owner.post("/logs/{log_name}/keys", body)
+}
+
+// Asks to replace a log's public key, with the client's own password.
+pub fn set_key(client: TestClient, public_key: Str, log: Str = "audit") -> Reply {
+  body = json.object().put("public_key", public_key).put("password", "{client.name} password")
+  client.put("/logs/{log}/public_key", body.finish())
 }
 
 // A script that signs in with the key in this reply.
@@ -38,13 +44,13 @@ pub fn new_publisher(owner: TestClient, log_name: Str) -> TestClient {
 pub data Form { log: Text, size: Text, root: Text, signature: Text, proof: Text, segment: Text }
 
 // A signed upload of these records, whose segment and proof both start at `from`.
-pub fn form_for(records: [Text], from: Int, log: Str = "audit") -> Form {
+pub fn form_for(records: [Text], from: Int, log: Str = "audit", by: KeyPair = :a) -> Form {
   root = root_of(records)
   Form {
     log,
     size: "{records.size}",
     root: codec.hex(root),
-    signature: codec.hex(signer.sign_head(log, records.size, root)),
+    signature: codec.hex(signer.sign_head(log, records.size, root, by)),
     proof: path_from(from, records).map(hash => codec.hex(hash)).join(","),
     segment: records[from..].map(record => "{record}\n").join(""),
   }
