@@ -12,7 +12,7 @@ import ./hex
 import ./judging
 import ./segments
 import ./settling { Standing }
-import ./state { database, Fork, State, max_checked_forks }
+import ./state { database, AuditLog, Fork, State, max_checked_forks }
 
 // Without a `time_limit`, a check never takes one of the server's places for uploads. Its low
 // priority leaves room for other short requests, such as a publisher's read of its head.
@@ -41,21 +41,27 @@ fn receive(_: Anyone<NoLimit>, request: Request, name: Str, sent: SignedHead) ->
 }
 
 fn examine(request: Request, name: Str, head: Head, signature: Signature) -> Finding {
-  // No standing is looked up, and no fork is listed, for a head that the log's key didn't sign.
+  // No standing is looked up, and no fork is listed, for a head that the log's final key didn't
+  // sign.
   claim before look_up(_, log_name, looked_up, _) {
-    log_name == name
-      and looked_up == head
-      and verify(name: name, head: head, signature: signature) returned _
+    log_name == name and looked_up == head and any verify(_, asked, signed, given) returned log {
+      (asked, signed, given) == (name, head, signature) and log.pin is not none
+    }
   }
 
   claim before list(_, log_name, fork) {
     log_name == name
       and (fork.head, fork.signature) == (head, signature)
-      and verify(name: name, head: head, signature: signature) returned _
+      and any verify(_, asked, signed, given) returned log {
+        (asked, signed, given) == (name, head, signature) and log.pin is not none
+      }
   }
 
   // This comes first, so that nobody can try a guess at a private log's records here.
-  verify(request, name, head, signature)
+  verified_by = verify(request, name, head, signature)
+
+  // With no pin the key wasn't final, so a second look at the log could find another key's tree.
+  if verified_by.pin is none { return Finding { standing: :pending, fork: none } }
 
   finding = look_up(request, name, head, none)
     else look_up(request, name, head, segments.pinned_head(name, head.size))
@@ -76,12 +82,15 @@ fn examine(request: Request, name: Str, head: Head, signature: Signature) -> Fin
   Finding { standing: :forked, fork }
 }
 
-// Fails with 404 if there's no such log, and with 422 if its key didn't sign the head.
-fn verify(request: Request, name: Str, head: Head, signature: Signature) {
-  key = database.read(request, state => error.found(state.logs.get(name)).public_key)
-  if not request.compute(() => judging.is_signed(name, key, head, signature)) {
+// Returns the log as it was when its key was read. Fails with 404 if there's no such log, and with
+// 422 if that key didn't sign the head.
+fn verify(request: Request, name: Str, head: Head, signature: Signature) -> AuditLog {
+  log = database.read(request, state => error.found(state.logs.get(name)))
+  if not request.compute(() => judging.is_signed(name, log.public_key, head, signature)) {
     fail error.new(422, "the log's key didn't sign this size and root", code: "bad_signature")
   }
+
+  log
 }
 
 fn look_up(request: Request, name: Str, head: Head, stored: Head?) -> Finding? {

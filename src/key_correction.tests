@@ -1,4 +1,5 @@
 // Replacing a log's public key. Each log here is registered with key A.
+import sim
 import tasks
 import server/scenarios { Reply, anonymous, kill, start }
 import ./main
@@ -168,5 +169,31 @@ test "whatever fails, an answered request keeps its key, and the old key pins no
     if upload.end is :status(201) { expect is_pinned }
     if request.end is :status(200) { expect key_of("audit") == key_b }
     if is_pinned { expect key_of("audit") == key_a }
+  })
+}
+
+// Few orders hit this race, so search with `--for 90s` after a change to checks.
+test "a check under the old key lists no fork against the new key's tree" {
+  set_time_limit(3m)
+  with_server(() => {
+    ann = sign_up("ann")
+    (script, first) = (new_publisher(ann, "audit"), three_records(by: :b))
+    by_old_key = form_for(early_fork(3), from: 0, by: :a)
+    sim.set_max_delay(500ms)  // A check may be held up for as long as the other two requests take.
+    (checks, _) = simulate(
+      only: [],
+      () => tasks.all(
+        () => tasks.map_index(8, _ => check_head(by_old_key)),
+        () => {
+          expect set_key(ann, key_b).status() == 200
+          expect post_form(script, first).status() == 201
+        },
+      ),
+    )
+
+    expect forks_of("audit") == []
+    for check in checks {
+      expect is_refusal(check, 422, "bad_signature") or check.text_at("standing") == "pending"
+    }
   })
 }
