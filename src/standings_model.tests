@@ -1,11 +1,13 @@
-// Compares the server with a plain reading of README.md's rules for standings, forks and checks.
+// Compares the server with a plain reading of README.md's rules for standings, forks, checks and
+// replacing a key.
 import codec
-import server/scenarios { TestClient, kill, start }
+import server/scenarios { TestClient, anonymous, kill, start }
 import ./plain_tree { root_of }
 import ./scenes {
-  Form, check_head, early_fork, forks_of, form_for, late_fork, new_publisher, post_form,
+  Form, check_head, early_fork, forks_of, form_for, late_fork, new_publisher, post_form, set_key,
   short_records, sign_up, standings_of, unsigned, with_server,
 }
+import ./signer { KeyPair }
 
 with scenarios
 
@@ -13,8 +15,8 @@ type Count = Int where 0 <= it <= 13
 type Writer = honest | early | late
 
 // How an upload is made. All but `from` start at the pinned size.
-type Way = whole | empty | forged | from(Count)
-type Step = send(Writer, Count, Way) | grow(Writer) | check(Writer, Count) | restart
+type Way = whole | empty | forged | by_other_key | from(Count)
+type Step = send(Writer, Count, Way) | grow(Writer) | check(Writer, Count) | set(KeyPair) | restart
 
 fn Writer.records(self, count: Int) -> List<Text> {
   match self {
@@ -30,6 +32,7 @@ data PlainFork { records: List<Text>, upload: Int? }
 
 // None of these runs gets near an allowance, a quota or the limit on checks.
 data PlainLog {
+  key: KeyPair = :a,
   pinned: List<Text>? = none,
   uploads: List<PlainUpload> = [],
   forks: List<PlainFork> = [],
@@ -52,9 +55,10 @@ fn PlainLog.fork_number(self, records: [Text]) -> Int? {
 fn PlainLog.send(edit self, script: TestClient, records: [Text], way: Way) {
   pinned = @pinned else List<Text>()
   from = min(if way is :from(count) { count } else { pinned.size }, records.size)
-  form = form_for(records, from)
+  other_key: KeyPair = if @key == :a { :b } else { :a }
+  form = form_for(records, from, by: if way == :by_other_key { other_key } else { @key })
   reply = post_form(script, match way {
-    :whole | :from(_) => form
+    :whole | :by_other_key | :from(_) => form
     :empty => Form { ..form, segment: "" }
     :forged => unsigned(form)
   })
@@ -63,7 +67,8 @@ fn PlainLog.send(edit self, script: TestClient, records: [Text], way: Way) {
     and from < records.size
     and not from.is_power_of_two()
     and records[..from] != pinned
-  @uploads.push(PlainUpload { records, is_signed: way != :forged, is_disproved })
+  is_signed = way is not :forged | :by_other_key
+  @uploads.push(PlainUpload { records, is_signed, is_disproved })
   if reply.status() == 201 { @pinned = copy records }
 
   var found = List<PlainFork>()
@@ -82,9 +87,16 @@ fn PlainLog.check(edit self, records: [Text]) {
     @forks.push(PlainFork { records, upload: none })
   }
 
-  reply = check_head(form_for(records, from: 0))
+  reply = check_head(form_for(records, from: 0, by: @key))
   expect reply.text_at("standing") == @standing(records)
   expect reply.json_at("fork") == or_null(@fork_number(records))
+}
+
+fn PlainLog.set(edit self, owner: TestClient, key: KeyPair) {
+  is_in_use = @pinned is not none or @uploads.any(it => it.is_signed)
+  expect set_key(owner, key.point).status() == if is_in_use { 409 } else { 200 }
+  if not is_in_use { @key = key }
+  expect anonymous().get("/logs/audit").text_at("public_key") == @key.point
 }
 
 fn or_null(number: Int?) -> Text {
@@ -97,12 +109,14 @@ type FewSteps = List<Step> where it.size <= 16
 fn expect_plain_results(steps: [Step]) -> Int {
   var log = PlainLog {}
   with_server(() => {
-    script = new_publisher(sign_up("ann"), "audit")
+    ann = sign_up("ann")
+    script = new_publisher(ann, "audit")
     for step in steps {
       match step {
         :send(writer, count, way) => log.send(script, writer.records(count), way)
         :grow(writer) => log.send(script, writer.records((log.pinned?.size else 0) + 3), :whole)
         :check(writer, count) => log.check(writer.records(count))
+        :set(key) => log.set(ann, key)
         :restart => {
           kill()
           start([])
@@ -130,7 +144,7 @@ test "a publisher who only signs heads of one list never has a fork" (steps: Few
     :send(_, count, way) => :send(:honest, count, way)
     :grow(_) => :grow(:honest)
     :check(_, count) => :check(:honest, count)
-    :restart => :restart
+    :set(_) | :restart => step
   })
 
   expect expect_plain_results(honest) == 0
