@@ -116,6 +116,18 @@ for _ in $(seq 102); do publish idle.log; done
 expect "$(field number <reply.txt)" 1
 expect "$(curl -fsS "$log" | field uploads)" 101
 
+# A log that was registered with the wrong public key can be corrected, until it's pinned.
+log="$URL/logs/mistaken"
+wrong_key=3d4017c3e843895a92b70aa74d1b7ebc9c982ccf2ec4968cc0cd55f12af4660c
+set_key() { curl -sS -X PUT -H "$owner" "$log/public_key" --json "{\"public_key\": \"$1\", $password}"; }
+curl -fsS -o /dev/null -H "$owner" "$URL/logs" --json "{\"name\": \"mistaken\", \"public_key\": \"$wrong_key\"}"
+LOG_API_KEY=$(curl -fsS -H "$owner" "$log/keys" --json "{\"label\": \"cron\", $password}" | field key)
+expect "$(refusal_of idle.log)" '422 {"error":"bad_signature"'
+expect "$(set_key "$public_key" | field public_key)" "$public_key"
+publish idle.log
+expect "$(pinned_size)" 5
+expect "$(set_key "$wrong_key" | field error)" key_in_use
+
 kill $server
 wait $server
 server=
