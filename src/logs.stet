@@ -4,6 +4,7 @@ import json { Json }
 import server/account
 import server/http { Anyone, Created, Reply, Request, Response, SignedIn }
 import server/members
+import server/saved_state
 import server/verbs { Verbs }
 import ./ed25519 { PublicKey }
 import ./hex
@@ -56,6 +57,10 @@ data NewPublicKey is Json { public_key: Text, password: account.Password }
 
 // This takes the password, so that a stolen session can't take over a log.
 fn replace_key(caller: SignedIn<Text>, request: Request, name: Str, new: NewPublicKey) -> Response {
+  claim before saved_state.Database.write(_, _, _, _) {
+    members.confirm_password(by: caller, password: new.password) returned _
+  }
+
   database.read(request, state => log_keys.check_owner(state, name, caller.id))
   members.confirm_password(request, caller, new.password, database)
   public_key = public_key_of(new.public_key)
