@@ -50,6 +50,23 @@ Then publish two records, try to rewrite one, and look as an auditor would:
     curl -s "$url/logs/audit/uploads?only_rewinds=true"
     curl -s "$url/logs/audit/watch?after=2"    # waits for a larger head
 
+### Correcting a public key
+
+If a log's first upload gets 422 `bad_signature`, it may have been registered with the wrong key.
+Its owner can replace that, and then send the upload again:
+
+    curl -s -X PUT $url/logs/audit/public_key --oauth2-bearer $token \
+      --json '{"public_key": "'$public'", "password": "a long password"}'
+    examples/publish.py $url/logs/audit key.pem audit.log
+
+From then on, uploads and checks are judged by the new key. The log keeps its API keys, its records
+and what it has spent of its allowances, and an upload that was refused stays refused.
+
+That can be repeated until the key is *in use*. Then the request gets 409 `key_in_use`, even if it
+names the present key. A key is in use once a head is pinned, even the empty tree's. It's also in
+use once it has signed a refused record, such as a `bad_segment`, since another key's tree could
+make a fork of that head. So an auditor can take a log's key as final once the log has a head.
+
 ## Routes
 
 | Route | Who | What |
@@ -58,6 +75,7 @@ Then publish two records, try to rewrite one, and look as an auditor would:
 | `POST /login` | anyone | Takes `name` and `password`, and returns a bearer `token` |
 | `POST /logout` | a member | Ends that session |
 | `POST /logs` | a member | Takes `name`, `public_key` and optionally `public_segments` |
+| `PUT /logs/:name/public_key` | its owner | Takes `public_key` and `password`, and returns the log. See "Correcting a public key" |
 | `POST /logs/:name/keys` | its owner | Takes `label` and `password`, and shows the API `key` once |
 | `GET /logs/:name/keys`, `DELETE /logs/:name/keys/:id` | its owner | List and revoke keys |
 | `POST /logs/:name/uploads` | its API keys | Takes the form below |
@@ -191,8 +209,10 @@ Proved of the saved data, for every route, starting from an empty store:
   first pinned-size leaves. Its consistency proof passes, and the summary of leaves that's saved
   with it, for later segments to build on, is of that same tree.
 - Every record that wasn't refused for its signature was signed by its own log's key.
-- Each record belongs to one log, and is never changed or removed. A log keeps its owner and its
-  key, and private segments are never made public.
+- Each record belongs to one log, and is never changed or removed. A log keeps its owner, and
+  private segments are never made public.
+- A log's key never changes once it has a pin or a signed record. Before that, it only changes in a
+  request that's signed in as its owner.
 - A record of old news is only added while its allowance has room, and is then counted against it.
   No count goes down while the server runs. Counting them again at each start is only tested.
 - A log has at most 10 records that were found to pass a quota, and each is a rewind that wasn't old
@@ -228,9 +248,13 @@ Also proved:
 - No route calls the library's sign-up with a password until the join code's check has passed in
   that request. With a code set, the check passes just for a text that has the code's SHA-256.
   Reading the setting and the field is only tested.
-- A signed head is `pending` just when it isn't listed and the pin hasn't reached its size.
-- A check looks up no standing and lists no fork until its signature check has passed. That check's
-  use of the right key is only tested. Listing its fork changes no pin, record or allowance.
+- The route that replaces a key saves nothing until the library has confirmed the caller's password
+  in that request. That no other route replaces one is only tested.
+- A signed head is `pending` just when it isn't listed and the pin hasn't reached its size. For a
+  check of a log with no pin, that's only tested.
+- A check looks up no standing and lists no fork until its signature check has passed, and has
+  found the log pinned, so that its key is final. That check's use of the right log and key is only
+  tested. Listing its fork changes no pin, record or allowance.
 - No route reads a form, hashes a record or stores a segment until it has waited for its turn.
 
 Checked at each change, as the server runs:
