@@ -75,7 +75,6 @@
 - A rewind that fits the quotas isn't one of its log's 10, and raising a quota gives none back.
 - An upload that leaves no record lists no fork, even if its head or its proof shows one. A check of
   that head lists it, once the pin has reached its size.
-- Pending heads have no limit but the quotas, since only the log's key can sign them.
 - A fork that has an `upload` has that record's signature. Any other has the one that was checked.
 - Two checks are worked on at once. One that has waited 10 seconds gets 503, as may any while the
   server is busy.

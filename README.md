@@ -164,6 +164,10 @@ has its `number`, `size`, `root`, `signature` and `found_at`, and `upload`, whic
 record of that head with a good signature. Forks are numbered from 1, and those that are found
 together go by size and then root.
 
+Only the quotas limit a log's pending heads, since only its key can sign them. One upload settles
+all that it reaches in one change, and **other writers wait meanwhile,** about 4 seconds for 200,000
+forks. With several times that many, the upload may be too large to save, and the pin stays put.
+
 ### Checking a head
 
 A publisher could show you a forked head, and never upload it. So send the service each signed head
