@@ -39,7 +39,8 @@ pub fn span_of(name: Str, upload: Upload) -> Span {
 
 // One record may be as long as the segment, so each is hashed as its bytes arrive.
 // server/attachments can only send a file to a client, so this uses server/blobs, which it's built
-// on. The kit has no guide to that module, and this is the only call to it.
+// on. The kit has no guide to that module, and this is the only call to it. NOTES.md says what it
+// would cost to do without.
 fn leaves_of(upload: Upload) -> List<Hash> {
   var leaves = List<Hash>(), record = merkle.leaf_hasher()
   blob = upload.segment.blob
