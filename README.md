@@ -253,7 +253,7 @@ Also proved:
   that request. With a code set, the check passes just for a text that has the code's SHA-256.
   Reading the setting and the field is only tested.
 - The route that replaces a key saves nothing until the library has confirmed the caller's password
-  in that request. That no other route replaces one is only tested.
+  in that request. No other route replaces a key, but that isn't proved.
 - A signed head is `pending` just when it isn't listed and the pin hasn't reached its size. For a
   check of a log with no pin, that's only tested.
 - A check looks up no standing and lists no fork until its signature check has passed, and has
