@@ -202,64 +202,63 @@ guessed, as `ann logged in` could, have the log's writer put 16 random bytes, in
 
 ## What's proved, and what's tested
 
-The proofs take the server's libraries on trust. Here *signed* means that an upload passes our
-signature check, and a root is the one that RFC 6962 defines, given our hashes of leaves and nodes.
+The proofs take the server's libraries on trust, and most don't rule out a crash or a hang. They're
+about what the server decides and saves. **That a reply reports it correctly is only tested.** Here
+*signed* means that an upload passes our signature check, and a root is the one that RFC 6962
+defines, given our hashes of leaves and nodes.
 
 Proved of the saved data, for every route, starting from an empty store:
 - A pinned size never decreases, and the root never changes at the same size. Only an accepted
   upload moves a pin.
-- Each record holds the head that its log really had pinned when it arrived.
-- Every accepted upload has a tree with its signed root, which reproduces that pinned root from its
-  first pinned-size leaves. Its consistency proof passes, and the summary of leaves that's saved
-  with it, for later segments to build on, is of that same tree.
+- Each record holds the head that its log really had pinned when it was judged.
+- Every accepted upload's root is that of a tree which begins with the pinned one, and its
+  consistency proof passes. Later segments are added to that same tree.
 - Every record that wasn't refused for its signature was signed by its own log's key.
-- Each record belongs to one log, and is never changed or removed. A log keeps its owner, and
-  private segments are never made public.
+- Each record belongs to one log, and is never changed or removed. A log keeps its owner.
+- A private log never becomes public. Saving that choice when it's registered is only tested.
 - A log's key never changes once it has a pin or a signed record. Before that, it only changes in a
   request that's signed in as its owner.
-- A record of old news is only added while its allowance has room, and is then counted against it.
-  No count goes down while the server runs. Counting them again at each start is only tested.
+- Old news is only recorded while its allowance has room, and no count of what's been spent goes
+  down while the server runs. That those counts are right, even after a restart, is only tested.
 - A log has at most 10 records that were found to pass a quota, and each is a rewind that wasn't old
   news. Working out whether an upload passes a quota is only tested.
-- A saved fork belongs to one log, and is never changed or removed. Checks add at most 100 to a log.
+- A saved fork belongs to one log, and is never changed or removed.
+- Checks can only add a limited number of forks to a log. That the limit is 100 is only tested.
 
-Proved of each upload whose form can be read, unless a failure stops it being stored:
+Proved of each upload whose form can be read, unless a busy server or a failure stops it first:
 - A refused one leaves every pin exactly as it was. An accepted one leaves its own head pinned,
   unless a quota stops it. The accepted tree ends with the segment's leaves.
 - A signed tree that's smaller than the pin, or different at the same size, is judged a rewind.
   So is a larger one, unless its proof passes or its segment shows that it extends the pin.
 - The RFC's consistency proof passes, between any two sizes, and an upload that has it is never
   called a rewind. A proof that passed for a rewritten tree would show a collision in SHA-256.
-- Say that all a log has accepted was cut from one growing list of records. Then a signed upload of
-  that list, no smaller than the pin, whose segment starts at 0 or at a size that was once pinned,
-  is never called a rewind. With the RFC's proof, it's accepted, unless a quota stops it.
-- Say that a log has only ever signed heads of one growing list. Then no upload adds a fork, whoever
-  sends it, unless its proof or its segment makes a collision in SHA-256. This takes a root that's
-  read back from a stored segment to be the pinned tree's.
-- It goes unrecorded in just two cases, and then changes nothing. One is old news whose allowance
-  for its own outcome is used up. The other is an upload past a quota, unless it's one of those 10
-  rewinds. Any other gets one new record in its own log, though it may first ask, once, for a root
-  from a stored segment. Its reply is made from what became of it.
+- If a publisher only appends, their signed upload is never called a rewind, as long as it's no
+  smaller than the pin and its segment starts at 0 or at a size that was once pinned. With the RFC's
+  proof, it's accepted, unless a quota stops it.
+- If a publisher only signs heads of one growing list, no upload gives their log a fork, whoever
+  sends it, short of a collision in SHA-256. Working out an old root from a stored segment, which
+  this relies on, is only tested.
+- It gets one new record in its own log, except in two cases, where it changes nothing. One is old
+  news whose allowance is used up. The other is an upload past a quota, unless it's one of those 10
+  rewinds.
 - It spends no allowance unless it's old news, and then only that of its own log and outcome.
-- A record holds the file that was just stored for it. No other code calls the function that adds
-  a record, and only src/state.stet and its parts could add one without it. So no two hold the same
-  segment, as long as the library gives each upload a new file.
+- Its record holds the file that was just stored for it. So no two records hold the same segment, as
+  long as the library gives each upload a new file, and src/state.stet and its parts get no second
+  way to add a record.
 
 Also proved:
 - For every size n of at least 2, a tree is split at a power of two k with k < n ≤ 2k.
 - The route that sends a segment sends it only to its log's owner, unless the log made it public.
   An upload's entry in the history shows only what's listed under "What a private log shows".
-- No route calls the library's sign-up with a password until the join code's check has passed in
-  that request. With a code set, the check passes just for a text that has the code's SHA-256.
-  Reading the setting and the field is only tested.
+- With a join code set, nobody signs up with a password unless they send a text with the code's
+  SHA-256. Reading the setting and the field is only tested.
 - The route that replaces a key saves nothing until the library has confirmed the caller's password
   in that request. No other route replaces a key, but that isn't proved.
-- A signed head is `pending` just when it isn't listed and the pin hasn't reached its size. For a
-  check of a log with no pin, that's only tested.
-- A check looks up no standing and lists no fork until its signature check has passed, and has
-  found the log pinned, so that its key is final. That check's use of the right log and key is only
-  tested. Listing its fork changes no pin, record or allowance.
-- No route reads a form, hashes a record or stores a segment until it has waited for its turn.
+- A signed head is `pending` just when it isn't a listed fork and the pin hasn't reached its size.
+  Looking it up in the list is only tested, and so is a check of a log with no pin.
+- When a check lists a fork, it changes no pin, record or allowance.
+- Uploads and checks wait their turn before their work on a form or a segment, which takes a lot of
+  memory. How many may go at once isn't proved.
 
 Checked at each change, as the server runs:
 - That a new record doesn't hold another's segment. It's compared with the latest 8 records whose
@@ -267,7 +266,7 @@ Checked at each change, as the server runs:
 - That no head is listed twice, and that a fork's `upload` is the first signed record of its head.
 - That a log's old forks are saved before it gets a new record, or a fork from a check.
 
-Checked each time that a stored segment is read back:
+Checked each time that a stored segment is read to find a standing, but not when it's downloaded:
 - That it still leads to the root that it pinned.
 
 Only tested:
@@ -276,9 +275,12 @@ Only tested:
   test/signatures.stet compares it with OpenSSL's on 1,931 honest, damaged and crafted signatures.
   No cryptographer has reviewed it, or Stet's SHA-256.
 - Reading the form, and that the leaves which are judged are those of the file that's stored.
+- **That a check refuses a bad signature, and gives the right standing.** So it isn't proved that a
+  check can't give an honest log a fork. The proofs show only that the step which tests the
+  signature runs first, and that the log has a pin by then, so that its key is final.
 - That every forked head of a record is found, and so that the rest are rightly called `consistent`.
-  The same goes for a check's standing, and for records from before there were forks. The tests use
-  a plain model, crashes and a data folder from the previous build.
+  Records from before there were forks also get their standings by code that's only tested. The
+  tests use a plain model, crashes and a data folder from the previous build.
 - That a flood of checks doesn't fail an upload.
 - Who is signed in, who may call each route, the replies and watching.
 - That the join code is in no reply or log line.
