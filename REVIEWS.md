@@ -58,3 +58,61 @@ each of those jobs is only tested.
 - Checks may add 1,000 forks.
 - A log that's registered as private is saved as public.
 - A rewind is answered with 201.
+
+## 2027-01-07, of 9706fae
+
+**One bug, in the publisher's script. None was found in the server.**
+
+### Bug: examples/publish.py takes minutes to publish an existing log
+- **Input.** Register a log as README.md shows, and run `seq 5000000 > audit.log`, which makes 39 MB.
+  Then run `examples/publish.py $url/logs/audit key.pem audit.log`.
+- **The right answer** is the same 50 uploads, in seconds. A plain Python client sent 5 million longer
+  records, in the same segments and with their proofs, in 12 s, of which the server took 1.6 s. A team
+  that already keeps an audit log starts with a backlog like this, and this is the script that
+  README.md gives them.
+- **What it did.** It took 380 s on an idle machine. The pin was at 5,000,000 in the end, and no upload
+  was refused. The time grows with the square of the backlog: with other work running, 1, 2 and 5
+  million records of about 25 bytes took 21, 80 and 447 s.
+
+### What else was tried
+This review looked where the last one hadn't. All of it was on the built server, apart from the last
+line.
+- Odd settings: join codes with spaces, accents or bad UTF-8, malformed quotas, and `DATA` with
+  links, `..` or odd bytes. Also segments linked to another folder, and a second server on one store.
+- An API key that was revoked, and a session that was ended, while its request's body was arriving.
+- Repeated idempotency keys, cross-site posts, and HEAD, range and conditional requests for a private
+  segment. Forms that were chunked, compressed or cut short, or had their boundary in a record.
+- An allowance through five kinds of passing disk fault. It stopped at 100 each time, and no segment
+  strayed.
+- 8 stops by SIGTERM under load, some during a rewrite of the journal, on six logs with names such
+  as `a`, `a.` and `a-`. All 84,242 records kept their segments and had the right standing, and
+  watching gave every head once.
+- 1,700 stalled downloads, 1,500 stalled checks and 2,000 watchers, each in turn. Another caller's
+  uploads, reads and checks still took 0.2 s at most. One address's watchers don't use up another's.
+- In a scene, 400 days passing, the clock moved by years each way, and a power cut.
+
+### For the owner to decide
+README.md or NOTES.md allows each of these, and the last review doesn't list them. Each was seen. The
+worst are first.
+
+1. **A log that really lost its newest records is called a false alarm.** A log pinned at 5 was cut
+   back to its first 3, and uploaded. That was a `shrunk` rewind, but `consistent`, with 0 forks, so
+   no watcher hears of it. README.md tells auditors that such a rewind "was a false alarm". The
+   service can't tell it from a late upload, and deleting the end is an easy way to hide something.
+   Should README.md warn of that?
+2. **A leaked password can't be taken back.** Someone who logged in with it still read private
+   segments after the owner had logged out and in again. They also revoked the script's API key, so
+   its next upload got 401. No route changes a password, or ends another session.
+3. **Any member can hold a log under another's name and public key.** One registered `acme` with the
+   real publisher's key, and pinned a head that the publisher had signed. The publisher got 409
+   `name_taken`, and 403 for an API key. Auditors see the right key, but checks of two different
+   trees of size 5 both got `pending`, and only that member can move the pin.
+4. **Two signed roots of one size aren't a fork while they're larger than the pin.** A log pinned at 3
+   got two records of size 6 with different roots, each a `bad_segment`. Both were `pending`, with 0
+   rewinds and 0 forks, though together they prove that the publisher signed two histories.
+5. **A stranger can work out a private record that has few possibilities.** The public proof gave
+   away `ann paid bo 4217` in a search of a million amounts, which took under a second. README.md
+   warns of this, but its own example has no random bytes on its lines.
+6. **One log's API key can stop its owner's other logs, if the quota is small.** With a quota of 20
+   uploads, 18 with bad signatures used it up, and the other log's honest upload got 507. That log's
+   next 10 rewrites were recorded. Two more got 507, and left no record or fork.
