@@ -2,11 +2,15 @@
 import contextlib
 import hashlib
 import http.client
+import itertools
 import json
 import os
 import subprocess
 import sys
 import time
+from concurrent.futures import ThreadPoolExecutor
+
+from plain_tree import proof_from, root_of
 
 PASSWORD = "a long password"
 BASE_POINT = bytes.fromhex("58" + "66" * 31)
@@ -79,3 +83,30 @@ def upload(name, key, size, root, proof=(), segment=b""):
     form += f'{part}"segment"; filename="segment.log"\r\n\r\n'
     body = form.encode() + segment + b"\r\n--end--\r\n"
     return call("POST", f"/logs/{name}/uploads", body, key, "multipart/form-data; boundary=end")
+
+
+def outcome(reply):
+    status, body = reply
+    return status, json.loads(body).get("error")
+
+
+def send_tree(name, key, size, pinned, first=b"r0"):
+    """Uploads the records r0, r1 and so on, from the pinned size. Returns the status and error."""
+    records = [first] + [b"r%d" % n for n in range(1, size)]
+    segment = b"".join(record + b"\n" for record in records[pinned:])
+    return outcome(upload(name, key, size, root_of(records), proof_from(pinned, records), segment))
+
+
+def flood(name, key):
+    """Sends new heads of size 5 with the longest proof, until one isn't recorded. Returns why."""
+    roots = itertools.count()
+
+    def send_until_stopped(_):
+        while True:
+            root = next(roots).to_bytes(32, "big")
+            answer = outcome(upload(name, key, 5, root, proof=[root] * 64))
+            if answer != (409, "rewind"):
+                return answer
+
+    with ThreadPoolExecutor(8) as pool:
+        return set(pool.map(send_until_stopped, range(8)))
