@@ -1,7 +1,9 @@
 // How much one account may store. server/attachments has quotas too, but they can't let a rewind
 // through, so main.stet turns those off.
 import error
+import runtime
 import settings
+import system
 import server/saved_state { Tx }
 import ./state { State }
 
@@ -13,8 +15,20 @@ pub data Quotas { max_bytes: Int, max_uploads: Int }
 pub fn Quotas.from_settings() -> Quotas {
   Quotas {
     max_bytes: settings.int("MAX_BYTES_PER_OWNER", 1, 1 << 56) else (10 << 30),
-    max_uploads: settings.int("MAX_UPLOADS_PER_OWNER", 1) else 1_000_000,
+    max_uploads: settings.int("MAX_UPLOADS_PER_OWNER", 1)
+      else default_max_uploads(runtime.read(:memory_limit) else system.no_limit),
   }
+}
+
+fn default_max_uploads(memory_limit: Size) -> Int {
+  // A record with the longest proof, and its fork, take under 4 KiB. The store refuses everyone's
+  // writes at three quarters of the limit, and one account's records take at most one quarter.
+  claim result * 4096 <= memory_limit / 4
+
+  // Every record may be a pending head, and one change has to be able to settle them all.
+  claim result <= 200_000
+
+  1_000_000
 }
 
 // Returns the quota that one more segment would take this owner past, if any.
