@@ -51,6 +51,8 @@
 16. Once a log has a pinned head, or any record with a good signature, its key never changes, even
     when a request to replace it and a first upload arrive at once.
 17. Nobody can replace a log's key without its owner's session and password.
+18. Within the default quotas, one account can't fill the memory, or leave more pending heads than
+    one upload can settle.
 
 ## Other rules
 - An empty `JOIN_CODE` is too short, and stops the server from starting. Setting or changing the

@@ -12,12 +12,23 @@ false alarms, and anyone can ask it about a signed head that they were shown.
     tmp/main
 
 It listens on `HOST` and `PORT` (127.0.0.1:8080), and keeps its data in the folder `DATA` (data).
-`MAX_BYTES_PER_OWNER` (10 GiB) and `MAX_UPLOADS_PER_OWNER` (1,000,000) limit what one account stores.
+Its memory limit is `STET_MEMORY`, as in `2G`, or else the container's or the machine's.
 
-**Set `JOIN_CODE` before others can reach the server.** Without it anyone can sign up, and one
-account can fill the server's memory for good. With it, `POST /join` needs the same text in a field
-`code`, or gets 403 `bad_join_code`. The server doesn't start with a code of under 16 characters.
-Guesses aren't limited, so use a random one, as from `openssl rand -hex 16`.
+`MAX_BYTES_PER_OWNER` (10 GiB) and `MAX_UPLOADS_PER_OWNER` limit what one account stores. Unless
+it's set, the second is 64 for each whole MiB of the memory limit, and at most 200,000. So it's
+32,768 with 512 MiB. An account that's already past it keeps its records, but its pins stay put
+until the quota is raised.
+
+**Raising `MAX_UPLOADS_PER_OWNER` lets one account stop the others,** so add memory first. At about
+four times the default, its records can fill the memory, and then everyone's uploads get 507, even
+after a restart. Well past 200,000, it can leave more pending heads than one upload can settle, and
+hold up every other log each time that it tries. Even at the default, **several accounts can still
+fill the memory,** and four may be enough.
+
+**Set `JOIN_CODE` before others can reach the server.** Without it anyone can sign up as often as it
+takes to fill the memory for good. With it, `POST /join` needs the same text in a field `code`, or
+gets 403 `bad_join_code`. The server doesn't start with a code of under 16 characters. Guesses
+aren't limited, so use a random one, as from `openssl rand -hex 16`.
 
 Give it at least 512 MB of memory, and 1 to 3 KB more for each upload that it will ever keep, and
 0.5 KB for each fork. While memory is full, uploads fail, and some may leave a file with no record
@@ -166,7 +177,8 @@ together go by size and then root.
 
 Only the quotas limit a log's pending heads, since only its key can sign them. One upload settles
 all that it reaches in one change, and **other writers wait meanwhile,** about 4 seconds for 200,000
-forks. With several times that many, the upload may be too large to save, and the pin stays put.
+forks. If the quota is raised to several times that, the upload may be too large to save. It then
+gets 413, and the pin stays put.
 
 ### Checking a head
 
@@ -250,6 +262,8 @@ Also proved:
 - For every size n of at least 2, a tree is split at a power of two k with k < n ≤ 2k.
 - The route that sends a segment sends it only to its log's owner, unless the log made it public.
   An upload's entry in the history shows only what's listed under "What a private log shows".
+- The default quota of uploads is at most 200,000, and at 4 KiB each they'd take at most a quarter
+  of the memory limit. What a record really takes, and reading the limit, are only tested.
 - With a join code set, nobody signs up with a password unless they send a text with the code's
   SHA-256. Reading the setting and the field is only tested.
 - The route that replaces a key saves nothing until the library has confirmed the caller's password
@@ -291,4 +305,4 @@ Only tested:
 
 The scripts in test/ need Python 3, curl and OpenSSL 3, and test/full_disk.py is skipped without
 strace. The gate doesn't run slow/full_memory.py, which checks that a server still starts when its
-history fills its memory.
+history fills its memory, or slow/one_account.py, which fills a default quota at its real size.

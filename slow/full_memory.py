@@ -21,7 +21,7 @@ def send(key, size):
     return upload("ann", key, size, root, proof=[root] * 64)
 
 
-with running_server("512M"), ThreadPoolExecutor(8) as pool:
+with running_server("512M", MAX_UPLOADS_PER_OWNER=str(RECORDS)), ThreadPoolExecutor(8) as pool:
     key = new_log("ann", BASE_POINT)
     sizes = list(range(1, RECORDS - 99)) + [1] * 100
     assert set(pool.map(lambda size: send(key, size)[0], sizes)) == {422}

@@ -28,8 +28,12 @@ fn default_max_uploads(memory_limit: Size) -> Int {
   // Every record may be a pending head, and one change has to be able to settle them all.
   claim result <= 200_000
 
-  1_000_000
+  min(64 * (memory_limit >> 20), 200_000)
 }
+
+expect default_max_uploads(512 << 20) == 32_768 and default_max_uploads((512 << 20) - 1) == 32_704
+expect default_max_uploads(1 << 30) == 65_536
+expect default_max_uploads(each(8 << 30, system.no_limit)) == 200_000
 
 // Returns the quota that one more segment would take this owner past, if any.
 pub fn Quotas.passed_by(self, state: State, tx: Tx, owner: Text, segment_bytes: Size) -> Quota? {

@@ -104,7 +104,7 @@ data PlainLog {
 data PlainAccount {
   logs: List<PlainLog> = [PlainLog {}, PlainLog {}],
   bytes: Int = 30,
-  max_uploads: Int = 1_000_000,
+  max_uploads: Int = 200_000,
   max_bytes: Int = 10 << 30,
 }
 

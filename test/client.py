@@ -2,7 +2,6 @@
 import contextlib
 import hashlib
 import http.client
-import itertools
 import json
 import os
 import subprocess
@@ -43,9 +42,9 @@ def wait_for(server):
 
 
 @contextlib.contextmanager
-def running_server(memory, wrapper=()):
+def running_server(memory, wrapper=(), **others):
     with open("server.log", "w") as log:
-        settings = {**os.environ, "DATA": "data", "STET_MEMORY": memory}
+        settings = {**os.environ, "DATA": "data", "STET_MEMORY": memory, **others}
         command = [*wrapper, os.environ["PROGRAM"]]
         server = subprocess.Popen(command, env=settings, stdout=log, stderr=log)
     try:
@@ -97,16 +96,16 @@ def send_tree(name, key, size, pinned, first=b"r0"):
     return outcome(upload(name, key, size, root_of(records), proof_from(pinned, records), segment))
 
 
-def flood(name, key):
-    """Sends new heads of size 5 with the longest proof, until one isn't recorded. Returns why."""
-    roots = itertools.count()
+def flood(name, key, count):
+    """Sends up to `count` new heads of size 5 with the longest proof. Returns what stopped it."""
+    numbers = iter(range(count))
 
     def send_until_stopped(_):
-        while True:
-            root = next(roots).to_bytes(32, "big")
+        for number in numbers:
+            root = number.to_bytes(32, "big")
             answer = outcome(upload(name, key, 5, root, proof=[root] * 64))
             if answer != (409, "rewind"):
                 return answer
 
     with ThreadPoolExecutor(8) as pool:
-        return set(pool.map(send_until_stopped, range(8)))
+        return set(pool.map(send_until_stopped, range(8))) - {None}
