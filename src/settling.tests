@@ -1,5 +1,5 @@
 import tasks
-import server/scenarios { Reply, anonymous, count_files_containing, kill, start }
+import server/scenarios { Reply, anonymous, count_files_containing, kill, start, wait }
 import ./scenes {
   Form, counts_of, early_fork, fork_form, forks_of, form_for, late_fork, new_publisher,
   pinned_publisher, post_form, short_records, sign_up, standings_of, unsigned, with_server,
@@ -131,6 +131,57 @@ test "a fork whose proof is from a power of two is found when the pin reaches it
     start([])
     expect post_form(script, form_for(short_records(12), from: 8)).status() == 201
     expect forks_of("audit") == ["size 12, upload 3"] and standings_of("audit")[2] == "forked"
+  })
+}
+
+test "a larger head is a fork once its segment shows that a pinned record changed" {
+  with_server(() => {
+    script = new_publisher(sign_up("ann"), "audit")
+    expect post_form(script, form_for(short_records(2), from: 0)).status() == 201
+    expect post_form(script, form_for(short_records(4), from: 2)).status() == 201
+    whole = Form { ..form_for(early_fork(9), from: 0), proof: form_for(early_fork(9), 4).proof }
+    (news, reply) = tasks.all(
+      () => anonymous().get("/logs/audit/watch?after=4&forks_after=0"),
+      () => {
+        wait(1s)
+        post_form(script, whole)
+      },
+    )
+
+    expect refusal_in(reply) == "409 3 rewritten forked"
+    expect news.int_at("forks.0.number") == 1 and news.int_at("forks.0.upload") == 3
+
+    var records = short_records(7)
+    records[3] = "y"
+    unproved = Form { ..form_for(records, from: 2), proof: "" }
+    expect refusal_in(post_form(script, unproved)) == "409 4 rewritten forked"
+    expect post_form(script, form_for(short_records(9), from: 4)).status() == 201
+    expect forks_of("audit") == ["size 9, upload 3", "size 7, upload 4"]
+  })
+}
+
+test "a segment shows no fork unless it leads to the signed root, and changes a pinned record" {
+  with_server(() => {
+    script = new_publisher(sign_up("ann"), "audit")
+    expect post_form(script, form_for(short_records(4), from: 0)).status() == 201
+    planted = Form {
+      ..form_for(short_records(10), 0),
+      segment: form_for(early_fork(10), 0).segment,
+    }
+
+    forms = [form_for(early_fork(9), from: 4), planted, form_for(short_records(11), from: 0)]
+    expect forms[..].map(form => refusal_in(post_form(script, form)))
+      == ["409 2 rewritten pending", "409 3 rewritten pending", "422 4 bad_proof pending"]
+    expect forks_of("audit") == []
+
+    expect refusal_in(post_form(script, form_for(early_fork(9), from: 0)))
+      == "409 5 rewritten forked"
+    for _ in 0..2 {
+      expect standings_of("audit") == ["consistent", "forked", "pending", "pending", "forked"]
+      expect forks_of("audit") == ["size 9, upload 2"]
+      kill()
+      start([])
+    }
   })
 }
 
