@@ -159,6 +159,14 @@ fn forks_shown(
     }
   }
 
+  // No rewrite is missed that the segment shows, whatever the proof and the pinned size are.
+  claim every whole: Tree {
+    if follows(state, name, whole) and reveals_rewrite(state, name, upload, leaves, whole) {
+      state.fork_number(name, upload.head) is not none
+        or (result is some(found) and not found.is_empty())
+    }
+  }
+
   if upload.pin(number) is not none {
     base = frontier_at(state, name, upload.head.size - leaves.size)
       else panic("an accepted segment starts at a pin")

@@ -93,6 +93,27 @@ spec fn fits(upload: Upload, leaves: [Hash], whole: Tree) -> Bool {
     }
 }
 
+// Whether a refused upload's signed tree is larger than the pin, doesn't begin with it, and is made
+// of the first leaves of `whole` and a segment that starts where one may.
+spec fn reveals_rewrite(
+  state: State,
+  name: Str,
+  upload: Upload,
+  leaves: [Hash],
+  whole: Tree,
+) -> Bool {
+  (head, start) = (upload.head, upload.head.size - leaves.size)
+  pinned = state.logs.row(name)?.pin?.head else return false
+  if not (start == 0 or was_pinned_at(state, name, start)) { return false }
+  signed = Tree { leaves: whole.leaves[..start] }.plus(leaves)
+  upload.verdict is :refused(_)
+    and upload.is_signed()
+    and upload.pinned_before == pinned
+    and pinned.size < head.size
+    and head.is_of(signed.leaves)
+    and not pinned.is_of_start_of(signed.leaves)
+}
+
 // Whether the head that was read from the log's segments, if any, is one of `whole`.
 spec fn was_read_from(stored: Head?, whole: Tree) -> Bool {
   if stored is some(head) { head.is_of_start_of(whole.leaves) }

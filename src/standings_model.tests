@@ -26,7 +26,8 @@ fn Writer.records(self, count: Int) -> List<Text> {
   }
 }
 
-// A head is given by its records. `is_disproved` is whether this record's proof showed a fork.
+// A head is given by its records. `is_disproved` is whether this record's proof or its segment
+// showed a fork.
 data PlainUpload { records: List<Text>, is_signed: Bool, is_disproved: Bool }
 data PlainFork { records: List<Text>, upload: Int? }
 
@@ -34,6 +35,7 @@ data PlainFork { records: List<Text>, upload: Int? }
 data PlainLog {
   key: KeyPair = :a,
   pinned: List<Text>? = none,
+  pinned_sizes: List<Int> = [],
   uploads: List<PlainUpload> = [],
   forks: List<PlainFork> = [],
 }
@@ -63,13 +65,17 @@ fn PlainLog.send(edit self, script: TestClient, records: [Text], way: Way) {
     :forged => unsigned(form)
   })
 
-  is_disproved = from == pinned.size
-    and from < records.size
-    and not from.is_power_of_two()
-    and records[..from] != pinned
+  is_larger_rewrite = pinned.size < records.size and records[..pinned.size] != pinned
+  proof_shows_it = from == pinned.size and not from.is_power_of_two()
+  segment_shows_it =
+    way != :empty and (from == 0 or (@pinned_sizes.has(from) and records[..from] == pinned[..from]))
+  is_disproved = is_larger_rewrite and (proof_shows_it or segment_shows_it)
   is_signed = way is not :forged | :by_other_key
   @uploads.push(PlainUpload { records, is_signed, is_disproved })
-  if reply.status() == 201 { @pinned = copy records }
+  if reply.status() == 201 {
+    @pinned = copy records
+    @pinned_sizes.push(records.size)
+  }
 
   var found = List<PlainFork>()
   for at, upload in @uploads {
@@ -136,6 +142,13 @@ fn expect_plain_results(steps: [Step]) -> Int {
 test "standings, forks and checks follow a plain model" (steps: FewSteps) {
   set_time_limit(3m)
   _ = expect_plain_results(steps)
+}
+
+test "every larger head, sent from every start, follows the plain model" {
+  set_time_limit(3m)
+  (writer, from) = (each(Writer.all), each(0..=9))
+  pins: List<Step> = [:send(:honest, 3, :whole), :send(:honest, 8, :whole)]
+  _ = expect_plain_results(pins + [:send(writer, 10, :from(from)), :grow(:honest)])
 }
 
 test "a publisher who only signs heads of one list never has a fork" (steps: FewSteps) {
