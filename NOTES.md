@@ -88,8 +88,10 @@
 - Every record counts toward the quotas, even a refusal, old news or a rewind that passed one. An
   upload that would pass both is told of the one on bytes, which an empty segment never passes.
 - A rewind that fits the quotas isn't one of its log's 10, and raising a quota gives none back.
-- An upload that leaves no record lists no fork, even if its head or its proof shows one. A check of
-  that head lists it, once the pin has reached its size.
+- An upload that leaves no record lists no fork, even if its head, its proof or its segment shows
+  one. A check of that head lists it, once the pin has reached its size.
+- A segment is only looked at for a fork as it arrives. A larger head that an earlier build left
+  `pending` stays so until it's sent again, or the pin reaches it.
 - A fork that has an `upload` has that record's signature. Any other has the one that was checked.
 - Two checks are worked on at once. One that has waited 10 seconds gets 503, as may any while the
   server is busy.

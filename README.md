@@ -163,12 +163,13 @@ it has its head's present `standing`, or null if its signature is bad.
 | `standing` | When |
 |-|-|
 | `consistent` | The pinned tree's first `size` records have that root. A rewind with this standing was a false alarm |
-| `forked` | They have another root. Or the head is larger than the pin, and a record of it has a valid proof from the size that was pinned then, but for another root of that size |
+| `forked` | They have another root. Or the head is larger than the pin, and the proof or the segment of a record of it shows that it doesn't begin with the tree that was pinned then |
 | `pending` | Neither is known yet, since the head is larger than the pin, or nothing is pinned. The upload that takes the pin to its size or beyond settles it |
 
-**A proof from a power of two shows nothing,** since it leaves out the earlier root. So a larger
-fork that arrives while the pinned size is 1, 2, 4, 8 and so on stays `pending` until the pin
-reaches it, and so does one that's sent without its proof.
+A proof shows that if it's valid from the pinned size, but for another root of that size. One from a
+power of two never does, since it leaves out the earlier root. A segment shows it if it starts at 0
+or at a size that was once pinned, leads to the signed root, and changes a pinned record. **A larger
+fork that neither shows stays `pending`** until the pin reaches it.
 
 Each forked head of a record is listed once as a *fork*, whatever its verdict or the quotas. A fork
 has its `number`, `size`, `root`, `signature` and `found_at`, and `upload`, which is the first
@@ -250,6 +251,8 @@ Proved of each upload whose form can be read, unless a busy server or a failure 
 - If a publisher only signs heads of one growing list, no upload gives their log a fork, whoever
   sends it, short of a collision in SHA-256. Working out an old root from a stored segment, which
   this relies on, is only tested.
+- A larger head whose segment shows a fork is found to be one, whatever its proof is. Putting it in
+  the list is only tested.
 - It gets one new record in its own log, except in two cases, where it changes nothing. One is old
   news whose allowance is used up. The other is an upload past a quota, unless it's one of those 10
   rewinds.

@@ -42,7 +42,7 @@ fn find_in(state: State, name: Str) -> List<Int> {
 
   for row in state.uploads.all_by(it => it.signed_head).under(name).after((name, pin.head.size)) {
     upload = row.value()
-    if not settling.shows_fork(upload) { continue }
+    if not settling.proof_shows_fork(upload) { continue }
     first = state.first_signed(name, upload.head) else panic("this record is signed")
     if found.last() != first { found.push(first) }
   }

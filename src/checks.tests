@@ -46,7 +46,7 @@ test "anyone can check a head, and only a forked one is kept" {
 test "a check finds a fork that an upload's proof showed, though the pin hasn't reached it" {
   with_server(() => {
     script = pinned_publisher(sign_up("ann"))
-    _ = post_form(script, form_for(early_fork(9), from: 0))
+    _ = post_form(script, form_for(early_fork(9), from: 1))
     expect finding_for(early_fork(9)) == "pending null"
     _ = post_form(script, form_for(early_fork(9), from: 5))
     expect finding_for(early_fork(9)) == "forked 1"

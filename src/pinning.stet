@@ -167,14 +167,15 @@ fn forks_shown(
     }
   }
 
+  before_segment = frontier_at(state, name, upload.head.size - leaves.size)
   if upload.pin(number) is not none {
-    base = frontier_at(state, name, upload.head.size - leaves.size)
-      else panic("an accepted segment starts at a pin")
+    base = before_segment else panic("an accepted segment starts at a pin")
     return settling.contradicted(state, name, upload, base, leaves)
   }
 
   if not upload.is_signed() or state.fork_number(name, upload.head) is not none { return [] }
-  is_forked = settling.shows_fork(upload)
+  is_forked = settling.proof_shows_fork(upload)
+    or (before_segment is some(base) and settling.segment_shows_fork(upload, base, leaves))
     or (try settling.standing_of(state, name, upload.head, is_listed: false, stored)) == :forked
   if is_forked { [state.first_signed(name, upload.head) else number] } else { [] }
 }

@@ -83,6 +83,9 @@ spec fn fits(upload: Upload, leaves: [Hash], whole: Tree) -> Bool {
     and (if upload.verdict is :accepted(_) {
       start >= 0 and leaves == whole.leaves[start..head.size]
     })
+    and (if start >= 0 and head.is_of(Tree { leaves: whole.leaves[..start] }.plus(leaves).leaves) {
+      leaves == whole.leaves[start..head.size]
+    })
     and if upload.pinned_before is some(pinned) {
       not consistency.shows_collision(
         upload.path,

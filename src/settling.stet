@@ -45,10 +45,30 @@ pub fn standing_of(
 }
 
 // Whether this record's own proof shows that its head doesn't extend the pin that it met.
-pub fn shows_fork(upload: Upload) -> Bool {
+pub fn proof_shows_fork(upload: Upload) -> Bool {
   upload.is_signed()
     and upload.pinned_before is some(pinned)
     and consistency.is_disproved(pinned, upload.head, upload.path)
+}
+
+// Whether a segment leads to its upload's root, which is larger than the pin that it met, by way of
+// another root of the pinned size. `leaves` are the segment's, and `base` stands for those before.
+pub fn segment_shows_fork(upload: Upload, base: Frontier, leaves: [Hash]) -> Bool {
+  claim every earlier: Tree {
+    if base.stands_for(earlier) and earlier.leaves.size == upload.head.size - leaves.size {
+      result
+        == (upload.pinned_before is some(pinned)
+          and earlier.leaves.size <= pinned.size < upload.head.size
+          and upload.head.is_of(earlier.plus(leaves).leaves)
+          and not pinned.is_of_start_of(earlier.plus(leaves).leaves))
+    }
+  }
+
+  pinned = upload.pinned_before else return false
+  repeated = pinned.size - (upload.head.size - leaves.size)
+  if not (0 <= repeated < leaves.size) { return false }
+  at_pin = base.extended(leaves[..repeated])
+  at_pin.root() != pinned.root and at_pin.extended(leaves[repeated..]).root() == upload.head.root
 }
 
 // The smallest size that an upload takes the pin to, or past, for the first time.

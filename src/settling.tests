@@ -36,7 +36,7 @@ test "an honest log's late and lost uploads are rewinds, but end up consistent" 
 test "a rewritten log's heads are forked, in every record of them" {
   with_server(() => {
     script = pinned_publisher(sign_up("ann"))
-    expect refusal_in(post_form(script, form_for(early_fork(9), from: 0)))
+    expect refusal_in(post_form(script, form_for(early_fork(9), from: 1)))
       == "409 2 rewritten pending"
     expect refusal_in(post_form(script, form_for(early_fork(9), from: 5)))
       == "409 3 rewritten forked"
@@ -44,7 +44,8 @@ test "a rewritten log's heads are forked, in every record of them" {
     expect post_form(script, unsigned(fork_form("x"))).json_at("upload.standing") == "null"
     expect standings_of("audit") == ["consistent", "forked", "forked", "forked", "null"]
     expect forks_of("audit") == ["size 9, upload 2", "size 3, upload 4"]
-    expect counts_of("audit") == (5, 3) and count_files_containing("x\nr1\nr2\n") == 3
+    expect counts_of("audit") == (5, 3)
+    expect count_files_containing("x\nr1\nr2\n") == 2 and count_files_containing("r8\n") == 2
   })
 }
 
@@ -105,7 +106,7 @@ test "a larger head is a fork once a proof shows another root of the pinned size
     script = pinned_publisher(sign_up("ann"))
     proved = form_for(early_fork(9), from: 5)
     expect post_form(script, unsigned(proved)).status() == 422
-    expect post_form(script, form_for(early_fork(9), from: 0)).status() == 409
+    expect post_form(script, form_for(early_fork(9), from: 1)).status() == 409
     expect forks_of("audit") == []
 
     shown = post_form(script, proved)

@@ -14,8 +14,9 @@ with scenarios
 type Count = Int where 0 <= it <= 13
 type Writer = honest | early | late
 
-// How an upload is made. All but `from` start at the pinned size.
-type Way = whole | empty | forged | by_other_key | from(Count)
+// How an upload is made. All but the last two start at the pinned size, and `mixed` has the segment
+// of a writer who may not be the one that signed.
+type Way = whole | empty | forged | by_other_key | from(Count) | mixed(Count, Writer)
 type Step = send(Writer, Count, Way) | grow(Writer) | check(Writer, Count) | set(KeyPair) | restart
 
 fn Writer.records(self, count: Int) -> List<Text> {
@@ -56,19 +57,25 @@ fn PlainLog.fork_number(self, records: [Text]) -> Int? {
 
 fn PlainLog.send(edit self, script: TestClient, records: [Text], way: Way) {
   pinned = @pinned else List<Text>()
-  from = min(if way is :from(count) { count } else { pinned.size }, records.size)
+  from = min(if way is :from(count) | :mixed(count, _) { count } else { pinned.size }, records.size)
   other_key: KeyPair = if @key == :a { :b } else { :a }
   form = form_for(records, from, by: if way == :by_other_key { other_key } else { @key })
-  reply = post_form(script, match way {
+  sent = match way {
     :whole | :by_other_key | :from(_) => form
     :empty => Form { ..form, segment: "" }
     :forged => unsigned(form)
-  })
+    :mixed(_, writer) => Form {
+      ..form,
+      segment: form_for(writer.records(records.size), from).segment,
+    }
+  }
+
+  reply = post_form(script, sent)
 
   is_larger_rewrite = pinned.size < records.size and records[..pinned.size] != pinned
   proof_shows_it = from == pinned.size and not from.is_power_of_two()
-  segment_shows_it =
-    way != :empty and (from == 0 or (@pinned_sizes.has(from) and records[..from] == pinned[..from]))
+  segment_shows_it = sent.segment == form.segment
+    and (from == 0 or (@pinned_sizes.has(from) and records[..from] == pinned[..from]))
   is_disproved = is_larger_rewrite and (proof_shows_it or segment_shows_it)
   is_signed = way is not :forged | :by_other_key
   @uploads.push(PlainUpload { records, is_signed, is_disproved })
@@ -148,7 +155,8 @@ test "every larger head, sent from every start, follows the plain model" {
   set_time_limit(3m)
   (writer, from) = (each(Writer.all), each(0..=9))
   pins: List<Step> = [:send(:honest, 3, :whole), :send(:honest, 8, :whole)]
-  _ = expect_plain_results(pins + [:send(writer, 10, :from(from)), :grow(:honest)])
+  sent: List<Step> = [:send(:honest, 11, :mixed(from, writer)), :send(writer, 10, :from(from))]
+  _ = expect_plain_results(pins + sent + [:grow(:honest)])
 }
 
 test "a publisher who only signs heads of one list never has a fork" (steps: FewSteps) {
