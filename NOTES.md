@@ -53,6 +53,8 @@
 17. Nobody can replace a log's key without its owner's session and password.
 18. Within the default quotas, one account can't fill the memory, or leave more pending heads than
     one upload can settle.
+19. Once a password is changed, neither the old one nor any earlier session works, even after a
+    restart.
 
 ## Other rules
 - An empty `JOIN_CODE` is too short, and stops the server from starting. Setting or changing the
@@ -68,7 +70,7 @@
   and last because the present one is in use. A malformed body gets 400 from any member.
 - Only a record puts a key in use, so a check doesn't, and nor does an upload that a quota stopped.
 - A check that arrives as the key is replaced may be judged by the old key. It lists no fork.
-- An account can't be deleted, and its password can't be changed or reset.
+- An account can't be deleted.
 - A record is a line's bytes without the line feed. An empty line is a record, a carriage return is
   part of one, and the last line needs no line feed.
 - A segment starts at leaf 0 or at any size that the log has been pinned at, so a log can't begin

@@ -78,6 +78,20 @@ names the present key. A key is in use once a head is pinned, even the empty tre
 use once it has signed a refused record, such as a `bad_segment`, since another key's tree could
 make a fork of that head. So an auditor can take a log's key as final once the log has a head.
 
+### If a password has leaked
+
+Change it. That ends every session of the account, even this one, and returns a new `token`:
+
+    token=$(curl -s -X PUT $url/password --oauth2-bearer $token \
+      --json '{"password": "a long password", "new_password": "another long one"}' | field token)
+
+A wrong `password` gets 403 `bad_password`, and a `new_password` that sign-up would refuse gets 400.
+
+**API keys keep working, so look through them,** since whoever had the password could make their
+own. List each log's with `GET /logs/:name/keys`, and revoke any that you don't know. Check the
+public key of any log that had no head yet, too. Don't wait: whoever has the password can change it
+first, and there's no way to reset one.
+
 ## Routes
 
 | Route | Who | What |
@@ -85,6 +99,7 @@ make a fork of that head. So an auditor can take a log's key as final once the l
 | `POST /join` | anyone with the `JOIN_CODE`, if it's set | Takes `name`, `password` and `code`, and returns a bearer `token` |
 | `POST /login` | anyone | Takes `name` and `password`, and returns a bearer `token` |
 | `POST /logout` | a member | Ends that session |
+| `PUT /password` | a member | Takes `password` and `new_password`, ends all of their sessions, and returns a new `token` |
 | `POST /logs` | a member | Takes `name`, `public_key` and optionally `public_segments` |
 | `PUT /logs/:name/public_key` | its owner | Takes `public_key` and `password`, and returns the log. See "Correcting a public key" |
 | `POST /logs/:name/keys` | its owner | Takes `label` and `password`, and shows the API `key` once |
@@ -300,6 +315,7 @@ Only tested:
   tests use a plain model, crashes and a data folder from the previous build.
 - That a flood of checks doesn't fail an upload.
 - Who is signed in, who may call each route, the replies and watching.
+- That a new password ends the old one and every earlier session, through races and crashes.
 - That the join code is in no reply or log line.
 - That a burst of uploads fits in 512 MB, and doesn't fail another log's.
 - That no other GET gives away anything more about a private segment. Timing isn't tested.

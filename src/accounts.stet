@@ -1,5 +1,6 @@
 // The accounts of those who own logs. One can't be deleted, since its logs are kept for good.
 import error
+import json { Json }
 import settings
 import server/account
 import server/http { Anyone, NoLimit, Request, Response, SignedIn }
@@ -13,6 +14,7 @@ pub fn add_routes(edit router: http.Router<Text>) {
   router.with(members.slow, group => {
     group.write("POST /join", join)
     group.write("POST /login", log_in)
+    group.write("PUT /password", change_password)
   })
 }
 
@@ -34,4 +36,14 @@ fn log_in(_: Anyone<NoLimit>, request: Request) -> Response {
 
 fn log_out(caller: SignedIn<Text>, request: Request) -> Response {
   members.log_out(request, caller, database)
+}
+
+data NewPassword is Json { password: account.Password, new_password: account.Password }
+
+// This ends all of the caller's sessions, and replies as a login does. API keys belong to a log and
+// not to its owner, so they go on working.
+fn change_password(caller: SignedIn<Text>, request: Request, new: NewPassword) -> Response {
+  members.new_password(request, caller, new.password, new.new_password, database, (_, member) => {
+    member.to_response()
+  })
 }
