@@ -3,7 +3,8 @@ import sha256
 import server/scenarios { TestClient, anonymous, kill, start, wait }
 import ./plain_tree { altered, numbered }
 import ./scenes {
-  Form, add_key, form_for, new_publisher, post_form, public_key, script_with, sign_up, with_server,
+  Form, add_key, fork_form, short_records, unsigned, form_for, new_publisher, post_form, public_key,
+  script_with, sign_up, with_server,
 }
 
 with scenarios
@@ -96,6 +97,56 @@ test "an API key can't be used to download a segment, even of its own log" {
     for script in scripts {
       expect script.get("/logs/open/uploads/1/segment").status() == 401
       expect script.get("/logs/audit/uploads/1/segment").status() == 401
+    }
+  })
+}
+
+// Registers the log "audit" with public segments, and returns a script that has its key.
+fn open_publisher(owner: TestClient) -> TestClient {
+  new_log = json.object().put("name", "audit").put("public_key", public_key())
+  expect owner.post("/logs", new_log.put("public_segments", true).finish()).status() == 201
+  script_with(add_key(owner, "audit"))
+}
+
+// Makes seven uploads, of which the third, the fourth and the fifth are refused old news.
+fn post_old_news(script: TestClient) -> List<Form> {
+  (three, five) = (form_for(short_records(3), from: 0), form_for(short_records(5), from: 0))
+  forms: List<Form> = [
+    three,
+    form_for(short_records(5), from: 3),
+    Form { ..unsigned(five), segment: "any text" },
+    Form { ..five, segment: "any text" },
+    Form { ..three, segment: "any text" },
+    fork_form("x"),
+    five,
+  ]
+
+  expect forms.map(form => post_form(script, form).status()) == [201, 201, 422, 422, 409, 409, 201]
+  forms
+}
+
+test "only its owner can read the segment of a public log's refused old news" {
+  with_server(() => {
+    (ann, bo) = (sign_up("ann"), sign_up("bo"))
+    forms = post_old_news(open_publisher(ann))
+    for _ in 0..2 {
+      for at, form in forms {
+        path = "/logs/audit/uploads/{at + 1}"
+        expect ann.get("{path}/segment").body == form.segment
+        for client in [anonymous(), bo] {
+          expect client.get(path).int_at("segment.bytes") == form.segment.size
+          reply = client.get("{path}/segment")
+          if at + 1 is 3..=5 {
+            expect reply.status() == 403 and reply.text_at("error") == "forbidden"
+          } else {
+            expect reply.body == form.segment
+          }
+        }
+      }
+
+      expect anonymous().get("/logs/audit/uploads/8/segment").status() == 404
+      kill()
+      start([])
     }
   })
 }

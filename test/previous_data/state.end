@@ -1,0 +1,2 @@
+
+2782441850 14818 24 2 4345
