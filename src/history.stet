@@ -70,6 +70,19 @@ fn segment_for(state: State, member_id: Str?, name: Str, number: Int) -> attachm
     state.uploads.row((name, number)) is some(upload) and identical(result, upload.segment)
   }
 
+  // Text that others can read is part of the signed tree, or came with a signed head that the
+  // history didn't show yet.
+  claim if succeeds
+      and member_id != state.logs.row(name)?.owner
+      and state.uploads.row((name, number)) is some(upload)
+      and upload.verdict is :refused(reason) {
+    reason != :bad_signature and every at: Int {
+      if at < number and state.uploads.row((name, at)) is some(earlier) and earlier.is_signed() {
+        earlier.head != upload.head
+      }
+    }
+  }
+
   log = error.found(state.logs.get(name))
   if not log.has_public_segments and member_id != log.owner {
     fail error.forbidden("only the log's owner may read its segments")
