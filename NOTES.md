@@ -55,6 +55,7 @@
     one upload can settle.
 19. Once a password is changed, neither the old one nor any earlier session works, even after a
     restart.
+20. Only a log's owner can download the segment of refused old news.
 
 ## Other rules
 - An empty `JOIN_CODE` is too short, and stops the server from starting. Setting or changing the

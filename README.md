@@ -108,7 +108,7 @@ first, and there's no way to reset one.
 | `GET /logs`, `GET /logs/:name` | anyone | The public key, the head, and counts of uploads, rewinds and forks |
 | `GET /logs/:name/head` | anyone | The pinned size, root and signature |
 | `GET /logs/:name/uploads`, `…/uploads/:number` | anyone | The history, oldest first, or `?only_rewinds=true` |
-| `GET /logs/:name/uploads/:number/segment` | its owner, or anyone if public | The segment as it was sent. Don't send an API key, which gets 401 |
+| `GET /logs/:name/uploads/:number/segment` | its owner, or anyone if public | The segment as it was sent. That of refused old news is only for the owner. Don't send an API key, which gets 401 |
 | `GET /logs/:name/forks` | anyone | The `forks`, in the order that they were found |
 | `POST /logs/:name/checks` | anyone | Takes `size`, `root` and `signature`, and returns that head's `standing` and `fork` |
 | `GET /logs/:name/watch?after=SIZE` | anyone | The `heads` pinned since that size, as soon as there is one |
@@ -160,6 +160,11 @@ total less than 16 MiB. An allowance is never renewed, and records from before i
 Past the allowance, old news is still judged, but leaves no record and no segment. If it's refused,
 it gets the usual reply with `upload` null. If it would be accepted, it gets 200 and the record that
 pinned its head, so an idle publisher's script still succeeds. The quotas don't affect either.
+
+The segment of refused old news may hold any text, so only the log's owner can download it, even if
+the log's segments are public. Others get 403 `forbidden`, but can still see its record. **Text can
+still be published with a signed head that has no record yet,** by anyone who has such a head and an
+API key. So don't take a refused upload's segment for the publisher's own words.
 
 ### Over a quota
 
@@ -278,8 +283,9 @@ Proved of each upload whose form can be read, unless a busy server or a failure 
 
 Also proved:
 - For every size n of at least 2, a tree is split at a power of two k with k < n ≤ 2k.
-- The route that sends a segment sends it only to its log's owner, unless the log made it public.
-  An upload's entry in the history shows only what's listed under "What a private log shows".
+- The route that sends a segment sends it only to its log's owner, unless the log made it public
+  and the upload isn't refused old news.
+- An upload's entry in the history shows only what's listed under "What a private log shows".
 - The default quota of uploads is at most 200,000, and at 4 KiB each they'd take at most a quarter
   of the memory limit. What a record really takes, and reading the limit, are only tested.
 - With a join code set, nobody signs up with a password unless they send a text with the code's

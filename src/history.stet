@@ -64,8 +64,10 @@ fn list_forks(_: Anyone, request: Request, name: Str, wanted: WantedForks) -> Fo
 fn segment_for(state: State, member_id: Str?, name: Str, number: Int) -> attachments.File {
   claim succeeds
     == (state.logs.row(name) is some(log)
-      and (log.has_public_segments or member_id == log.owner)
-      and state.uploads.row((name, number)) is not none)
+      and state.uploads.row((name, number)) is some(upload)
+      and (member_id == log.owner
+        or (log.has_public_segments
+          and (upload.verdict is :accepted(_) or not state.is_old_news((name, number), upload)))))
   claim if succeeds {
     state.uploads.row((name, number)) is some(upload) and identical(result, upload.segment)
   }
@@ -88,7 +90,14 @@ fn segment_for(state: State, member_id: Str?, name: Str, number: Int) -> attachm
     fail error.forbidden("only the log's owner may read its segments")
   }
 
-  error.found(state.uploads.get((name, number))).segment
+  // An API key alone is enough to send old news, and a refused segment may hold any text.
+  upload = error.found(state.uploads.get((name, number)))
+  is_refused_old_news = upload.verdict is :refused(_) and state.is_old_news((name, number), upload)
+  if is_refused_old_news and member_id != log.owner {
+    fail error.forbidden("only the log's owner may read the segment of refused old news")
+  }
+
+  upload.segment
 }
 
 fn download(by: IfSignedIn<Text>, edit out: http.Stream, request: Request, name: Str, number: Int) {
