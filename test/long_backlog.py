@@ -1,0 +1,54 @@
+#!/usr/bin/env python3
+"""The example publisher's work grows in step with the log. It's counted in hashes, not seconds."""
+import contextlib
+import hashlib
+import io
+import json
+import os
+import subprocess
+import sys
+import types
+
+sys.dont_write_bytecode = True
+sys.path.append(os.path.join(os.path.dirname(__file__), "..", "examples"))
+import publish
+from client import field, new_log, running_server
+
+
+def run_publisher(log_url, records):
+    """Returns the replies that it printed, and how many hashes it took."""
+    hashes = 0
+
+    def sha256(data):
+        nonlocal hashes
+        hashes += 1
+        return hashlib.sha256(data)
+
+    publish.hashlib = types.SimpleNamespace(sha256=sha256)
+    with open("audit.log", "wb") as file:
+        file.writelines(record + b"\n" for record in records)
+    with contextlib.redirect_stdout(io.StringIO()) as printed:
+        publish.main(log_url, "key.pem", "audit.log")
+    return [json.loads(line) for line in printed.getvalue().splitlines()], hashes
+
+
+def publish_seq(name, count, root):
+    os.environ["LOG_API_KEY"] = new_log(name, public_key)
+    records = (b"%d" % n for n in range(1, count + 1))
+    replies, hashes = run_publisher(f"{os.environ['URL']}/logs/{name}", records)
+    assert [reply["size"] for reply in replies] == list(range(100_000, count + 1, 100_000))
+    assert all(reply["accepted"] for reply in replies)
+    assert field("root", "GET", f"/logs/{name}/head") == root
+    return hashes
+
+
+subprocess.check_call(["openssl", "genpkey", "-algorithm", "ed25519", "-out", "key.pem"])
+public_key = subprocess.check_output("openssl pkey -in key.pem -pubout -outform DER".split())[-32:]
+with running_server("512M"):
+    one = publish_seq(
+        "one", 1_000_000, "95d054f91407de8e8a2f801cbcb53b38f44f60b6085284d960eec835ba486458"
+    )
+    two = publish_seq(
+        "two", 2_000_000, "058544e8f5174ac194f36528bd66b7ac0c8af0723681c264b0d19f3ed20f92cb"
+    )
+    assert two < 2.1 * one, (one, two)
