@@ -5,14 +5,17 @@ import hashlib
 import io
 import json
 import os
+import random
 import subprocess
 import sys
 import types
+from unittest import mock
 
 sys.dont_write_bytecode = True
 sys.path.append(os.path.join(os.path.dirname(__file__), "..", "examples"))
 import publish
 from client import field, new_log, running_server
+from plain_tree import proof_from, root_of
 
 
 def run_publisher(log_url, records):
@@ -32,6 +35,31 @@ def run_publisher(log_url, records):
     return [json.loads(line) for line in printed.getvalue().splitlines()], hashes
 
 
+def check_drawn_backlogs(draw):
+    """Whatever is pinned and however the rest is cut, the uploads are the RFC's, and cheap."""
+    for case in range(12):
+        os.environ["LOG_API_KEY"] = new_log(f"drawn-{case}", public_key)
+        log_url = f"{os.environ['URL']}/logs/drawn-{case}"
+        records = [b"x" * draw.randrange(20) for _ in range(draw.randint(2000, 6000))]
+        pinned = draw.choice([0, 1, 1024, draw.randrange(len(records)), len(records)])
+        if pinned:
+            run_publisher(log_url, records[:pinned])
+
+        max_records, max_bytes = draw.choice([256, 300, 777]), draw.randint(2000, 9000)
+        with mock.patch.multiple(publish, MAX_RECORDS=max_records, MAX_BYTES=max_bytes):
+            replies, hashes = run_publisher(log_url, records)
+        for reply in replies:
+            tree = records[: reply["size"]]
+            assert reply["accepted"] and reply["root"] == root_of(tree).hex()
+            assert reply["proof"] == [node.hex() for node in proof_from(pinned, tree)]
+            assert reply["segment"]["records"] == len(tree) - pinned
+            pinned = len(tree)
+        assert pinned == len(records)
+
+        # A tree has under two nodes for each record, and an upload may hash its edges again.
+        assert hashes <= 2 * len(records) + 300 * len(replies), (case, len(records), hashes)
+
+
 def publish_seq(name, count, root):
     os.environ["LOG_API_KEY"] = new_log(name, public_key)
     records = (b"%d" % n for n in range(1, count + 1))
@@ -45,6 +73,7 @@ def publish_seq(name, count, root):
 subprocess.check_call(["openssl", "genpkey", "-algorithm", "ed25519", "-out", "key.pem"])
 public_key = subprocess.check_output("openssl pkey -in key.pem -pubout -outform DER".split())[-32:]
 with running_server("512M"):
+    check_drawn_backlogs(random.Random(1))
     one = publish_seq(
         "one", 1_000_000, "95d054f91407de8e8a2f801cbcb53b38f44f60b6085284d960eec835ba486458"
     )
