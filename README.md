@@ -323,6 +323,7 @@ Only tested:
 - Who is signed in, who may call each route, the replies and watching.
 - That a new password ends the old one and every earlier session, through races and crashes.
 - That the join code is in no reply or log line.
+- That examples/publish.py sends the RFC's roots and proofs, and hashes a backlog about once.
 - That a burst of uploads fits in 512 MB, and doesn't fail another log's.
 - That no other GET gives away anything more about a private segment. Timing isn't tested.
 - That every record keeps its segment through crashes, power cuts and a full disk, and that a

@@ -23,21 +23,32 @@ def split(size):
     return 1 << ((size - 1).bit_length() - 1)
 
 
-def root_of(records):
-    if len(records) <= 1:
-        return hashlib.sha256(b"\0" + records[0] if records else b"").digest()
-    half = split(len(records))
-    return hashlib.sha256(b"\1" + root_of(records[:half]) + root_of(records[half:])).digest()
+class Tree:
+    """RFC 6962's tree. It keeps the roots of its larger subtrees, which later uploads share."""
 
+    def __init__(self, records):
+        self.records = records
+        self.roots = {}
 
-def proof_from(shared, records, is_known=True):
-    """RFC 6962's consistency proof, from the first `shared` records to all of them."""
-    if not 0 < shared < len(records):
-        return [] if is_known else [root_of(records)]
-    half = split(len(records))
-    if shared <= half:
-        return proof_from(shared, records[:half], is_known) + [root_of(records[half:])]
-    return proof_from(shared - half, records[half:], False) + [root_of(records[:half])]
+    def root(self, start, end):
+        if end - start <= 1:
+            return hashlib.sha256(b"\0" + self.records[start] if start < end else b"").digest()
+        if (start, end) in self.roots:
+            return self.roots[start, end]
+        middle = start + split(end - start)
+        root = hashlib.sha256(b"\1" + self.root(start, middle) + self.root(middle, end)).digest()
+        if end - start >= 32:  # Smaller ones are quick to hash again, and too many to keep.
+            self.roots[start, end] = root
+        return root
+
+    def proof(self, pinned, start, end):
+        """The consistency proof from the first `pinned` records, within one subtree."""
+        if not start < pinned < end:
+            return [self.root(start, end)] if start else []
+        middle = start + split(end - start)
+        if pinned <= middle:
+            return self.proof(pinned, start, middle) + [self.root(middle, end)]
+        return self.proof(pinned, middle, end) + [self.root(start, middle)]
 
 
 def sign(key_file, message):
@@ -48,26 +59,26 @@ def sign(key_file, message):
         return subprocess.check_output(command)
 
 
-def form_for(name, key_file, records, pinned):
-    """Returns the body of an upload, and its content type."""
-    root = root_of(records).hex()
+def form_for(name, key_file, tree, pinned, size):
+    """Returns the body of an upload of the tree's first `size` records, and its content type."""
+    root = tree.root(0, size).hex()
     fields = {
-        "size": len(records),
+        "size": size,
         "root": root,
-        "signature": sign(key_file, f"log-root/v1\n{name}\n{len(records)}\n{root}\n").hex(),
-        "proof": ",".join(node.hex() for node in proof_from(pinned, records)),
+        "signature": sign(key_file, f"log-root/v1\n{name}\n{size}\n{root}\n").hex(),
+        "proof": ",".join(node.hex() for node in tree.proof(pinned, 0, size)),
     }
     boundary = secrets.token_hex(16)
     part = f"--{boundary}\r\nContent-Disposition: form-data; name="
     body = "".join(f'{part}"{field}"\r\n\r\n{value}\r\n' for field, value in fields.items())
     body += f'{part}"segment"; filename="segment.log"\r\n\r\n'
-    segment = b"".join(record + b"\n" for record in records[pinned:])
+    segment = b"".join(record + b"\n" for record in tree.records[pinned:size])
     form = body.encode() + segment + f"\r\n--{boundary}--\r\n".encode()
     return form, f"multipart/form-data; boundary={boundary}"
 
 
-def upload(log_url, key_file, records, pinned):
-    form, content_type = form_for(log_url.rsplit("/", 1)[1], key_file, records, pinned)
+def upload(log_url, key_file, tree, pinned, size):
+    form, content_type = form_for(log_url.rsplit("/", 1)[1], key_file, tree, pinned, size)
     headers = {"Authorization": f"Bearer {os.environ['LOG_API_KEY']}", "Content-Type": content_type}
     request = urllib.request.Request(f"{log_url}/uploads", form, headers)
     return urllib.request.urlopen(request, timeout=TIMEOUT).read().decode()
@@ -88,9 +99,10 @@ def publish(log_url, key_file, log_file):
         records = file.read().split(b"\n")[:-1]  # A line with no line feed may be half written.
     head = json.load(urllib.request.urlopen(log_url, timeout=TIMEOUT))["head"]
     pinned = head["size"] if head else 0
+    tree = Tree(records)
     while True:
         end = segment_end(records, pinned)
-        print(upload(log_url, key_file, records[:end], pinned))
+        print(upload(log_url, key_file, tree, pinned, end))
         if end == len(records):
             return
         pinned = end

@@ -20,8 +20,8 @@ def new_publisher(name, record):
     public = subprocess.check_output("openssl pkey -in key.pem -pubout -outform DER".split())[-32:]
     key = new_log(name, public)
 
-    records = [record] * publish.MAX_RECORDS
-    form, content_type = publish.form_for(name, "key.pem", records, 0)
+    tree = publish.Tree([record] * publish.MAX_RECORDS)
+    form, content_type = publish.form_for(name, "key.pem", tree, 0, publish.MAX_RECORDS)
     return lambda: call("POST", f"/logs/{name}/uploads", form, key, content_type)[0]
 
 
