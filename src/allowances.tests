@@ -30,7 +30,8 @@ test "unsigned uploads to one log don't use up its owner's quota" {
     }
 
     expect replies.count(reply => has_record(reply)) == 100 and counts_of("a") == (101, 0)
-    expect count_files_containing("junk\n") == 100 and count_files_containing("r0\nr1\n") == 2
+    expect count_files_containing("junk\n") == 100
+    expect count_files_containing("r0\nr1\n") == 4  // Each log's first segment, and its copy.
 
     kill()
     start([])

@@ -14,6 +14,7 @@ import server/slots
 import server/verbs { Verbs }
 import ./backlog
 import ./consistency { Head }
+import ./copies
 import ./judging { Refusal, Submission }
 import ./pinning { Fate }
 import ./quotas { Quotas }
@@ -98,8 +99,12 @@ fn save(
   segment = upload_form.segment_in(form)
   sent = request.compute(() => upload_form.submission_in(form))
   owner = database.read(request, state => error.found(state.logs.get(name)).owner)
-  outcome = store(caller, name, owner, segment, sent, none)
-  if outcome.0 is not :unsettled { return outcome }
+  (fate, upload) = store(caller, name, owner, segment, sent, none)
+  if fate is :recorded(number) and upload.pin(number) is not none {
+    copies.save(name, upload, segment)
+  }
+
+  if fate is not :unsettled { return (fate, upload) }
 
   // A change can't read a file. Reading it beforehand wouldn't always do, since the pin may pass
   // this size at any moment, and would let an API key alone set off a read with each request.

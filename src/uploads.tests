@@ -76,7 +76,8 @@ test "segments with the same bytes are kept apart, across logs and restarts" {
       }
     }
 
-    if not records.is_empty() { expect count_files_containing("record 0") == 6 }
+    // Each log's first segment has a copy too.
+    if not records.is_empty() { expect count_files_containing("record 0") == 6 + 2 }
   })
 }
 
@@ -147,7 +148,7 @@ test "an upload that waits too long for its turn is told to try again, and leave
     }
 
     saved = replies.size - turned_away.size
-    expect count_files_containing("record 0") == saved
+    expect count_files_containing("record 0") == saved + 1  // The first has a copy.
     expect post_form(script, form).int_at("number") == saved + 1
   })
 }
