@@ -1,19 +1,6 @@
 # Notes
 
 ## Open questions
-- **What should go, so that segments needn't be read through server/blobs?** It's still used, for
-  one call in src/segments.stet. server/attachments can only send a file to a client, and the name
-  of a record's file is private. Doing without it would cost one of these:
-  - *Answers.* With no segment read back, a head at a size that was never pinned has no standing
-    once the pin has passed it, unless a record had it before. That affects checks, `shrunk` uploads
-    and records from before there were standings. Some forks would be missed, against rules 13 and
-    14.
-  - *Speed.* The file could be found by its size and SHA-256. Among 200,000 small files that search
-    took 0.5 to 1.2 seconds, and more files take longer, where a whole check takes 0.05 now. It
-    would also rely on how that same module lays out its files, which isn't documented.
-  - *Disk, and answers for today's data.* Each new upload could keep its leaves' hashes too, at 32
-    bytes a record, and a second write. The segments that are already stored have no such copy, so
-    they'd need one of the other two.
 - **Should a key be replaceable after it has signed a refused upload?** A first upload with a good
   signature and a wrong segment pins nothing, but today it makes the key final. Its record's head
   is `pending`, so a new key's tree could have it called a fork that the log's key never signed,
@@ -98,8 +85,8 @@
 - A fork that has an `upload` has that record's signature. Any other has the one that was checked.
 - Two checks are worked on at once. One that has waited 10 seconds gets 503, as may any while the
   server is busy.
-- A check, or an upload of a smaller tree, gets 503 if its standing takes a stored segment that
-  can't be read. That upload leaves no record.
+- A check, or an upload of a smaller tree, gets 503 if its standing takes a stored segment, and
+  neither that nor its copy can be read. That upload leaves no record.
 - While the disk or the memory is full, a check that would list a new fork gets 507.
 - The forks among records from before there were standings count as found together, at the time of
   the last of that log's uploads from then.

@@ -1,6 +1,10 @@
-import server/scenarios { count_files_containing, read_file }
+import tasks
+import server/scenarios {
+  anonymous, power_loss, remove_file, start, wait, write_file, count_files_containing, read_file,
+}
 import ./scenes {
-  fork_form, form_for, pinned_publisher, post_form, short_records, sign_up, with_server,
+  check_head, is_pinned_at, late_fork, new_publisher, fork_form, form_for, pinned_publisher,
+  post_form, short_records, sign_up, with_server,
 }
 
 with scenarios
@@ -16,5 +20,63 @@ test "just the segments that move a pin are copied" {
     expect read_file("data/copies/audit-5") == "r0\nr1\nr2\nr3\nr4\n"
     expect read_file("data/copies/audit-7") == "r5\nr6\n"
     expect count_files_containing("x\nr1\n") == 1 and count_files_containing("r5\nr6\n") == 3
+  })
+}
+
+fn standing_of(records: [Text]) -> Text {
+  check_head(form_for(records, from: 0)).text_at("standing")
+}
+
+test "a segment of any size is found again when its copy is missing or damaged" {
+  size = each(5, 65_535, 65_536, 65_537, 131_072, 300_000)
+  with_server(() => {
+    script = new_publisher(sign_up("ann"), "audit")
+    (records, other) = (["a", "b".repeat(size - 3)], ["z", "b".repeat(size - 3)])
+    expect post_form(script, form_for(records, from: 0)).int_at("segment.bytes") == size
+
+    // This one's file is as large, and newer.
+    wait(1s)
+    expect post_form(script, form_for(other, from: 0)).status() == 409
+    for damaged in [form_for(other, from: 0).segment, "a\n", ""] {
+      write_file("data/copies/audit-2", damaged)
+      expect standing_of(["a"]) == "consistent" and standing_of(["z"]) == "forked"
+    }
+
+    remove_file("data/copies/audit-2")
+    expect standing_of(["a"]) == "consistent" and standing_of(["z"]) == "forked"
+  })
+}
+
+test "a check that races with the upload that passes its head is answered" {
+  with_server(() => {
+    script = pinned_publisher(sign_up("ann"))
+    (_, standing) = simulate(
+      only: [],
+      () => tasks.all(
+        () => post_form(script, form_for(short_records(9), from: 5)),
+        () => {
+          _ = anonymous().get("/logs/audit/watch?after=5")
+          standing_of(short_records(7))
+        },
+      ),
+    )
+
+    expect standing == "consistent"
+  })
+}
+
+test "whatever fails, a pinned segment can be read back, and there's no copy without a pin" {
+  set_time_limit(5m)
+  with_server(() => {
+    script = pinned_publisher(sign_up("ann"))
+    _ = simulate(() => post_form(script, form_for(short_records(9), from: 5)))
+    power_loss()
+    start([])
+    expect standing_of(short_records(3)) == "consistent"
+    if is_pinned_at(short_records(9)) {
+      expect standing_of(short_records(7)) == "consistent" and standing_of(late_fork(8)) == "forked"
+    } else {
+      expect read_file("data/copies/audit-9") is none
+    }
   })
 }

@@ -1,8 +1,9 @@
 // Reads a log's pinned tree back from its stored segments, since memory has none of its leaves.
 import error
+import io
 import tasks
-import server/blobs
 import ./consistency { Head }
+import ./copies
 import ./merkle { Frontier, Hash }
 import ./pinning
 import ./state { database, Upload }
@@ -29,7 +30,7 @@ pub fn span_of(name: Str, upload: Upload) -> Span {
   start = upload.head.size - upload.leaf_count
   base = pinning.frontier_at(database.state(), name, start)
     else panic("an accepted segment starts at a pin")
-  leaves = leaves_of(upload)
+  leaves = leaves_of(name, upload)
   if base.extended(leaves).root() != upload.head.root {
     fail error.other("the segment that pinned {name} at size {upload.head.size} is damaged")
   }
@@ -38,13 +39,9 @@ pub fn span_of(name: Str, upload: Upload) -> Span {
 }
 
 // One record may be as long as the segment, so each is hashed as its bytes arrive.
-// server/attachments can only send a file to a client, so this uses server/blobs, which it's built
-// on. The kit has no guide to that module, and this is the only call to it. NOTES.md says what it
-// would cost to do without.
-fn leaves_of(upload: Upload) -> List<Hash> {
+fn leaves_of(name: Str, upload: Upload) -> List<Hash> {
   var leaves = List<Hash>(), record = merkle.leaf_hasher()
-  blob = upload.segment.blob
-  blobs.read(database.upload_folder(), blob, 0, blob.size, chunk => {
+  io.open(copies.file_of(name, upload)).read_with(0, upload.segment.blob.size, chunk => {
     var at: Size = 0
     while chunk[at..].find('\n') is some(length) {
       leaves.push(record.digest_with(chunk[at..at + length]))
@@ -54,7 +51,10 @@ fn leaves_of(upload: Upload) -> List<Hash> {
 
     record.add(chunk[at..])
     if not tasks.yield_now() { fail error.new(503, "the read was stopped") }
-  })
+  }) catch io.Error(e) {
+    Log.line("couldn't read a segment: {e}")
+    fail error.new(503, "a stored segment can't be read")
+  }
 
   // The last line needs no line feed.
   if leaves.size < upload.leaf_count { leaves.push(record.digest()) }

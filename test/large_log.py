@@ -65,14 +65,20 @@ def check_flood(other_key):
     assert findings["consistent"] > 0 and set(findings) <= {"consistent", 429, 503}, findings
 
 
-def check_damage():
-    """A segment that has changed on the disk mustn't get an honest head called a fork."""
-    for entry in os.scandir("data/blobs"):
+def damage(folder):
+    for entry in os.scandir(folder):
         if entry.is_file() and entry.stat().st_size >= 160 * SEGMENT:
             with open(entry.path, "r+b") as segment:
                 segment.seek(1000)
                 segment.write(b"!")
-    assert check(550_001) == 503  # The library finds the damage as it reads.
+
+
+def check_damage():
+    """A segment that has changed on the disk mustn't get an honest head called a fork."""
+    damage("data/copies")
+    assert check(550_001) == "consistent"
+    damage("data/blobs")
+    assert check(550_001) == 503
     assert field("forks", "GET", "/logs/ann") == 1
 
 
