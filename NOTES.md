@@ -87,6 +87,7 @@
   server is busy.
 - A check, or an upload of a smaller tree, gets 503 if its standing takes a stored segment, and
   neither that nor its copy can be read. That upload leaves no record.
+- An upload is accepted even if its segment's copy can't be written.
 - While the disk or the memory is full, a check that would list a new fork gets 507.
 - The forks among records from before there were standings count as found together, at the time of
   the last of that log's uploads from then.

@@ -34,6 +34,16 @@ Give it at least 512 MB of memory, and 1 to 3 KB more for each upload that it wi
 0.5 KB for each fork. While memory is full, uploads fail, and some may leave a file with no record
 until the next restart.
 
+**Give it twice the disk that the segments take.** Each segment that moves a pin is also copied to
+`DATA/copies`, and read from there to settle a head. The quotas don't count those copies, and a
+backup needn't include them, since each start makes any that are missing:
+- The first start on older data copies them all, which took 12 seconds for 100,000 segments and 1 GB.
+  Later starts took about half a second more than they used to. A start that fills the disk stops
+  copying, and answers from the originals, but uploads get 507 until there's room.
+- A segment whose copy is damaged, or isn't written yet, is searched for each time that it's read.
+  That took about half a second among 100,000 files, and among several times that many, the request
+  may run out of time. Delete a damaged copy, and the next start replaces it.
+
 The first start on data from before there were forks reads the segments that it takes to settle the
 old records, and stops if one is missing or damaged. That start also adds a few KB to the store. On
 a full disk it takes them from the store's reserve, the file `state.room`, and only fails if that
@@ -305,7 +315,7 @@ Checked at each change, as the server runs:
 - That a log's old forks are saved before it gets a new record, or a fork from a check.
 
 Checked each time that a stored segment is read to find a standing, but not when it's downloaded:
-- That it still leads to the root that it pinned.
+- That it still has its SHA-256, and leads to the root that it pinned.
 
 Only tested:
 - That leaves and nodes are hashed, and signatures are checked, as the RFCs say. The tests use
@@ -319,6 +329,7 @@ Only tested:
 - That every forked head of a record is found, and so that the rest are rightly called `consistent`.
   Records from before there were forks also get their standings by code that's only tested. The
   tests use a plain model, crashes and a data folder from the previous build.
+- That a pinned segment can be read back, through crashes and a full disk, and on older data.
 - That a flood of checks doesn't fail an upload.
 - Who is signed in, who may call each route, the replies and watching.
 - That a new password ends the old one and every earlier session, through races and crashes.

@@ -7,7 +7,7 @@
 import tasks
 import server/attachments { fake_file }
 import server/scenarios {
-  TestClient, anonymous, read_file, write_file, as_user, checkpoint, kill, power_loss,
+  TestClient, anonymous, becomes_true, read_file, write_file, as_user, checkpoint, kill, power_loss,
   set_disk_fault, start, stored_rows, wait,
 }
 import ./main
@@ -33,11 +33,17 @@ fn open_or_serve() -> u8 {
   0
 }
 
+// Copying the old segments may take longer than a scene's `start` waits.
+fn wait_until_serving() {
+  expect becomes_true(5s, () => anonymous().get("/healthz").end is :status(200))
+}
+
 // Starts the server on a disk that had room for the store's new layout, but has none for forks.
 fn start_on_full_disk() {
   start(["ONLY_OPEN=yes"])
   set_disk_fault(:full)
   start(["ONLY_OPEN=no"])
+  wait_until_serving()
 }
 
 // The scene has to start the server.
@@ -51,6 +57,7 @@ fn count_saved_forks() -> Int { stored_rows().count(row => row.table == "forks")
 
 // Returns all that's shown of the logs' forks.
 fn expect_old_results() -> List<Text> {
+  wait_until_serving()
   expect standings_of("honest") == List.filled(5, "consistent")
   expect forks_of("honest") == [] and counts_of("honest") == (5, 2)
   expect standings_of("rewritten") == ["consistent", "forked", "forked", "forked", "null"]
@@ -105,6 +112,7 @@ test "whatever fails, new forks come after a log's old ones" {
     _ = simulate(
       () => tasks.all(() => post_form(waiting_script(), growing), () => check_head(hidden))
     )
+    wait_until_serving()
     expect post_form(waiting_script(), growing).status() == 201
     expect check_head(hidden).status() == 200
     expect anonymous().get("/logs/waiting/forks").json_at("forks.0") == first

@@ -2,8 +2,10 @@
 // send a file to a client.
 import error
 import io
+import settings
+import server/attachments
 import ./originals
-import ./state { database, Upload }
+import ./state { database, Upload, UploadKey }
 
 fn folder() -> Path { "{database.upload_folder().path}/copies" }
 
@@ -13,21 +15,63 @@ fn path_of(name: Str, upload: Upload) -> Path { "{folder()}/{name}-{upload.head.
 // Call this once the upload is recorded, so that no copy is left without a record. The original is
 // safe by then, so a copy isn't synced, and the upload doesn't fail without one.
 pub fn save(name: Str, upload: Upload, segment: [u8]) {
-  {
-    io.make_folders(folder(), durable: false)
-    io.save(path_of(name, upload), segment, durable: false)
-  } catch e {
-    Log.line("couldn't copy a segment: {e}")
+  write(name, upload, segment) catch e { Log.line("couldn't copy a segment: {e}") }
+}
+
+fn write(name: Str, upload: Upload, segment: [u8]) {
+  io.make_folders(folder(), durable: false)
+  io.save(path_of(name, upload), segment, durable: false)
+}
+
+// The names of the original files that the start couldn't copy, by their segments' SHA-256. The
+// server has to answer on a full disk too, and a search may take longer than a request is given.
+pub type Uncopied { files: Map<Text, Text> = Map() }
+
+// Makes the copies that are missing, as on older data, or that a power cut left short.
+pub fn make_missing() -> Uncopied {
+  state = database.state()
+  var keys = List<UploadKey>(), segments = List<attachments.File>()
+  for row in state.uploads.all_by(it => it.pin) {
+    (key, upload) = (row.key(), row.value())
+    copied = io.stat(path_of(key.0, upload)) catch _ { none }
+    if copied?.size == upload.segment.blob.size { continue }
+    keys.push(key)
+    segments.push(upload.segment)
   }
+
+  files = originals.find(segments)
+  for key in keys {
+    upload = state.uploads.get(key) else panic("it was just found")
+    file = files.get(upload.segment.sha256) else continue
+    {
+      segment = io.open(originals.path_of(file)).read_all()
+      write(key.0, upload, segment.first_items(upload.segment.blob.size))
+    } catch e {
+      Log.line("stopped copying segments until the next start: {e}")
+      return Uncopied { files }
+    }
+  }
+
+  Uncopied {}
 }
 
 // Returns a file that begins with the segment of an upload that moved a pin. That's its copy,
 // unless the copy is missing or damaged. Fails with 503 if the original is too.
 pub fn file_of(name: Str, upload: Upload) -> Path {
   (segment, copied) = (upload.segment, path_of(name, upload))
-  if originals.sha256_of(copied, segment.blob.size) == segment.sha256 { return copied }
-  originals.path_of(
-    originals.find([segment]).get(segment.sha256)
-      else fail error.new(503, "a stored segment is missing or damaged")
-  )
+  if begins_with(copied, segment) { return copied }
+
+  uncopied = settings.Given<Uncopied>.get()
+  if uncopied.files.get(segment.sha256) is some(file)
+      and begins_with(originals.path_of(file), segment) {
+    return originals.path_of(file)
+  }
+
+  file = originals.find([segment]).get(segment.sha256)
+    else fail error.new(503, "a stored segment is missing or damaged")
+  originals.path_of(file)
+}
+
+fn begins_with(path: Path, segment: attachments.File) -> Bool {
+  originals.sha256_of(path, segment.blob.size) == segment.sha256
 }

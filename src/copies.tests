@@ -1,6 +1,7 @@
 import tasks
 import server/scenarios {
-  anonymous, power_loss, remove_file, start, wait, write_file, count_files_containing, read_file,
+  anonymous, kill, power_loss, remove_file, set_disk_fault, start, wait, write_file,
+  count_files_containing, read_file,
 }
 import ./scenes {
   check_head, is_pinned_at, late_fork, new_publisher, fork_form, form_for, pinned_publisher,
@@ -78,5 +79,31 @@ test "whatever fails, a pinned segment can be read back, and there's no copy wit
     } else {
       expect read_file("data/copies/audit-9") is none
     }
+  })
+}
+
+test "a start makes the copies that are missing or short" {
+  with_server(() => {
+    ann = sign_up("ann")
+    for log in ["audit", "other"] { _ = pinned_publisher(ann, log) }
+    kill()
+    remove_file("data/copies/audit-5")
+    write_file("data/copies/other-5", "r0\n")
+    start([])
+    for log in ["audit", "other"] {
+      expect read_file("data/copies/{log}-5") == "r0\nr1\nr2\nr3\nr4\n"
+    }
+  })
+}
+
+test "a start with no room for a copy still answers from the original" {
+  with_server(() => {
+    _ = pinned_publisher(sign_up("ann"))
+    kill()
+    remove_file("data/copies/audit-5")
+    set_disk_fault(:full)
+    start([])
+    expect standing_of(short_records(3)) == "consistent"
+    expect read_file("data/copies/audit-5") is none
   })
 }

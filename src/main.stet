@@ -18,6 +18,7 @@ import ./accounts
 import ./admission { Admission }
 import ./backlog { Backlog }
 import ./checks
+import ./copies
 import ./history
 import ./log_keys
 import ./logs
@@ -95,6 +96,7 @@ pub fn main() {
       settings.Given = settings.give(admission),
       settings.Given = settings.give(quotas) {
     with settings.Given = settings.give(database.state().count_old_news()),
+        settings.Given = settings.give(copies.make_missing()),
         settings.Given = settings.give(Backlog.find()) {
       cores.each(config.core_count(port), _ => {
         http.serve(

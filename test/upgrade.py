@@ -52,3 +52,4 @@ for start in range(2):
         if start == 0:
             assert send_tree("audit", AUDIT_KEY, 15, pinned=10) == (201, None)
         check_heads()
+        assert {"audit-5", "audit-10", "audit-15"} <= set(os.listdir("data/copies"))
