@@ -303,7 +303,8 @@ Also proved:
 - The route that replaces a key saves nothing until the library has confirmed the caller's password
   in that request. No other route replaces a key, but that isn't proved.
 - A signed head is `pending` just when it isn't a listed fork and the pin hasn't reached its size.
-  Looking it up in the list is only tested, and so is a check of a log with no pin.
+  Looking it up in the list is only tested.
+- A check that finds its log with no pin says `pending`, with no fork, unless it's refused.
 - When a check lists a fork, it changes no pin, record or allowance.
 - Uploads and checks wait their turn before their work on a form or a segment, which takes a lot of
   memory. How many may go at once isn't proved.

@@ -3,6 +3,7 @@ import error
 import json { Json }
 import server/http { Anyone, NoLimit, Request }
 import server/rules
+import server/saved_state
 import server/slots
 import server/verbs { Verbs }
 import ./backlog
@@ -31,6 +32,8 @@ data Finding { standing: Standing, fork: Int? }
 Finding is Json { writes_null = true }
 
 fn receive(_: Anyone<NoLimit>, request: Request, name: Str, sent: SignedHead) -> Finding {
+  claim if succeeds { examine(name: name) returned result }
+
   root = error.check_field("root", hex.to_array<32>(sent.root), "must be 64 hex digits")
   signature =
     error.check_field("signature", hex.to_array<64>(sent.signature), "must be 128 hex digits")
@@ -55,6 +58,17 @@ fn examine(request: Request, name: Str, head: Head, signature: Signature) -> Fin
       and any verify(_, asked, signed, given) returned log {
         (asked, signed, given) == (name, head, signature) and log.pin is not none
       }
+  }
+
+  // Once its signature has passed, a head of a log with no pin is `pending`.
+  claim if succeeds {
+    verify(name: name, head: head, signature: signature) returned _
+  }
+
+  claim every verify(_, _, _, _) returned log {
+    if log.pin is none {
+      succeeds and result == Finding { standing: :pending, fork: none }
+    }
   }
 
   // This comes first, so that nobody can try a guess at a private log's records here.
@@ -85,7 +99,20 @@ fn examine(request: Request, name: Str, head: Head, signature: Signature) -> Fin
 // Returns the log as it was when its key was read. Fails with 404 if there's no such log, and with
 // 422 if that key didn't sign the head.
 fn verify(request: Request, name: Str, head: Head, signature: Signature) -> AuditLog {
-  log = database.read(request, state => error.found(state.logs.get(name)))
+  claim if succeeds {
+    any saved_state.Database<State>.read<AuditLog>(_, _, _) returned saved {
+      identical(result, saved)
+    }
+  }
+
+  log = database.read(request, state => {
+    claim if succeeds {
+      state.logs.row(name) is some(saved) and identical(result, saved)
+    }
+
+    error.found(state.logs.get(name))
+  })
+
   if not request.compute(() => judging.is_signed(name, log.public_key, head, signature)) {
     fail error.new(422, "the log's key didn't sign this size and root", code: "bad_signature")
   }
