@@ -1,10 +1,8 @@
 # Notes
 
 ## Open questions
-- **Should a key be replaceable after it has signed a refused upload?** A first upload with a good
-  signature and a wrong segment pins nothing, but today it makes the key final. Its record's head
-  is `pending`, so a new key's tree could have it called a fork that the log's key never signed,
-  against rule 12. To allow it, such records would need a standing that says their key was replaced.
+- **Should an operator be able to reset a password?** Whoever has a leaked one can change it first.
+  The owner is then shut out for good, and can't revoke the thief's API keys.
 
 ## Rules that must always hold
 1. A log's pinned tree size never decreases.
@@ -38,8 +36,8 @@
 16. Once a log has a pinned head, or any record with a good signature, its key never changes, even
     when a request to replace it and a first upload arrive at once.
 17. Nobody can replace a log's key without its owner's session and password.
-18. Within the default quotas, one account can't fill the memory, or leave more pending heads than
-    one upload can settle.
+18. Within the default quotas, one account's uploads can't fill the memory, or leave more pending
+    heads than one upload can settle.
 19. Once a password is changed, neither the old one nor any earlier session works, even after a
     restart.
 20. Only a log's owner can download the segment of refused old news.
@@ -59,6 +57,9 @@
 - Only a record puts a key in use, so a check doesn't, and nor does an upload that a quota stopped.
 - A check that arrives as the key is replaced may be judged by the old key. It lists no fork.
 - An account can't be deleted.
+- A new password is checked before the present one, so a request with both wrong gets 400. It may be
+  the same as the present one, and still ends every session.
+- While the memory is full, a change of password may get 503.
 - A record is a line's bytes without the line feed. An empty line is a record, a carriage return is
   part of one, and the last line needs no line feed.
 - A segment starts at leaf 0 or at any size that the log has been pinned at, so a log can't begin

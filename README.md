@@ -37,9 +37,10 @@ until the next restart.
 **Give it twice the disk that the segments take.** Each segment that moves a pin is also copied to
 `DATA/copies`, and read from there to settle a head. The quotas don't count those copies, and a
 backup needn't include them, since each start makes any that are missing:
-- The first start on older data copies them all, which took 12 seconds for 100,000 segments and 1 GB.
-  Later starts took about half a second more than they used to. A start that fills the disk stops
-  copying, and answers from the originals, but uploads get 507 until there's room.
+- The first start on older data copies them all. For 100,000 segments and 1.3 GB, that took 12 to 18
+  seconds and 65 MB more memory. Later starts took about a second more than they used to. A start
+  that fills the disk stops copying, and answers from the originals, but uploads get 507 until
+  there's room.
 - A segment whose copy is damaged, or isn't written yet, is searched for each time that it's read.
   That took about half a second among 100,000 files, and among several times that many, the request
   may run out of time. Delete a damaged copy, and the next start replaces it.
