@@ -282,8 +282,8 @@ Proved of each upload whose form can be read, unless a busy server or a failure 
 - If a publisher only signs heads of one growing list, no upload gives their log a fork, whoever
   sends it, short of a collision in SHA-256. Working out an old root from a stored segment, which
   this relies on, is only tested.
-- A larger head whose segment shows a fork is found to be one, whatever its proof is. Putting it in
-  the list is only tested.
+- If it's to be recorded, and its segment shows that its larger head is a fork, that's found,
+  whatever its proof is. Putting the head in the list is only tested.
 - It gets one new record in its own log, except in two cases, where it changes nothing. One is old
   news whose allowance is used up. The other is an upload past a quota, unless it's one of those 10
   rewinds.
