@@ -3,8 +3,8 @@
 An HTTP service that lets outsiders notice if an append-only log is rewritten. Publishers upload
 each new segment with a signed Merkle root. The service pins a log's first root, and replaces it
 only with one that's shown to extend it. An upload that shrinks the tree or alters earlier leaves is
-refused as a rewind, and kept as evidence that anyone can fetch. The service tells real forks from
-false alarms, and anyone can ask it about a signed head that they were shown.
+refused as a rewind, and kept as evidence that anyone can fetch. The service lists the signed heads
+that contradict the pinned tree, and anyone can ask it about one that they were shown.
 
 ## Running it
 
@@ -158,7 +158,8 @@ record as `upload`, whose `reason` is one of these:
 does. An honest upload that arrives after a larger one is `shrunk`, and one that follows on from an
 upload that never arrived is `rewritten`. Once recorded, either stays for good.
 
-So a rewind doesn't always mean that a log was rewritten. Its `standing` says whether it was.
+So a rewind doesn't always mean that a log was rewritten. Its `standing` says whether its head
+contradicts the pinned tree.
 
 ### Old news
 
@@ -193,7 +194,7 @@ it has its head's present `standing`, or null if its signature is bad.
 
 | `standing` | When |
 |-|-|
-| `consistent` | The pinned tree's first `size` records have that root. A rewind with this standing was a false alarm |
+| `consistent` | The pinned tree's first `size` records have that root. |
 | `forked` | They have another root. Or the head is larger than the pin, and the proof or the segment of a record of it shows that it doesn't begin with the tree that was pinned then |
 | `pending` | Neither is known yet, since the head is larger than the pin, or nothing is pinned. The upload that takes the pin to its size or beyond settles it |
 
@@ -211,6 +212,20 @@ Only the quotas limit a log's pending heads, since only its key can sign them. O
 all that it reaches in one change, and **other writers wait meanwhile,** about 4 seconds for 200,000
 forks. If the quota is raised to several times that, the upload may be too large to save. It then
 gets 413, and the pin stays put.
+
+### What an auditor can miss
+
+**A log that really lost its newest records has no fork.** Its upload is a `shrunk` rewind whose
+standing is `consistent`, and no watcher hears of it. An honest upload that came late looks just the
+same, and the service can't tell the two apart. So auditors should read the rewinds too.
+
+**Any member can register a name with someone else's public key.** The first to ask for a name keeps
+it, without showing that the key is theirs. They can pin heads that the real publisher signed for
+that name, and nobody else can move the pin. So ask the publisher whether they registered the log.
+
+**Two signed roots of one size can both stay `pending`** while they're larger than the pin, although
+together they show that the publisher signed two histories. The service only compares a head with
+the pinned tree.
 
 ### Checking a head
 
