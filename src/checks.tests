@@ -171,3 +171,40 @@ test "whatever fails, checks and an upload of one head at once list it once, and
     expect finding_for(early_fork(3)) == "forked 1" and forks_of("audit").size == 1
   })
 }
+
+test "records are read back as they were sent, wherever a line ends in the file" {
+  with_server(() => {
+    script = new_publisher(sign_up("ann"), "audit")
+    records: List<Text> = ["a".repeat(65_535), "", "b".repeat(65_534) + "\r", "", "c"]
+    reply = post_form(script, Form { ..form_for(records, from: 0), segment: records.join("\n") })
+    expect reply.status() == 201
+    expect reply.int_at("segment.records") == 5 and reply.int_at("segment.bytes") == 131_075
+    for _ in 0..2 {
+      for size in 1..=4 { expect finding_for(records[..size]) == "consistent null" }
+      expect finding_for(records[..2] + ["b".repeat(65_534)]) == "forked 1"
+      kill()
+      start([])
+    }
+  })
+}
+
+test "a fork that a quota kept out is only listed by a check, once the pin has reached it" {
+  scenarios.run(main.main, settings: ["MAX_UPLOADS_PER_OWNER=1"], () => {
+    script = pinned_publisher(sign_up("ann"))
+    for n in 1..=10 {
+      expect post_form(script, fork_form("fork {n}")).status() == 409
+    }
+
+    stopped = post_form(script, form_for(early_fork(9), from: 0))
+    expect stopped.status() == 507 and stopped.text_at("error") == "too_many_files"
+    expect finding_for(early_fork(9)) == "pending null"
+    expect counts_of("audit") == (11, 10) and forks_of("audit").size == 10
+
+    kill()
+    start(["MAX_UPLOADS_PER_OWNER=100"])
+    expect post_form(script, form_for(short_records(9), from: 5)).status() == 201
+    expect forks_of("audit").size == 10
+    expect finding_for(early_fork(9)) == "forked 11"
+    expect forks_of("audit")[10..] == ["size 9, upload null"]
+  })
+}

@@ -3,9 +3,10 @@ import server/scenarios {
   anonymous, kill, power_loss, remove_file, set_disk_fault, start, wait, write_file,
   count_files_containing, read_file,
 }
+import ./main
 import ./scenes {
-  check_head, is_pinned_at, late_fork, new_publisher, fork_form, form_for, pinned_publisher,
-  post_form, short_records, sign_up, with_server,
+  check_head, early_fork, is_pinned_at, late_fork, new_publisher, fork_form, form_for,
+  pinned_publisher, post_form, short_records, sign_up, with_server,
 }
 
 with scenarios
@@ -105,5 +106,19 @@ test "a start with no room for a copy still answers from the original" {
     start([])
     expect standing_of(short_records(3)) == "consistent"
     expect read_file("data/copies/audit-5") is none
+  })
+}
+
+test "where no copy can be written, an upload is accepted and its original is read" {
+  scenarios.run(main.main, files: [("data/copies", "a plain file")], () => {
+    _ = pinned_publisher(sign_up("ann"))
+    for _ in 0..2 {
+      expect standing_of(short_records(3)) == "consistent"
+      forked = check_head(form_for(early_fork(3), from: 0))
+      expect forked.text_at("standing") == "forked" and forked.int_at("fork") == 1
+      expect read_file("data/copies") == "a plain file"
+      kill()
+      start([])
+    }
   })
 }

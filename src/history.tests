@@ -3,8 +3,8 @@ import sha256
 import server/scenarios { TestClient, anonymous, kill, start, wait }
 import ./plain_tree { altered, numbered }
 import ./scenes {
-  Form, add_key, fork_form, short_records, unsigned, form_for, new_publisher, post_form, public_key,
-  script_with, sign_up, with_server,
+  Form, add_key, fork_form, forks_of, short_records, unsigned, form_for, new_publisher, post_form,
+  public_key, script_with, sign_up, with_server,
 }
 
 with scenarios
@@ -148,5 +148,23 @@ test "only its owner can read the segment of a public log's refused old news" {
       kill()
       start([])
     }
+  })
+}
+
+test "others can read the segment of a late head's first record, but not of its second" {
+  with_server(() => {
+    script = open_publisher(sign_up("ann"))
+    expect post_form(script, form_for(short_records(5), from: 0)).status() == 201
+    late = Form { ..form_for(short_records(3), from: 0), segment: "any text" }
+    for number in [2, 3] {
+      reply = post_form(script, late)
+      expect reply.int_at("upload.number") == number and reply.text_at("upload.reason") == "shrunk"
+      expect reply.text_at("upload.standing") == "consistent"
+    }
+
+    expect forks_of("audit") == []
+    expect anonymous().get("/logs/audit/uploads/2/segment").body == "any text"
+    repeated = anonymous().get("/logs/audit/uploads/3/segment")
+    expect repeated.status() == 403 and repeated.text_at("error") == "forbidden"
   })
 }

@@ -5,7 +5,7 @@ import server/scenarios { Reply, anonymous, kill, start }
 import ./main
 import ./scenes {
   Form, check_head, counts_of, early_fork, forks_of, form_for, is_pinned_at, new_publisher,
-  post_form, set_key, short_records, sign_up, standings_of, with_server,
+  pinned_publisher, post_form, set_key, short_records, sign_up, standings_of, with_server,
 }
 import ./signer { KeyPair }
 
@@ -92,6 +92,18 @@ test "replacing a key takes the owner's session and password, and a usable key" 
 
     expect ann.post("/logout", "").status() == 204 and set_key(ann, key_b).status() == 401
     expect key_of("audit") == key_a
+  })
+}
+
+test "a request is refused for its caller, then its password, then its key, then a key in use" {
+  with_server(() => {
+    (ann, bo) = (sign_up("ann"), sign_up("bo"))
+    _ = pinned_publisher(ann)
+    (path, body) = ("/logs/audit/public_key", `{"public_key":"zz","password":"a wrong guess"}`)
+    expect is_refusal(bo.put(path, body), 403, "forbidden")
+    expect is_refusal(ann.put(path, body), 403, "bad_password")
+    expect set_key(ann, "zz").status() == 400
+    expect is_refusal(set_key(ann, key_b), 409, "key_in_use")
   })
 }
 

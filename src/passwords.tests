@@ -71,6 +71,19 @@ test "a refused change leaves the password and the session as they were" {
   })
 }
 
+test "the new password is checked first, and may be the same as the present one" {
+  with_server(() => {
+    ann = sign_up("ann")
+    _ = new_publisher(ann, "audit")
+    refused = change(ann, "not ann's password", "short")
+    expect refused.status() == 400 and refused.text_at("error") == "bad_password"
+
+    same = change(ann, first_password, first_password)
+    expect same.status() == 200
+    expect status_of_keys(ann) == 401 and status_of_keys(session_in(same)) == 200
+  })
+}
+
 test "a login that's repeated under its idempotency key doesn't bring a session back" {
   with_server(() => {
     ann = sign_up("ann")
