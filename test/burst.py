@@ -1,7 +1,6 @@
 #!/usr/bin/env python3
 """One publisher's burst of uploads mustn't fail another's, or leave a segment with no record."""
 import os
-import subprocess
 import sys
 from collections import Counter
 from concurrent.futures import ThreadPoolExecutor, as_completed
@@ -9,17 +8,14 @@ from concurrent.futures import ThreadPoolExecutor, as_completed
 sys.dont_write_bytecode = True
 sys.path.append(os.path.join(os.path.dirname(__file__), "..", "examples"))
 import publish
-from client import call, field, new_log, running_server
+from client import call, field, new_log, new_openssl_key, running_server
 
 BURST = 300
 
 
 def new_publisher(name, record):
     """Returns a function that uploads 100,000 of this record to a new log, and gives the status."""
-    subprocess.check_call(["openssl", "genpkey", "-algorithm", "ed25519", "-out", "key.pem"])
-    public = subprocess.check_output("openssl pkey -in key.pem -pubout -outform DER".split())[-32:]
-    key = new_log(name, public)
-
+    key = new_log(name, new_openssl_key("key.pem"))
     tree = publish.Tree([record] * publish.MAX_RECORDS)
     form, content_type = publish.form_for(name, "key.pem", tree, 0, publish.MAX_RECORDS)
     return lambda: call("POST", f"/logs/{name}/uploads", form, key, content_type)[0]

@@ -55,11 +55,22 @@ def running_server(memory, wrapper=(), **others):
         server.wait()
 
 
-def new_log(name, public_key):
-    """Signs up an owner, registers a log of the same name, and returns an API key for it."""
-    token = field("token", "POST", "/join", {"name": name, "password": PASSWORD})
+def sign_up(name):
+    return field("token", "POST", "/join", {"name": name, "password": PASSWORD})
+
+
+def new_log(name, public_key, token=None):
+    """Registers a log, and returns an API key for it. With no token, it gets a new owner."""
+    token = token or sign_up(name)
     call("POST", "/logs", {"name": name, "public_key": public_key.hex()}, token)
     return field("key", "POST", f"/logs/{name}/keys", {"label": "a", "password": PASSWORD}, token)
+
+
+def new_openssl_key(key_file):
+    """Writes a private key for examples/publish.py, and returns its public key."""
+    subprocess.check_call(["openssl", "genpkey", "-algorithm", "ed25519", "-out", key_file])
+    command = ["openssl", "pkey", "-in", key_file, "-pubout", "-outform", "DER"]
+    return subprocess.check_output(command)[-32:]
 
 
 def sign_head(name, size, root):
@@ -84,16 +95,32 @@ def upload(name, key, size, root, proof=(), segment=b""):
     return call("POST", f"/logs/{name}/uploads", body, key, "multipart/form-data; boundary=end")
 
 
+def check_head(name, size, root):
+    """Checks a signed head of a log whose public key is BASE_POINT."""
+    head = {"size": size, "root": root.hex(), "signature": sign_head(name, size, root).hex()}
+    return call("POST", f"/logs/{name}/checks", head)
+
+
 def outcome(reply):
     status, body = reply
     return status, json.loads(body).get("error")
 
 
+def numbered(size, first=b"r0"):
+    """The records r0, r1 and so on, with `first` in place of r0."""
+    return [first] + [b"r%d" % n for n in range(1, size)]
+
+
 def send_tree(name, key, size, pinned, first=b"r0"):
-    """Uploads the records r0, r1 and so on, from the pinned size. Returns the status and error."""
-    records = [first] + [b"r%d" % n for n in range(1, size)]
+    """Uploads numbered records, from the pinned size. Returns the status and error."""
+    records = numbered(size, first)
     segment = b"".join(record + b"\n" for record in records[pinned:])
     return outcome(upload(name, key, size, root_of(records), proof_from(pinned, records), segment))
+
+
+def check_tree(name, size, first=b"r0"):
+    """Checks the head of numbered records, and returns the reply's JSON."""
+    return json.loads(check_head(name, size, root_of(numbered(size, first)))[1])
 
 
 def flood(name, key, count):

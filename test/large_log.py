@@ -10,15 +10,12 @@ from concurrent.futures import ThreadPoolExecutor
 from functools import cache
 
 sys.dont_write_bytecode = True
-from client import BASE_POINT, call, field, new_log, running_server, sign_head, upload
+from client import BASE_POINT, check_head, field, new_log, numbered, running_server, upload
+from plain_tree import root_of, split
 
 SEGMENT = 100_000
-RECORDS = [b"r%d" % n for n in range(5)]
+RECORDS = numbered(5)
 RECORDS += [(b"r%d" % n).ljust(159) for n in range(5, 5 + 10 * SEGMENT)]
-
-
-def split(size):
-    return 1 << ((size - 1).bit_length() - 1)
 
 
 def hash_of(start, end):
@@ -48,9 +45,7 @@ def grow(key, pinned, size):
 
 
 def check(size, root=None):
-    root = root or hash_of(0, size)
-    head = {"size": size, "root": root.hex(), "signature": sign_head("ann", size, root).hex()}
-    status, reply = call("POST", "/logs/ann/checks", head)
+    status, reply = check_head("ann", size, root or hash_of(0, size))
     return json.loads(reply)["standing"] if status == 200 else status
 
 
@@ -58,8 +53,7 @@ def check_flood(other_key):
     record = b"x" * ((16 << 20) - 1)
     with ThreadPoolExecutor(200) as pool:
         checks = [pool.submit(check, 4999 * n + 17) for n in range(200)]
-        root = hashlib.sha256(b"\0" + record).digest()
-        status, _ = upload("bo", other_key, 1, root, [], record + b"\n")
+        status, _ = upload("bo", other_key, 1, root_of([record]), [], record + b"\n")
     findings = Counter(sent.result() for sent in checks)
     assert status == 201, (status, findings)
     assert findings["consistent"] > 0 and set(findings) <= {"consistent", 429, 503}, findings

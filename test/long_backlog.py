@@ -6,7 +6,6 @@ import io
 import json
 import os
 import random
-import subprocess
 import sys
 import types
 from unittest import mock
@@ -14,7 +13,7 @@ from unittest import mock
 sys.dont_write_bytecode = True
 sys.path.append(os.path.join(os.path.dirname(__file__), "..", "examples"))
 import publish
-from client import field, new_log, running_server
+from client import field, new_log, new_openssl_key, running_server
 from plain_tree import proof_from, root_of
 
 
@@ -70,8 +69,7 @@ def publish_seq(name, count, root):
     return hashes
 
 
-subprocess.check_call(["openssl", "genpkey", "-algorithm", "ed25519", "-out", "key.pem"])
-public_key = subprocess.check_output("openssl pkey -in key.pem -pubout -outform DER".split())[-32:]
+public_key = new_openssl_key("key.pem")
 with running_server("512M"):
     check_drawn_backlogs(random.Random(1))
     one = publish_seq(

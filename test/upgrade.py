@@ -6,14 +6,12 @@ In test/previous_data, T is the records r0, r1 and so on, and F has x in place o
 - missed, which was pinned at T(4), and then sent all of F(9).
 - open, which has public segments, and the seven uploads of `post_old_news` in src/history.tests.
 """
-import json
 import os
 import shutil
 import sys
 
 sys.dont_write_bytecode = True
-from client import call, field, running_server, send_tree, sign_head
-from plain_tree import root_of
+from client import call, check_tree, field, running_server, send_tree
 
 AUDIT_KEY = "key_3c0eb2133995597c03f812e25d93d636"
 
@@ -31,16 +29,10 @@ def check_not_judged_again():
     assert field("forks", "GET", "/logs/missed") == 0
 
 
-def check(first, size):
-    root = root_of([first] + [b"r%d" % n for n in range(1, size)])
-    head = {"size": size, "root": root.hex(), "signature": sign_head("audit", size, root).hex()}
-    return json.loads(call("POST", "/logs/audit/checks", head)[1])
-
-
 def check_heads():
     for number, size in enumerate([3, 7, 12], 1):
-        assert check(b"r0", size) == {"standing": "consistent", "fork": None}
-        assert check(b"x", size) == {"standing": "forked", "fork": number}
+        assert check_tree("audit", size) == {"standing": "consistent", "fork": None}
+        assert check_tree("audit", size, first=b"x") == {"standing": "forked", "fork": number}
 
 
 shutil.copytree(os.path.join(os.path.dirname(__file__), "previous_data"), "data")
