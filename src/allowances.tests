@@ -4,9 +4,9 @@ import server/scenarios {
   wait,
 }
 import ./main
+import ./samples { numbered }
 import ./scenes {
-  Form, counts_of, fork_form, form_for, pinned_publisher, post_form, short_records, sign_up,
-  unsigned, with_server,
+  Form, counts_of, fork_form, form_for, pinned_publisher, post_form, sign_up, unsigned, with_server,
 }
 
 with scenarios
@@ -37,7 +37,7 @@ test "unsigned uploads to one log don't use up its owner's quota" {
     start([])
     expect not has_record(post_form(a, junk))
     for (script, log) in [(a, "a"), (b, "b")] {
-      expect post_form(script, form_for(short_records(10), from: 5, log)).status() == 201
+      expect post_form(script, form_for(numbered(10), from: 5, log)).status() == 201
     }
   })
 }
@@ -61,7 +61,7 @@ test "past its allowance, an idle publisher is sent the record that pinned its h
   set_time_limit(2m)
   with_server(() => {
     script = pinned_publisher(sign_up("ann"))
-    repeat = form_for(short_records(5), from: 5)
+    repeat = form_for(numbered(5), from: 5)
     for number in 2..=101 {
       reply = post_form(script, repeat)
       expect reply.status() == 201 and reply.int_at("number") == number
@@ -70,12 +70,12 @@ test "past its allowance, an idle publisher is sent the record that pinned its h
     last = post_form(script, repeat)
     expect last.status() == 200 and last.body == anonymous().get("/logs/audit/uploads/1").body
 
-    next = post_form(script, form_for(short_records(10), from: 5))
+    next = post_form(script, form_for(numbered(10), from: 5))
     expect next.status() == 201 and next.int_at("number") == 102
     late = post_form(script, repeat)
     expect late.status() == 409 and late.text_at("upload.reason") == "shrunk"
     expect late.int_at("upload.number") == 103
-    expect post_form(script, form_for(short_records(10), from: 10)).int_at("number") == 102
+    expect post_form(script, form_for(numbered(10), from: 10)).int_at("number") == 102
   })
 }
 
@@ -100,7 +100,7 @@ test "a head that was refused past its allowance is pinned once it has its proof
   set_time_limit(2m)
   with_server(() => {
     script = pinned_publisher(sign_up("ann"))
-    honest = form_for(short_records(10), from: 5)
+    honest = form_for(numbered(10), from: 5)
     for times in 1..=102 {
       reply = post_form(script, Form { ..honest, proof: "" })
       expect reply.status() == 422 and reply.text_at("error") == "bad_proof"
@@ -131,7 +131,7 @@ fn nearly_spent_publisher() -> TestClient {
 test "past its allowance, old news gets its verdict whatever the quotas are" {
   with_server(() => {
     (script, junk) = (nearly_spent_publisher(), unsigned(form_for(["junk"], from: 0)))
-    repeat = form_for(short_records(5), from: 0)
+    repeat = form_for(numbered(5), from: 0)
     for _ in 0..100 { _ = post_form(script, repeat) }
     start(["MAX_UPLOADS_PER_OWNER=1", "MAX_BYTES_PER_OWNER=1"])
     expect post_form(script, repeat).status() == 200 and post_form(script, junk).status() == 403

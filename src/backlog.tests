@@ -1,9 +1,10 @@
-// test/old_data is a data folder of the last build that had no standings. Each log in it was pinned
-// at 5 short records, and was then sent these, each with its proof from the size in brackets:
-// - honest: 3 (0), 15 (10), 12 (5) and 20 (12) short records.
-// - rewritten: early forks of 9 (0), 9 (5) and 3 (0), and an unsigned one of 5.
-// - broken: late forks of 10, 8 and 7 (5) with empty segments, and then 12 short records (5).
-// - waiting: a late fork of 8 (5) with an empty segment, and an early fork of 3 (0).
+// test/old_data is a data folder of the last build that had no standings. Here T is the numbered
+// records, X has "x" in place of r0, and Y has "y" in place of r7. Each log in it was pinned at
+// T(5), and was then sent these:
+// - honest: T(3) from 0, T(15) from 10, T(12) from 5 and T(20) from 12.
+// - rewritten: X(9) from 0, X(9) from 5, X(3) from 0 and an unsigned X(5).
+// - broken: Y(10), Y(8) and Y(7) from 5 with empty segments, and then T(12) from 5.
+// - waiting: Y(8) from 5 with an empty segment, and X(3) from 0.
 import tasks
 import server/attachments { fake_file }
 import server/scenarios {
@@ -11,10 +12,8 @@ import server/scenarios {
   set_disk_fault, start, stored_rows, wait,
 }
 import ./main
-import ./scenes {
-  check_head, counts_of, early_fork, forks_of, form_for, late_fork, post_form, short_records,
-  standings_of,
-}
+import ./samples { altered, numbered }
+import ./scenes { check_head, counts_of, forks_of, form_for, post_form, standings_of }
 import ./state { AuditLog, Upload }
 
 with scenarios
@@ -65,7 +64,8 @@ fn expect_old_results() -> List<Text> {
   expect standings_of("broken") == ["consistent", "forked", "forked", "consistent", "consistent"]
   expect forks_of("broken") == ["size 8, upload 3", "size 10, upload 2"]
   expect standings_of("waiting") == ["consistent", "pending", "forked"]
-  expect check_head(form_for(late_fork(10), from: 0, log: "broken")).int_at("fork") == 2
+  expect check_head(form_for(altered(10, at: 7, to: "y"), from: 0, log: "broken")).int_at("fork")
+    == 2
   expect anonymous().get("/logs/broken/watch?after=12&forks_after=1").int_at("forks.0.size") == 10
   old_logs.map(log => anonymous().get("/logs/{log}/forks").body)
 }
@@ -86,7 +86,7 @@ test "old records get the same standings and forks on a full disk" {
   with_old_data(() => {
     start_on_full_disk()
     shown = expect_old_results()
-    expect check_head(form_for(early_fork(4), from: 0, log: "broken")).status() == 507
+    expect check_head(form_for(altered(4, at: 0), from: 0, log: "broken")).status() == 507
     expect count_saved_forks() == 0
     wait(1h)
     kill()
@@ -107,8 +107,8 @@ test "whatever fails, new forks come after a log's old ones" {
     first = anonymous().get("/logs/waiting/forks").json_at("forks.0")
     wait(10s)
     set_disk_fault(:ok)
-    growing = form_for(short_records(12), from: 5, log: "waiting")
-    hidden = form_for(early_fork(4), from: 0, log: "waiting")
+    growing = form_for(numbered(12), from: 5, log: "waiting")
+    hidden = form_for(altered(4, at: 0), from: 0, log: "waiting")
     _ = simulate(
       () => tasks.all(() => post_form(waiting_script(), growing), () => check_head(hidden))
     )
@@ -127,7 +127,7 @@ test "an old log's first upload saves its forks, if nothing else has yet" {
     wait(10s)
     set_disk_fault(:ok)
     expect count_saved_forks() == 0
-    shrunk = form_for(early_fork(2), from: 0, log: "waiting")
+    shrunk = form_for(altered(2, at: 0), from: 0, log: "waiting")
     expect post_form(waiting_script(), shrunk).text_at("upload.standing") == "forked"
     expect forks_of("waiting") == ["size 3, upload 3", "size 2, upload 4"]
   })

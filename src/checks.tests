@@ -3,10 +3,11 @@ import tasks
 import server/scenarios { Reply, anonymous, kill, set_disk_fault, start, wait }
 import ./main
 import ./plain_tree { root_of }
+import ./samples { altered, numbered }
 import ./signer
 import ./scenes {
-  Form, check_body, check_head, counts_of, early_fork, fork_form, forks_of, form_for, new_publisher,
-  pinned_publisher, post_form, short_records, sign_up, unsigned, with_server,
+  Form, check_body, check_head, counts_of, fork_form, forks_of, form_for, new_publisher,
+  pinned_publisher, post_form, sign_up, unsigned, with_server,
 }
 
 with scenarios
@@ -22,21 +23,21 @@ fn finding_in(reply: Reply) -> Text {
 test "anyone can check a head, and only a forked one is kept" {
   with_server(() => {
     script = pinned_publisher(sign_up("ann"))
-    for size in [0, 3, 5] { expect finding_for(short_records(size)) == "consistent null" }
-    expect finding_for(short_records(6)) == "pending null"
-    expect finding_for(early_fork(7)) == "pending null"
+    for size in [0, 3, 5] { expect finding_for(numbered(size)) == "consistent null" }
+    expect finding_for(numbered(6)) == "pending null"
+    expect finding_for(altered(7, at: 0)) == "pending null"
 
-    honest = check_head(unsigned(form_for(short_records(3), from: 0)))
+    honest = check_head(unsigned(form_for(numbered(3), from: 0)))
     expect honest.status() == 422 and honest.text_at("error") == "bad_signature"
-    forked = check_head(unsigned(form_for(early_fork(3), from: 0)))
+    forked = check_head(unsigned(form_for(altered(3, at: 0), from: 0)))
     expect forked.status() == 422 and forked.body == honest.body
 
-    for _ in 0..2 { expect finding_for(early_fork(3)) == "forked 1" }
+    for _ in 0..2 { expect finding_for(altered(3, at: 0)) == "forked 1" }
     expect counts_of("audit") == (1, 0) and forks_of("audit") == ["size 3, upload null"]
 
-    expect post_form(script, form_for(short_records(10), from: 5)).status() == 201
-    expect forks_of("audit").size == 1 and finding_for(early_fork(7)) == "forked 2"
-    reply = post_form(script, form_for(early_fork(3), from: 0))
+    expect post_form(script, form_for(numbered(10), from: 5)).status() == 201
+    expect forks_of("audit").size == 1 and finding_for(altered(7, at: 0)) == "forked 2"
+    reply = post_form(script, form_for(altered(3, at: 0), from: 0))
     expect reply.status() == 409 and reply.int_at("upload.number") == 3
     expect reply.text_at("upload.standing") == "forked"
     expect forks_of("audit") == ["size 3, upload null", "size 7, upload null"]
@@ -46,10 +47,10 @@ test "anyone can check a head, and only a forked one is kept" {
 test "a check finds a fork that an upload's proof showed, though the pin hasn't reached it" {
   with_server(() => {
     script = pinned_publisher(sign_up("ann"))
-    _ = post_form(script, form_for(early_fork(9), from: 1))
-    expect finding_for(early_fork(9)) == "pending null"
-    _ = post_form(script, form_for(early_fork(9), from: 5))
-    expect finding_for(early_fork(9)) == "forked 1"
+    _ = post_form(script, form_for(altered(9, at: 0), from: 1))
+    expect finding_for(altered(9, at: 0)) == "pending null"
+    _ = post_form(script, form_for(altered(9, at: 0), from: 5))
+    expect finding_for(altered(9, at: 0)) == "forked 1"
   })
 }
 
@@ -64,7 +65,7 @@ test "every head is pending until something is pinned, even if that's the empty 
     }
 
     expect finding_for([]) == "pending null" and finding_in(check_head(not_empty)) == "pending null"
-    _ = post_form(script, form_for(short_records(each(0, 5)), from: 0))
+    _ = post_form(script, form_for(numbered(each(0, 5)), from: 0))
     expect finding_for([]) == "consistent null" and finding_in(check_head(not_empty)) == "forked 1"
   })
 }
@@ -79,8 +80,8 @@ test "checks list 100 forks, whatever the quotas, and an upload can still list m
       findings.append(tasks.map_index(batch.size, at => finding_in(check_head(batch[at]))))
     }
 
-    numbered = List.filled_by(100, at => "forked {at + 1}")
-    expect findings.sorted() == (numbered + ["forked null"]).sorted()
+    listed = List.filled_by(100, at => "forked {at + 1}")
+    expect findings.sorted() == (listed + ["forked null"]).sorted()
     unlisted = forms[findings.find("forked null") else panic("it's there")]
 
     kill()
@@ -142,20 +143,20 @@ test "a check wakes a watcher, and doesn't make its head old news" {
 test "on a full disk, only a check that would list a fork fails" {
   with_server(() => {
     _ = pinned_publisher(sign_up("ann"))
-    expect finding_for(early_fork(2)) == "forked 1"
+    expect finding_for(altered(2, at: 0)) == "forked 1"
     set_disk_fault(:full)
-    expect check_head(form_for(early_fork(3), from: 0)).status() == 507
-    expect finding_for(early_fork(2)) == "forked 1"
-    expect finding_for(short_records(3)) == "consistent null"
+    expect check_head(form_for(altered(3, at: 0), from: 0)).status() == 507
+    expect finding_for(altered(2, at: 0)) == "forked 1"
+    expect finding_for(numbered(3)) == "consistent null"
     set_disk_fault(:ok)
-    expect finding_for(early_fork(3)) == "forked 2"
+    expect finding_for(altered(3, at: 0)) == "forked 2"
   })
 }
 
 test "whatever fails, checks and an upload of one head at once list it once, and for good" {
   set_time_limit(5m)
   with_server(() => {
-    (script, form) = (pinned_publisher(sign_up("ann")), form_for(early_fork(3), from: 0))
+    (script, form) = (pinned_publisher(sign_up("ann")), form_for(altered(3, at: 0), from: 0))
     replies = simulate(() => tasks.map_index(3, at => {
       if at == 0 { post_form(script, form) } else { check_head(form) }
     }))
@@ -168,7 +169,7 @@ test "whatever fails, checks and an upload of one head at once list it once, and
       }
     }
 
-    expect finding_for(early_fork(3)) == "forked 1" and forks_of("audit").size == 1
+    expect finding_for(altered(3, at: 0)) == "forked 1" and forks_of("audit").size == 1
   })
 }
 
@@ -195,16 +196,16 @@ test "a fork that a quota kept out is only listed by a check, once the pin has r
       expect post_form(script, fork_form("fork {n}")).status() == 409
     }
 
-    stopped = post_form(script, form_for(early_fork(9), from: 0))
+    stopped = post_form(script, form_for(altered(9, at: 0), from: 0))
     expect stopped.status() == 507 and stopped.text_at("error") == "too_many_files"
-    expect finding_for(early_fork(9)) == "pending null"
+    expect finding_for(altered(9, at: 0)) == "pending null"
     expect counts_of("audit") == (11, 10) and forks_of("audit").size == 10
 
     kill()
     start(["MAX_UPLOADS_PER_OWNER=100"])
-    expect post_form(script, form_for(short_records(9), from: 5)).status() == 201
+    expect post_form(script, form_for(numbered(9), from: 5)).status() == 201
     expect forks_of("audit").size == 10
-    expect finding_for(early_fork(9)) == "forked 11"
+    expect finding_for(altered(9, at: 0)) == "forked 11"
     expect forks_of("audit")[10..] == ["size 9, upload null"]
   })
 }

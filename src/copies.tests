@@ -4,9 +4,10 @@ import server/scenarios {
   count_files_containing, read_file,
 }
 import ./main
+import ./samples { altered, numbered }
 import ./scenes {
-  check_head, early_fork, is_pinned_at, late_fork, new_publisher, fork_form, form_for,
-  pinned_publisher, post_form, short_records, sign_up, with_server,
+  check_head, fork_form, form_for, is_pinned_at, new_publisher, pinned_publisher, post_form,
+  sign_up, with_server,
 }
 
 with scenarios
@@ -14,8 +15,8 @@ with scenarios
 test "just the segments that move a pin are copied" {
   with_server(() => {
     script = pinned_publisher(sign_up("ann"))
-    growing = form_for(short_records(7), from: 5)
-    for form in [fork_form("x"), form_for(short_records(5), from: 5), growing, growing] {
+    growing = form_for(numbered(7), from: 5)
+    for form in [fork_form("x"), form_for(numbered(5), from: 5), growing, growing] {
       _ = post_form(script, form)
     }
 
@@ -55,10 +56,10 @@ test "a check that races with the upload that passes its head is answered" {
     (_, standing) = simulate(
       only: [],
       () => tasks.all(
-        () => post_form(script, form_for(short_records(9), from: 5)),
+        () => post_form(script, form_for(numbered(9), from: 5)),
         () => {
           _ = anonymous().get("/logs/audit/watch?after=5")
-          standing_of(short_records(7))
+          standing_of(numbered(7))
         },
       ),
     )
@@ -71,12 +72,12 @@ test "whatever fails, a pinned segment can be read back, and there's no copy wit
   set_time_limit(5m)
   with_server(() => {
     script = pinned_publisher(sign_up("ann"))
-    _ = simulate(() => post_form(script, form_for(short_records(9), from: 5)))
+    _ = simulate(() => post_form(script, form_for(numbered(9), from: 5)))
     power_loss()
     start([])
-    expect standing_of(short_records(3)) == "consistent"
-    if is_pinned_at(short_records(9)) {
-      expect standing_of(short_records(7)) == "consistent" and standing_of(late_fork(8)) == "forked"
+    expect standing_of(numbered(3)) == "consistent"
+    if is_pinned_at(numbered(9)) {
+      expect standing_of(numbered(7)) == "consistent" and standing_of(altered(8, at: 7)) == "forked"
     } else {
       expect read_file("data/copies/audit-9") is none
     }
@@ -104,7 +105,7 @@ test "a start with no room for a copy still answers from the original" {
     remove_file("data/copies/audit-5")
     set_disk_fault(:full)
     start([])
-    expect standing_of(short_records(3)) == "consistent"
+    expect standing_of(numbered(3)) == "consistent"
     expect read_file("data/copies/audit-5") is none
   })
 }
@@ -113,8 +114,8 @@ test "where no copy can be written, an upload is accepted and its original is re
   scenarios.run(main.main, files: [("data/copies", "a plain file")], () => {
     _ = pinned_publisher(sign_up("ann"))
     for _ in 0..2 {
-      expect standing_of(short_records(3)) == "consistent"
-      forked = check_head(form_for(early_fork(3), from: 0))
+      expect standing_of(numbered(3)) == "consistent"
+      forked = check_head(form_for(altered(3, at: 0), from: 0))
       expect forked.text_at("standing") == "forked" and forked.int_at("fork") == 1
       expect read_file("data/copies") == "a plain file"
       kill()

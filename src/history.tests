@@ -1,10 +1,10 @@
 import codec
 import sha256
 import server/scenarios { TestClient, anonymous, kill, start, wait }
-import ./plain_tree { altered, numbered }
+import ./samples { altered, numbered }
 import ./scenes {
-  Form, add_key, fork_form, forks_of, short_records, unsigned, form_for, new_publisher, post_form,
-  public_key, script_with, sign_up, with_server,
+  Form, add_key, fork_form, forks_of, form_for, new_publisher, post_form, public_key, script_with,
+  sign_up, unsigned, with_server,
 }
 
 with scenarios
@@ -110,10 +110,10 @@ fn open_publisher(owner: TestClient) -> TestClient {
 
 // Makes seven uploads, of which the third, the fourth and the fifth are refused old news.
 fn post_old_news(script: TestClient) -> List<Form> {
-  (three, five) = (form_for(short_records(3), from: 0), form_for(short_records(5), from: 0))
+  (three, five) = (form_for(numbered(3), from: 0), form_for(numbered(5), from: 0))
   forms: List<Form> = [
     three,
-    form_for(short_records(5), from: 3),
+    form_for(numbered(5), from: 3),
     Form { ..unsigned(five), segment: "any text" },
     Form { ..five, segment: "any text" },
     Form { ..three, segment: "any text" },
@@ -154,8 +154,8 @@ test "only its owner can read the segment of a public log's refused old news" {
 test "others can read the segment of a late head's first record, but not of its second" {
   with_server(() => {
     script = open_publisher(sign_up("ann"))
-    expect post_form(script, form_for(short_records(5), from: 0)).status() == 201
-    late = Form { ..form_for(short_records(3), from: 0), segment: "any text" }
+    expect post_form(script, form_for(numbered(5), from: 0)).status() == 201
+    late = Form { ..form_for(numbered(3), from: 0), segment: "any text" }
     for number in [2, 3] {
       reply = post_form(script, late)
       expect reply.int_at("upload.number") == number and reply.text_at("upload.reason") == "shrunk"

@@ -1,5 +1,6 @@
 import ./hex
-import ./plain_tree { altered, numbered, path_from, root_of }
+import ./plain_tree { path_from, root_of }
+import ./samples { altered, numbered }
 
 fn head_of(records: [Text]) -> Head { Head { size: records.size, root: root_of(records) } }
 

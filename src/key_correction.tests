@@ -3,9 +3,10 @@ import sim
 import tasks
 import server/scenarios { Reply, anonymous, kill, start }
 import ./main
+import ./samples { altered, numbered }
 import ./scenes {
-  Form, check_head, counts_of, early_fork, forks_of, form_for, is_pinned_at, new_publisher,
-  pinned_publisher, post_form, set_key, short_records, sign_up, standings_of, with_server,
+  Form, check_head, counts_of, forks_of, form_for, is_pinned_at, new_publisher, pinned_publisher,
+  post_form, set_key, sign_up, standings_of, with_server,
 }
 import ./signer { KeyPair }
 
@@ -15,7 +16,7 @@ const key_a: Str = KeyPair.a.point
 const key_b: Str = KeyPair.b.point
 
 fn three_records(by: KeyPair, log: Str = "audit") -> Form {
-  form_for(short_records(3), from: 0, log, by)
+  form_for(numbered(3), from: 0, log, by)
 }
 
 fn key_of(log: Str) -> Text { anonymous().get("/logs/{log}").text_at("public_key") }
@@ -62,7 +63,7 @@ test "the new key outlasts a crash, and judges checks and uploads" {
 test "a key can be replaced again and again until a head is pinned, even the empty tree's" {
   with_server(() => {
     ann = sign_up("ann")
-    (script, records) = (new_publisher(ann, "audit"), short_records(each(3, 0)))
+    (script, records) = (new_publisher(ann, "audit"), numbered(each(3, 0)))
     if each(true, false) {
       for key in [key_b, key_b, key_a] { expect set_key(ann, key).status() == 200 }
     }
@@ -124,12 +125,12 @@ test "a new key renews no allowance" {
   })
 }
 
-// With key B, a tree of short records would make a fork of A's head.
+// With key B, a tree of numbered records would make a fork of A's head.
 test "a key that signed a refused record is in use, though nothing is pinned" {
   with_server(() => {
     ann = sign_up("ann")
     (script, other) = (new_publisher(ann, "audit"), new_publisher(ann, "audit-2"))
-    refused = post_form(script, Form { ..form_for(early_fork(2), from: 0), segment: "" })
+    refused = post_form(script, Form { ..form_for(altered(2, at: 0), from: 0), segment: "" })
     expect is_refusal(refused, 422, "bad_segment") and standings_of("audit") == ["pending"]
     for key in [key_b, key_a] { expect is_refusal(set_key(ann, key), 409, "key_in_use") }
     expect is_refusal(post_form(script, three_records(by: :b)), 422, "bad_signature")
@@ -160,7 +161,7 @@ test "of a new key and a first upload that race, only one gets through" {
 
     if upload.status() == 201 {
       expect is_refusal(request, 409, "key_in_use")
-      expect key_of("audit") == key_a and is_pinned_at(short_records(3))
+      expect key_of("audit") == key_a and is_pinned_at(numbered(3))
     } else {
       expect is_refusal(upload, 422, "bad_signature") and request.status() == 200
       expect key_of("audit") == key_b and anonymous().get("/logs/audit/head").status() == 404
@@ -190,7 +191,7 @@ test "a check under the old key lists no fork against the new key's tree" {
   with_server(() => {
     ann = sign_up("ann")
     (script, first) = (new_publisher(ann, "audit"), three_records(by: :b))
-    by_old_key = form_for(early_fork(3), from: 0, by: :a)
+    by_old_key = form_for(altered(3, at: 0), from: 0, by: :a)
     sim.set_max_delay(500ms)  // A check may be held up for as long as the other two requests take.
     (checks, _) = simulate(
       only: [],

@@ -3,7 +3,7 @@ import tasks
 import server/access_test { Customer }
 import server/request_search
 import server/scenarios { anonymous, count_files_containing, kill, start, wait }
-import ./plain_tree { altered, numbered }
+import ./samples { altered, numbered }
 import ./scenes {
   add_key, add_log, check_body, form_for, is_pinned_at, new_publisher, post_form, public_key,
   script_with, set_key, sign_up, with_server,
@@ -83,7 +83,7 @@ fn expect_no_stray_segment() {
   kill()
   start([])
   wait(1m)
-  expect count_files_containing("altered") == anonymous().get("/logs/audit").int_at("rewinds")
+  expect count_files_containing("x\nr1\nr2") == anonymous().get("/logs/audit").int_at("rewinds")
 }
 
 fn set_up_customer(name: Str) -> Customer {

@@ -1,5 +1,6 @@
 import codec
-import ./plain_tree { largest_power_below, numbered, root_of }
+import ./plain_tree { largest_power_below, root_of }
+import ./samples { numbered }
 
 test "a tree splits at the largest power of two below its size" {
   for size in 2..1100 { expect split(size) == largest_power_below(size) }

@@ -3,7 +3,8 @@ import json
 import sim
 import tasks
 import server/scenarios { Reply, TestClient, anonymous, as_user, kill, power_loss, start }
-import ./scenes { form_for, new_publisher, post_form, short_records, sign_up, with_server }
+import ./samples { numbered }
+import ./scenes { form_for, new_publisher, post_form, sign_up, with_server }
 
 with scenarios
 
@@ -26,7 +27,7 @@ test "a new password ends every earlier session, and leaves API keys and other m
   with_server(() => {
     (ann, bo) = (sign_up("ann"), sign_up("bo"))
     (script, _) = (new_publisher(ann, "audit"), new_publisher(bo, "other"))
-    expect post_form(script, form_for(short_records(3), from: 0)).status() == 201
+    expect post_form(script, form_for(numbered(3), from: 0)).status() == 201
     thief = session_in(log_in(first_password))
     expect thief.get("/logs/audit/uploads/1/segment").status() == 200
 
@@ -44,7 +45,7 @@ test "a new password ends every earlier session, and leaves API keys and other m
       start([])
     }
 
-    expect post_form(script, form_for(short_records(5), from: 3)).status() == 201
+    expect post_form(script, form_for(numbered(5), from: 3)).status() == 201
     expect bo.get("/logs/other/keys").status() == 200
   })
 }

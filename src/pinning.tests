@@ -2,6 +2,7 @@ import server/attachments { fake_file }
 import ./consistency { Head }
 import ./judging { Refusal }
 import ./plain_tree { path_from, root_of }
+import ./samples { altered, numbered }
 import ./signer
 import ./state { AuditLog }
 
@@ -20,9 +21,7 @@ fn upload_of(records: [Text], from: Int, log: Str = "audit") -> Submission {
   }
 }
 
-fn grown_by(records: [Text], count: Int) -> List<Text> {
-  records + List.filled_by(count, i => "record {records.size + i}")
-}
+fn grown_by(pinned: [Text], count: Int) -> List<Text> { numbered(pinned.size + count) }
 
 // Returns the upload for a step, and why it should be refused. `pinned` isn't empty.
 fn plan(step: Step, pinned: [Text]) -> (Submission, Refusal?) {
@@ -34,11 +33,8 @@ fn plan(step: Step, pinned: [Text]) -> (Submission, Refusal?) {
     :omit_proof => (Submission { ..honest, path: [] }, :bad_proof)
     :swap_segment => (Submission { ..honest, leaves: [merkle.leaf_hash("other")] }, :bad_segment)
     :drop(count) => (upload_of(pinned[..max(pinned.size - 1 - count, 0)], 0), :shrunk)
-    :alter(at, count) => {
-      var forked = grown_by(pinned, count)
-      forked[at % pinned.size] = "altered"
-      (upload_of(forked, pinned.size), :rewritten)
-    }
+    :alter(at, count) =>
+      (upload_of(altered(pinned.size + count, at % pinned.size), pinned.size), :rewritten)
   }
 }
 
@@ -47,7 +43,7 @@ data Entry { head: Head, refusal: Refusal?, is_old_news: Bool }
 
 // Takes the steps, and compares each with a plain history and a plain list of the pinned records.
 fn expect_plain_results(first: Few, steps: [Step]) {
-  var state = State(), pinned = grown_by([], first + 1)
+  var state = State(), pinned = numbered(first + 1)
   state.logs.insert("audit", AuditLog { owner: "ann", public_key: signer.public_key() })
   opening = upload_of(pinned, 0)
   _ = record(edit state, "audit", opening, fake_file("first"), none, Moment.epoch())

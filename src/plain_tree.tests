@@ -33,11 +33,3 @@ fn subproof(m: Int, records: [Text], is_known: Bool) -> List<[u8; 32]> {
     subproof(m - k, records[k..], false) + [root_of(records[..k])]
   }
 }
-
-pub fn numbered(count: Int) -> List<Text> { List.filled_by(count, i => "record {i}") }
-
-pub fn altered(count: Int, at: Int) -> List<Text> {
-  var records = numbered(count)
-  records[at] = "altered"
-  records
-}

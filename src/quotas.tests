@@ -1,9 +1,10 @@
 import tasks
 import server/scenarios { Reply, TestClient, count_files_containing, kill, start, wait }
 import ./main
+import ./samples { numbered }
 import ./scenes {
-  Form, unsigned, with_server, counts_of, fork_form, form_for, is_pinned_at, pinned_publisher,
-  post_form, short_records, sign_up,
+  Form, counts_of, fork_form, form_for, is_pinned_at, pinned_publisher, post_form, sign_up,
+  unsigned, with_server,
 }
 
 with scenarios
@@ -24,7 +25,7 @@ test "past the quota of uploads, a log's next 10 forks are still recorded" {
   scenarios.run(main.main, settings: ["MAX_UPLOADS_PER_OWNER=1"], () => {
     ann = sign_up("ann")
     script = pinned_publisher(ann)
-    expect is_too_many(post_form(script, form_for(short_records(10), from: 5)))
+    expect is_too_many(post_form(script, form_for(numbered(10), from: 5)))
 
     fork = fork_form("fork 1")
     reply = post_form(script, fork)
@@ -38,14 +39,14 @@ test "past the quota of uploads, a log's next 10 forks are still recorded" {
     kill()
     start([])
     expect is_too_many(post_form(script, fork_form("fork 11")))
-    expect counts_of("audit") == (11, 10) and is_pinned_at(short_records(5))
+    expect counts_of("audit") == (11, 10) and is_pinned_at(numbered(5))
   })
 }
 
 test "past the quota of bytes, a fork that's larger than all of it is still recorded" {
   scenarios.run(main.main, settings: ["MAX_BYTES_PER_OWNER=20"], () => {
     script = pinned_publisher(sign_up("ann"))
-    expect is_too_large(post_form(script, form_for(short_records(10), from: 5)))
+    expect is_too_large(post_form(script, form_for(numbered(10), from: 5)))
     reply = post_form(script, fork_form("x".repeat(1000)))
     expect reply.status() == 409 and reply.text_at("upload.reason") == "rewritten"
     expect counts_of("audit") == (2, 1)
@@ -70,13 +71,13 @@ test "whatever fails past a quota, no pin moves, and only a recorded fork keeps 
   set_time_limit(5m)
   scenarios.run(main.main, settings: ["MAX_UPLOADS_PER_OWNER=1"], () => {
     script = pinned_publisher(sign_up("ann"))
-    forms = [fork_form("forked"), fork_form("forked"), form_for(short_records(10), from: 5)]
+    forms = [fork_form("forked"), fork_form("forked"), form_for(numbered(10), from: 5)]
     _ = simulate(() => tasks.map_index(3, at => post_form(script, forms[at])))
     _ = post_form(script, forms[0])
     kill()
     start([])
     wait(1m)
-    expect counts_of("audit") == (2, 1) and is_pinned_at(short_records(5))
+    expect counts_of("audit") == (2, 1) and is_pinned_at(numbered(5))
     expect count_files_containing("forked\n") == 1 and count_files_containing("r5\nr6\n") == 0
   })
 }
@@ -144,17 +145,12 @@ fn expect_plain_results(steps: [Step]) {
       match step {
         :append(side) => {
           size = account.logs[Int(side)].size
-          form = form_for(short_records(size + 1), size, side.name)
+          form = form_for(numbered(size + 1), size, side.name)
           if account.send(scripts[Int(side)], side, form, 201) { account.logs[Int(side)].size += 1 }
         }
         :repeat(side) => {
           size = account.logs[Int(side)].size
-          _ = account.send(
-            scripts[Int(side)],
-            side,
-            form_for(short_records(size), size, side.name),
-            201,
-          )
+          _ = account.send(scripts[Int(side)], side, form_for(numbered(size), size, side.name), 201)
         }
         :junk(side, fork) => {
           _ = account.send(

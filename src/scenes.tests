@@ -5,6 +5,7 @@ import multipart
 import server/scenarios { Reply, TestClient, anonymous, as_user }
 import ./main
 import ./plain_tree { path_from, root_of }
+import ./samples { altered, numbered }
 import ./signer { KeyPair }
 
 pub fn with_server(scene: fn()) { scenarios.run(main.main, scene) }
@@ -85,21 +86,16 @@ pub fn is_pinned_at(records: [Text]) -> Bool {
   head.int_at("size") == records.size and head.text_at("root") == codec.hex(root_of(records))
 }
 
-// The records r0, r1 and so on, of 3 bytes each up to r9.
-pub fn short_records(count: Int) -> List<Text> { List.filled_by(count, i => "r{i}") }
-
-// Registers a log and pins it at five short records, as its upload 1.
+// Registers a log and pins it at five numbered records, as its upload 1.
 pub fn pinned_publisher(owner: TestClient, log: Str = "audit") -> TestClient {
   script = new_publisher(owner, log)
-  expect post_form(script, form_for(short_records(5), from: 0, log)).status() == 201
+  expect post_form(script, form_for(numbered(5), from: 0, log)).status() == 201
   script
 }
 
 // A signed tree of size 5 with another first record, sent whole.
 pub fn fork_form(first_record: Str, log: Str = "audit") -> Form {
-  var records = short_records(5)
-  records[0] = first_record
-  form_for(records, from: 0, log)
+  form_for(altered(5, at: 0, to: first_record), from: 0, log)
 }
 
 pub fn unsigned(form: Form) -> Form { Form { ..form, signature: "00".repeat(64) } }
@@ -108,16 +104,6 @@ pub fn unsigned(form: Form) -> Form { Form { ..form, signature: "00".repeat(64) 
 pub fn counts_of(log: Str) -> (Int, Int) {
   shown = anonymous().get("/logs/{log}")
   (shown.int_at("uploads"), shown.int_at("rewinds"))
-}
-
-// The first short records, with "x" in place of r0.
-pub fn early_fork(count: Int) -> List<Text> {
-  List.filled_by(count, i => if i == 0 { "x" } else { "r{i}" })
-}
-
-// The first short records, with "y" in place of r7.
-pub fn late_fork(count: Int) -> List<Text> {
-  List.filled_by(count, i => if i == 7 { "y" } else { "r{i}" })
 }
 
 // Each of a log's forks in order, as its size and its upload.

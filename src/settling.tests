@@ -1,8 +1,9 @@
 import tasks
 import server/scenarios { Reply, anonymous, count_files_containing, kill, start, wait }
+import ./samples { altered, numbered }
 import ./scenes {
-  Form, counts_of, early_fork, fork_form, forks_of, form_for, late_fork, new_publisher,
-  pinned_publisher, post_form, short_records, sign_up, standings_of, unsigned, with_server,
+  Form, counts_of, fork_form, forks_of, form_for, new_publisher, pinned_publisher, post_form,
+  sign_up, standings_of, unsigned, with_server,
 }
 
 with scenarios
@@ -16,15 +17,15 @@ fn refusal_in(reply: Reply) -> Text {
 test "an honest log's late and lost uploads are rewinds, but end up consistent" {
   with_server(() => {
     script = pinned_publisher(sign_up("ann"))
-    late = post_form(script, form_for(short_records(3), from: 0))
+    late = post_form(script, form_for(numbered(3), from: 0))
     expect refusal_in(late) == "409 2 shrunk consistent"
-    early = post_form(script, form_for(short_records(15), from: 10))
+    early = post_form(script, form_for(numbered(15), from: 10))
     expect refusal_in(early) == "409 3 rewritten pending"
 
-    next = post_form(script, form_for(short_records(12), from: 5))
+    next = post_form(script, form_for(numbered(12), from: 5))
     expect next.status() == 201 and next.text_at("standing") == "consistent"
     expect standings_of("audit") == ["consistent", "consistent", "pending", "consistent"]
-    expect post_form(script, form_for(short_records(20), from: 12)).status() == 201
+    expect post_form(script, form_for(numbered(20), from: 12)).status() == 201
     settled = anonymous().get("/logs/audit/uploads/3")
     expect settled.body == early.json_at("upload").replace("pending", "consistent")
     expect settled.body
@@ -36,11 +37,12 @@ test "an honest log's late and lost uploads are rewinds, but end up consistent" 
 test "a rewritten log's heads are forked, in every record of them" {
   with_server(() => {
     script = pinned_publisher(sign_up("ann"))
-    expect refusal_in(post_form(script, form_for(early_fork(9), from: 1)))
+    expect refusal_in(post_form(script, form_for(altered(9, at: 0), from: 1)))
       == "409 2 rewritten pending"
-    expect refusal_in(post_form(script, form_for(early_fork(9), from: 5)))
+    expect refusal_in(post_form(script, form_for(altered(9, at: 0), from: 5)))
       == "409 3 rewritten forked"
-    expect refusal_in(post_form(script, form_for(early_fork(3), from: 0))) == "409 4 shrunk forked"
+    expect refusal_in(post_form(script, form_for(altered(3, at: 0), from: 0)))
+      == "409 4 shrunk forked"
     expect post_form(script, unsigned(fork_form("x"))).json_at("upload.standing") == "null"
     expect standings_of("audit") == ["consistent", "forked", "forked", "forked", "null"]
     expect forks_of("audit") == ["size 9, upload 2", "size 3, upload 4"]
@@ -73,7 +75,7 @@ test "a head that races with the upload that passes it is settled, whichever com
   with_server(() => {
     script = pinned_publisher(sign_up("ann"))
     forms =
-      [short_records(12), late_fork(8), short_records(9)].map(records => form_for(records, from: 5))
+      [numbered(12), altered(8, at: 7), numbered(9)].map(records => form_for(records, from: 5))
     _ = simulate(only: [], () => tasks.map_index(3, at => {
       post_form(script, if at == 0 { forms[0] } else { Form { ..forms[at], segment: "" } })
     }))
@@ -87,8 +89,8 @@ test "whatever fails, a record is settled together with the pin that reaches it"
   set_time_limit(5m)
   with_server(() => {
     script = pinned_publisher(sign_up("ann"))
-    _ = post_form(script, Form { ..form_for(late_fork(8), from: 5), segment: "" })
-    (growing, shrunk) = (form_for(short_records(12), from: 5), form_for(early_fork(3), from: 0))
+    _ = post_form(script, Form { ..form_for(altered(8, at: 7), from: 5), segment: "" })
+    (growing, shrunk) = (form_for(numbered(12), from: 5), form_for(altered(3, at: 0), from: 0))
     _ = simulate(() => (post_form(script, growing), post_form(script, shrunk)))
     kill()
     start([])
@@ -104,14 +106,14 @@ test "whatever fails, a record is settled together with the pin that reaches it"
 test "a larger head is a fork once a proof shows another root of the pinned size" {
   with_server(() => {
     script = pinned_publisher(sign_up("ann"))
-    proved = form_for(early_fork(9), from: 5)
+    proved = form_for(altered(9, at: 0), from: 5)
     expect post_form(script, unsigned(proved)).status() == 422
-    expect post_form(script, form_for(early_fork(9), from: 1)).status() == 409
+    expect post_form(script, form_for(altered(9, at: 0), from: 1)).status() == 409
     expect forks_of("audit") == []
 
     shown = post_form(script, proved)
     expect post_form(script, proved).status() == 409
-    expect post_form(script, form_for(short_records(10), from: 5)).status() == 201
+    expect post_form(script, form_for(numbered(10), from: 5)).status() == 201
     expect forks_of("audit") == ["size 9, upload 3"]
     page = anonymous().get("/logs/audit/forks")
     expect page.text_at("forks.0.root") == proved.root
@@ -123,14 +125,14 @@ test "a larger head is a fork once a proof shows another root of the pinned size
 test "a fork whose proof is from a power of two is found when the pin reaches it" {
   with_server(() => {
     script = pinned_publisher(sign_up("ann"))
-    expect post_form(script, form_for(short_records(8), from: 5)).status() == 201
-    reply = post_form(script, form_for(early_fork(12), from: 8))
+    expect post_form(script, form_for(numbered(8), from: 5)).status() == 201
+    reply = post_form(script, form_for(altered(12, at: 0), from: 8))
     expect reply.status() == 409 and reply.text_at("upload.reason") == "rewritten"
     expect forks_of("audit") == [] and standings_of("audit")[2] == "pending"
 
     kill()
     start([])
-    expect post_form(script, form_for(short_records(12), from: 8)).status() == 201
+    expect post_form(script, form_for(numbered(12), from: 8)).status() == 201
     expect forks_of("audit") == ["size 12, upload 3"] and standings_of("audit")[2] == "forked"
   })
 }
@@ -138,9 +140,13 @@ test "a fork whose proof is from a power of two is found when the pin reaches it
 test "a larger head is a fork once its segment shows that a pinned record changed" {
   with_server(() => {
     script = new_publisher(sign_up("ann"), "audit")
-    expect post_form(script, form_for(short_records(2), from: 0)).status() == 201
-    expect post_form(script, form_for(short_records(4), from: 2)).status() == 201
-    whole = Form { ..form_for(early_fork(9), from: 0), proof: form_for(early_fork(9), 4).proof }
+    expect post_form(script, form_for(numbered(2), from: 0)).status() == 201
+    expect post_form(script, form_for(numbered(4), from: 2)).status() == 201
+    whole = Form {
+      ..form_for(altered(9, at: 0), from: 0),
+      proof: form_for(altered(9, at: 0), 4).proof,
+    }
+
     (news, reply) = tasks.all(
       () => anonymous().get("/logs/audit/watch?after=4&forks_after=0"),
       () => {
@@ -152,11 +158,9 @@ test "a larger head is a fork once its segment shows that a pinned record change
     expect refusal_in(reply) == "409 3 rewritten forked"
     expect news.int_at("forks.0.number") == 1 and news.int_at("forks.0.upload") == 3
 
-    var records = short_records(7)
-    records[3] = "y"
-    unproved = Form { ..form_for(records, from: 2), proof: "" }
+    unproved = Form { ..form_for(altered(7, at: 3), from: 2), proof: "" }
     expect refusal_in(post_form(script, unproved)) == "409 4 rewritten forked"
-    expect post_form(script, form_for(short_records(9), from: 4)).status() == 201
+    expect post_form(script, form_for(numbered(9), from: 4)).status() == 201
     expect forks_of("audit") == ["size 9, upload 3", "size 7, upload 4"]
   })
 }
@@ -164,18 +168,15 @@ test "a larger head is a fork once its segment shows that a pinned record change
 test "a segment shows no fork unless it leads to the signed root, and changes a pinned record" {
   with_server(() => {
     script = new_publisher(sign_up("ann"), "audit")
-    expect post_form(script, form_for(short_records(4), from: 0)).status() == 201
-    planted = Form {
-      ..form_for(short_records(10), 0),
-      segment: form_for(early_fork(10), 0).segment,
-    }
+    expect post_form(script, form_for(numbered(4), from: 0)).status() == 201
+    planted = Form { ..form_for(numbered(10), 0), segment: form_for(altered(10, at: 0), 0).segment }
 
-    forms = [form_for(early_fork(9), from: 4), planted, form_for(short_records(11), from: 0)]
+    forms = [form_for(altered(9, at: 0), from: 4), planted, form_for(numbered(11), from: 0)]
     expect forms[..].map(form => refusal_in(post_form(script, form)))
       == ["409 2 rewritten pending", "409 3 rewritten pending", "422 4 bad_proof pending"]
     expect forks_of("audit") == []
 
-    expect refusal_in(post_form(script, form_for(early_fork(9), from: 0)))
+    expect refusal_in(post_form(script, form_for(altered(9, at: 0), from: 0)))
       == "409 5 rewritten forked"
     for _ in 0..2 {
       expect standings_of("audit") == ["consistent", "forked", "pending", "pending", "forked"]
@@ -189,7 +190,7 @@ test "a segment shows no fork unless it leads to the signed root, and changes a 
 test "the first pin settles the heads that were refused before it, by size and then root" {
   with_server(() => {
     script = new_publisher(sign_up("ann"), "audit")
-    forms = [early_fork(6), early_fork(5), ["b"], ["a"], ["r0"]].map(records => Form {
+    forms = [altered(6, at: 0), altered(5, at: 0), ["b"], ["a"], ["r0"]].map(records => Form {
       ..form_for(records, from: 0),
       segment: "",
     })
@@ -197,7 +198,7 @@ test "the first pin settles the heads that were refused before it, by size and t
     for form in forms { expect post_form(script, form).status() == 422 }
     expect forks_of("audit") == []
 
-    _ = post_form(script, form_for(short_records(5), from: 0))
+    _ = post_form(script, form_for(numbered(5), from: 0))
     (lower, higher) = if forms[2].root < forms[3].root { (3, 4) } else { (4, 3) }
     expect forks_of("audit")
       == ["size 1, upload {lower}", "size 1, upload {higher}", "size 5, upload 2"]

@@ -3,9 +3,10 @@
 import codec
 import server/scenarios { TestClient, anonymous, kill, start }
 import ./plain_tree { root_of }
+import ./samples { altered, numbered }
 import ./scenes {
-  Form, check_head, early_fork, forks_of, form_for, late_fork, new_publisher, post_form, set_key,
-  short_records, sign_up, standings_of, unsigned, with_server,
+  Form, check_head, forks_of, form_for, new_publisher, post_form, set_key, sign_up, standings_of,
+  unsigned, with_server,
 }
 import ./signer { KeyPair }
 
@@ -21,9 +22,9 @@ type Step = send(Writer, Count, Way) | grow(Writer) | check(Writer, Count) | set
 
 fn Writer.records(self, count: Int) -> List<Text> {
   match self {
-    :honest => short_records(count)
-    :early => early_fork(count)
-    :late => late_fork(count)
+    :honest => numbered(count)
+    :early => altered(count, at: 0)
+    :late => altered(count, at: 7)
   }
 }
 

@@ -1,7 +1,8 @@
 // These break each rule in `State.rules` on purpose, since the routes never do.
 import server/attachments { fake_file }
 import ./merkle { Frontier }
-import ./plain_tree { altered, numbered, path_from, root_of }
+import ./plain_tree { path_from, root_of }
+import ./samples { altered, numbered }
 
 fn head_of(records: [Text]) -> Head { Head { size: records.size, root: root_of(records) } }
 

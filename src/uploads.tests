@@ -1,6 +1,6 @@
 import tasks
 import server/scenarios { anonymous, count_files_containing, kill, set_disk_fault, start }
-import ./plain_tree { altered, numbered }
+import ./samples { altered, numbered }
 import ./scenes {
   Form, add_key, form_for, is_pinned_at, new_publisher, post_form, script_with, sign_up,
   with_server,
@@ -77,7 +77,7 @@ test "segments with the same bytes are kept apart, across logs and restarts" {
     }
 
     // Each log's first segment has a copy too.
-    if not records.is_empty() { expect count_files_containing("record 0") == 6 + 2 }
+    if not records.is_empty() { expect count_files_containing("r0\nr1\nr2") == 6 + 2 }
   })
 }
 
@@ -121,7 +121,7 @@ test "an owner's logs share a quota, past which nothing is pinned until it's rai
     _ = post_form(script, form_for(numbered(3), from: 0))
     _ = post_form(other, form_for(numbered(3), from: 0, log: "other"))
     next = form_for(numbered(5), from: 3)
-    for (max_bytes, max_uploads, status) in [(60, 9, 403), (999, 2, 507)] {
+    for (max_bytes, max_uploads, status) in [(20, 9, 403), (999, 2, 507)] {
       kill()
       start(["MAX_BYTES_PER_OWNER={max_bytes}", "MAX_UPLOADS_PER_OWNER={max_uploads}"])
       expect post_form(script, next).status() == status and is_pinned_at(numbered(3))
@@ -148,7 +148,7 @@ test "an upload that waits too long for its turn is told to try again, and leave
     }
 
     saved = replies.size - turned_away.size
-    expect count_files_containing("record 0") == saved + 1  // The first has a copy.
+    expect count_files_containing("r0\nr1\nr2") == saved + 1  // The first has a copy.
     expect post_form(script, form).int_at("number") == saved + 1
   })
 }

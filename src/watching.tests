@@ -1,9 +1,9 @@
 import tasks
 import server/scenarios { Reply, anonymous, kill, start, wait }
-import ./plain_tree { altered, numbered }
+import ./samples { altered, numbered }
 import ./scenes {
-  Form, counts_of, fork_form, forks_of, form_for, late_fork, new_publisher, pinned_publisher,
-  post_form, short_records, sign_up, standings_of, with_server,
+  Form, counts_of, fork_form, forks_of, form_for, new_publisher, pinned_publisher, post_form,
+  sign_up, standings_of, with_server,
 }
 
 with scenarios
@@ -84,7 +84,7 @@ test "a watcher hears of the forks that a new pin shows, even if it knows that h
   with_server(() => {
     script = pinned_publisher(sign_up("ann"))
     for at, size in [10, 8, 7] {
-      reply = post_form(script, Form { ..form_for(late_fork(size), from: 5), segment: "" })
+      reply = post_form(script, Form { ..form_for(altered(size, at: 7), from: 5), segment: "" })
       expect reply.status() == 422 and reply.text_at("error") == "bad_segment"
       expect reply.int_at("upload.number") == at + 2
         and reply.text_at("upload.standing") == "pending"
@@ -95,7 +95,7 @@ test "a watcher hears of the forks that a new pin shows, even if it knows that h
       () => poll("after=12&forks_after=0"),
       () => {
         wait(5s)
-        post_form(script, form_for(short_records(12), from: 5))
+        post_form(script, form_for(numbered(12), from: 5))
       },
     )
 
