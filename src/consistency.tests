@@ -1,8 +1,6 @@
 import ./hex
 import ./plain_tree { path_from, root_of }
-import ./samples { altered, numbered }
-
-fn head_of(records: [Text]) -> Head { Head { size: records.size, root: root_of(records) } }
+import ./samples { altered, head_of, numbered }
 
 fn hash(text: Str) -> Hash { hex.to_array<32>(text) else panic("it's a hash") }
 

@@ -3,8 +3,8 @@ import sha256
 import server/scenarios { TestClient, anonymous, kill, start, wait }
 import ./samples { altered, numbered }
 import ./scenes {
-  Form, add_key, fork_form, forks_of, form_for, new_publisher, post_form, public_key, script_with,
-  sign_up, unsigned, with_server,
+  Form, fork_form, forks_of, form_for, new_publisher, open_publisher, post_form, sign_up, unsigned,
+  with_server,
 }
 
 with scenarios
@@ -75,9 +75,7 @@ test "others can read a log's segments only if it made them public" {
   with_server(() => {
     (ann, bo) = (sign_up("ann"), sign_up("bo"))
     _ = post_form(new_publisher(ann, "audit"), form_for(["secret"], from: 0))
-    new_log = json.object().put("name", "open").put("public_key", public_key())
-    _ = ann.post("/logs", new_log.put("public_segments", true).finish())
-    _ = post_form(script_with(add_key(ann, "open")), form_for(["news"], from: 0, log: "open"))
+    _ = post_form(open_publisher(ann, "open"), form_for(["news"], from: 0, log: "open"))
     for client in [bo, anonymous()] {
       expect client.get("/logs/audit/uploads/1/segment").status() == 403
       expect not client.get("/logs/audit/uploads").contains("secret")
@@ -89,9 +87,7 @@ test "others can read a log's segments only if it made them public" {
 test "an API key can't be used to download a segment, even of its own log" {
   with_server(() => {
     ann = sign_up("ann")
-    new_log = json.object().put("name", "open").put("public_key", public_key())
-    _ = ann.post("/logs", new_log.put("public_segments", true).finish())
-    scripts = [script_with(add_key(ann, "open")), new_publisher(ann, "audit")]
+    scripts = [open_publisher(ann, "open"), new_publisher(ann, "audit")]
     _ = post_form(scripts[0], form_for(["news"], from: 0, log: "open"))
     _ = post_form(scripts[1], form_for(["secret"], from: 0))
     for script in scripts {
@@ -99,13 +95,6 @@ test "an API key can't be used to download a segment, even of its own log" {
       expect script.get("/logs/audit/uploads/1/segment").status() == 401
     }
   })
-}
-
-// Registers the log "audit" with public segments, and returns a script that has its key.
-fn open_publisher(owner: TestClient) -> TestClient {
-  new_log = json.object().put("name", "audit").put("public_key", public_key())
-  expect owner.post("/logs", new_log.put("public_segments", true).finish()).status() == 201
-  script_with(add_key(owner, "audit"))
 }
 
 // Makes seven uploads, of which the third, the fourth and the fifth are refused old news.
@@ -128,7 +117,7 @@ fn post_old_news(script: TestClient) -> List<Form> {
 test "only its owner can read the segment of a public log's refused old news" {
   with_server(() => {
     (ann, bo) = (sign_up("ann"), sign_up("bo"))
-    forms = post_old_news(open_publisher(ann))
+    forms = post_old_news(open_publisher(ann, "audit"))
     for _ in 0..2 {
       for at, form in forms {
         path = "/logs/audit/uploads/{at + 1}"
@@ -153,7 +142,7 @@ test "only its owner can read the segment of a public log's refused old news" {
 
 test "others can read the segment of a late head's first record, but not of its second" {
   with_server(() => {
-    script = open_publisher(sign_up("ann"))
+    script = open_publisher(sign_up("ann"), "audit")
     expect post_form(script, form_for(numbered(5), from: 0)).status() == 201
     late = Form { ..form_for(numbered(3), from: 0), segment: "any text" }
     for number in [2, 3] {

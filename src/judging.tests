@@ -1,29 +1,11 @@
 import ./hex
-import ./plain_tree { path_from, root_of }
-import ./samples { altered, numbered }
-
-fn head_of(records: [Text]) -> Head { Head { size: records.size, root: root_of(records) } }
-
-fn leaves_of(records: [Text]) -> List<Hash> { records.map(record => merkle.leaf_hash(record)) }
-
-// An upload of these records, whose segment and proof both start at `from`.
-fn upload_of(records: [Text], from: Int) -> Submission {
-  Submission {
-    head: head_of(records),
-    signature: [0; 64],
-    path: path_from(from, records),
-    leaves: leaves_of(records[from..]),
-  }
-}
+import ./plain_tree { path_from }
+import ./samples { altered, hashed, head_of, numbered, upload_of }
 
 // Why a signed upload is refused by a log that has been pinned at 3 and then 5 numbered records.
 fn refusal_of(upload: Submission) -> Refusal? {
   start = upload.first_leaf()
-  base = if start is 0 | 3 | 5 {
-    Frontier.empty().extended(leaves_of(numbered(start)))
-  } else {
-    none
-  }
+  base = if start is 0 | 3 | 5 { Frontier.empty().extended(hashed(numbered(start))) } else { none }
 
   match judge(upload, true, head_of(numbered(5)), base) {
     :accepted(_) => none
@@ -62,7 +44,7 @@ test "a good proof doesn't excuse a segment that's wrong, short or long" {
     numbered(8)[6..],
     numbered(9)[..],
   ] {
-    expect refusal_of(Submission { ..honest, leaves: leaves_of(records) }) == :bad_segment
+    expect refusal_of(Submission { ..honest, leaves: hashed(records) }) == :bad_segment
   }
 }
 

@@ -1,8 +1,8 @@
 import server/attachments { fake_file }
 import ./consistency { Head }
 import ./judging { Refusal }
-import ./plain_tree { path_from, root_of }
-import ./samples { altered, numbered }
+import ./plain_tree { path_from }
+import ./samples { altered, hashed, head_of, numbered, upload_of }
 import ./signer
 import ./state { AuditLog }
 
@@ -10,16 +10,6 @@ type Few = Int where 0 <= it <= 4
 
 // What a publisher sends next, starting from the records that are pinned.
 type Step = append(Few) | forge(Few) | omit_proof | swap_segment | drop(Few) | alter(Few, Few)
-
-fn upload_of(records: [Text], from: Int, log: Str = "audit") -> Submission {
-  head = Head { size: records.size, root: root_of(records) }
-  Submission {
-    head,
-    signature: signer.sign_head(log, head.size, head.root),
-    path: path_from(from, records),
-    leaves: records[from..].map(record => merkle.leaf_hash(record)),
-  }
-}
 
 fn grown_by(pinned: [Text], count: Int) -> List<Text> { numbered(pinned.size + count) }
 
@@ -31,7 +21,7 @@ fn plan(step: Step, pinned: [Text]) -> (Submission, Refusal?) {
     :forge(size) =>
       (Submission { ..honest, head: Head { ..honest.head, size, root: [0; 32] } }, :bad_signature)
     :omit_proof => (Submission { ..honest, path: [] }, :bad_proof)
-    :swap_segment => (Submission { ..honest, leaves: [merkle.leaf_hash("other")] }, :bad_segment)
+    :swap_segment => (Submission { ..honest, leaves: hashed(["other"]) }, :bad_segment)
     :drop(count) => (upload_of(pinned[..max(pinned.size - 1 - count, 0)], 0), :shrunk)
     :alter(at, count) =>
       (upload_of(altered(pinned.size + count, at % pinned.size), pinned.size), :rewritten)
@@ -55,8 +45,7 @@ fn expect_plain_results(first: Few, steps: [Step]) {
     is_old_news = not moves_pin and (refusal == :bad_signature or was_signed)
     alike = history.count(entry => entry.is_old_news and entry.refusal == refusal)
 
-    start = pinned[..min(sent.head.size, pinned.size)]
-    stored = Head { size: start.size, root: root_of(start) }
+    stored = head_of(pinned.first_items(sent.head.size))
     (fate, upload) =
       record(edit state, "audit", sent, fake_file("{at}"), none, Moment.epoch(), stored)
     expect upload.refusal() == refusal
@@ -73,7 +62,7 @@ fn expect_plain_results(first: Few, steps: [Step]) {
     }
 
     if step is :append(count) { pinned = grown_by(pinned, count) }
-    expect state.logs.get("audit")?.pin?.head == Head { size: pinned.size, root: root_of(pinned) }
+    expect state.logs.get("audit")?.pin?.head == head_of(pinned)
     expect state.uploads.size() == history.size
   }
 
@@ -112,8 +101,7 @@ test "a segment is added to its own log's leaves, wherever it starts" (appends: 
     records = List.filled_by(pinned + append.count, i => "{name}'s record {i}")
     sent = Submission { ..upload_of(records, start, name), path: path_from(pinned, records) }
     (_, upload) = record(edit state, name, sent, fake_file("{at}"), none, Moment.epoch())
-    leaves = records.map(record => merkle.leaf_hash(record))
-    expect upload.verdict == :accepted(Frontier.empty().extended(leaves))
+    expect upload.verdict == :accepted(Frontier.empty().extended(hashed(records)))
     pinned_sizes.push(records.size)
   }
 }

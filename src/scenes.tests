@@ -14,8 +14,12 @@ pub fn sign_up(name: Str) -> TestClient {
   as_user(name).with_login(anonymous().post("/join", "name={name}&password={name}+password", :form))
 }
 
+fn new_log(name: Str, public_key: Str) -> json.Writer {
+  json.object().put("name", name).put("public_key", public_key)
+}
+
 pub fn add_log(owner: TestClient, name: Str, public_key: Str) -> Reply {
-  owner.post("/logs", json.object().put("name", name).put("public_key", public_key).finish())
+  owner.post("/logs", new_log(name, public_key).finish())
 }
 
 pub fn add_key(owner: TestClient, log_name: Str) -> Reply {
@@ -39,6 +43,13 @@ pub fn public_key() -> Text { codec.hex(signer.public_key()) }
 // Registers a log, and returns a script that has its key.
 pub fn new_publisher(owner: TestClient, log_name: Str) -> TestClient {
   expect add_log(owner, log_name, public_key()).status() == 201
+  script_with(add_key(owner, log_name))
+}
+
+// The same, for a log with public segments.
+pub fn open_publisher(owner: TestClient, log_name: Str) -> TestClient {
+  body = new_log(log_name, public_key()).put("public_segments", true)
+  expect owner.post("/logs", body.finish()).status() == 201
   script_with(add_key(owner, log_name))
 }
 

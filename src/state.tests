@@ -1,10 +1,8 @@
 // These break each rule in `State.rules` on purpose, since the routes never do.
 import server/attachments { fake_file }
 import ./merkle { Frontier }
-import ./plain_tree { path_from, root_of }
-import ./samples { altered, numbered }
-
-fn head_of(records: [Text]) -> Head { Head { size: records.size, root: root_of(records) } }
+import ./plain_tree { path_from }
+import ./samples { altered, hashed, head_of, numbered }
 
 // An accepted upload of these records, to a log that's pinned at 5 numbered ones.
 fn accepted(records: [Text]) -> Upload {
@@ -15,7 +13,7 @@ fn accepted(records: [Text]) -> Upload {
     segment: fake_file(records.join("\n")),
     leaf_count: records.size,
     pinned_before: head_of(numbered(5)),
-    verdict: :accepted(Frontier.empty().extended(records.map(record => merkle.leaf_hash(record)))),
+    verdict: :accepted(Frontier.empty().extended(hashed(records))),
     received_at: Moment.epoch(),
   }
 }

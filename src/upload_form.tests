@@ -1,4 +1,4 @@
-fn hashed(records: [Str]) -> List<Hash> { records.map(record => merkle.leaf_hash(record)) }
+import ./samples { hashed }
 
 test "each line is a record, even an empty one or one with no line feed" {
   expect leaves_of("") == []
