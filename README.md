@@ -345,13 +345,13 @@ Only tested:
   signature runs first, and that the log has a pin by then, so that its key is final.
 - That every forked head of a record is found, and so that the rest are rightly called `consistent`.
   Records from before there were forks also get their standings by code that's only tested. The
-  tests use a plain model, crashes and a data folder from the previous build.
+  tests use a plain model, crashes and a data folder from before there were forks.
 - That a pinned segment can be read back, through crashes and a full disk, and on older data.
 - That a flood of checks doesn't fail an upload.
 - Who is signed in, who may call each route, the replies and watching.
 - That a new password ends the old one and every earlier session, through races and crashes.
 - That the join code is in no reply or log line.
-- That examples/publish.py sends the RFC's roots and proofs, and hashes a backlog about once.
+- That examples/publish.py sends the RFC's roots and proofs, and hashes a long log about once.
 - That a burst of uploads fits in 512 MB, and doesn't fail another log's.
 - That no other GET gives away anything more about a private segment. Timing isn't tested.
 - That every record keeps its segment through crashes, power cuts and a full disk, and that a

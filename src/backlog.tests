@@ -1,6 +1,6 @@
-// test/old_data is a data folder of the last build that had no standings. Here T is the numbered
-// records, X has "x" in place of r0, and Y has "y" in place of r7. Each log in it was pinned at
-// T(5), and was then sent these:
+// test/data_before_forks is a data folder of the last build that had no standings. Here T is the
+// numbered records, X has "x" in place of r0, and Y has "y" in place of r7. Each log in it was
+// pinned at T(5), and was then sent these:
 // - honest: T(3) from 0, T(15) from 10, T(12) from 5 and T(20) from 12.
 // - rewritten: X(9) from 0, X(9) from 5, X(3) from 0 and an unsigned X(5).
 // - broken: Y(10), Y(8) and Y(7) from 5 with empty segments, and then T(12) from 5.
@@ -18,7 +18,7 @@ import ./state { AuditLog, Upload }
 
 with scenarios
 
-const old_data = embed "../test/old_data/"
+const data_before_forks = embed "../test/data_before_forks/"
 const old_logs: List<Text> = ["honest", "rewritten", "broken", "waiting"]
 
 // The API key that the log "waiting" has in that folder.
@@ -46,9 +46,9 @@ fn start_on_full_disk() {
 }
 
 // The scene has to start the server.
-fn with_old_data(scene: fn()) {
-  paths = old_data.map(((name, _)) => "data/{name}")
-  files = List.filled_by(paths.size, at => (paths[at][..], old_data[at].1))
+fn with_data_before_forks(scene: fn()) {
+  paths = data_before_forks.map(((name, _)) => "data/{name}")
+  files = List.filled_by(paths.size, at => (paths[at][..], data_before_forks[at].1))
   scenarios.run(open_or_serve, autostart: false, files: files, scene)
 }
 
@@ -71,7 +71,7 @@ fn expect_old_results() -> List<Text> {
 }
 
 test "old records get standings and forks, which are saved and stay the same" {
-  with_old_data(() => {
+  with_data_before_forks(() => {
     start([])
     shown = expect_old_results()
     wait(1m)
@@ -83,7 +83,7 @@ test "old records get standings and forks, which are saved and stay the same" {
 }
 
 test "old records get the same standings and forks on a full disk" {
-  with_old_data(() => {
+  with_data_before_forks(() => {
     start_on_full_disk()
     shown = expect_old_results()
     expect check_head(form_for(altered(4, at: 0), from: 0, log: "broken")).status() == 507
@@ -101,7 +101,7 @@ test "old records get the same standings and forks on a full disk" {
 
 test "whatever fails, new forks come after a log's old ones" {
   set_time_limit(5m)
-  with_old_data(() => {
+  with_data_before_forks(() => {
     // The full disk keeps the old forks from being saved before the requests come.
     start_on_full_disk()
     first = anonymous().get("/logs/waiting/forks").json_at("forks.0")
@@ -122,7 +122,7 @@ test "whatever fails, new forks come after a log's old ones" {
 }
 
 test "an old log's first upload saves its forks, if nothing else has yet" {
-  with_old_data(() => {
+  with_data_before_forks(() => {
     start_on_full_disk()
     wait(10s)
     set_disk_fault(:ok)
@@ -135,7 +135,7 @@ test "an old log's first upload saves its forks, if nothing else has yet" {
 
 // A scene's full disk stays full whatever is deleted, so test/full_disk.py has the start succeed.
 test "a first start that finds no room gives up the store's reserve, and loses nothing" {
-  with_old_data(() => {
+  with_data_before_forks(() => {
     write_file("data/state.room", List.filled(4096, u8(0)))
     set_disk_fault(:full)
     since = checkpoint()

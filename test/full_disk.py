@@ -1,5 +1,5 @@
 #!/usr/bin/env python3
-"""The first start on the previous build's data works, though the disk has no room for its write."""
+"""The first start on data from before forks works, though the disk has no room for its write."""
 import os
 import shutil
 import subprocess
@@ -18,7 +18,7 @@ if not shutil.which("strace") or subprocess.call(["strace", "-o", "calls.txt", "
         reason.write("strace can't run here")
     sys.exit()
 
-shutil.copytree(os.path.join(os.path.dirname(__file__), "old_data"), "data")
+shutil.copytree(os.path.join(os.path.dirname(__file__), "data_before_forks"), "data")
 with open("data/state.room", "wb") as reserve:
     reserve.write(bytes(1 << 20))
 

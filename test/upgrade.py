@@ -1,7 +1,7 @@
 #!/usr/bin/env python3
-"""Data from the last build that couldn't change a password gives the right answers in this one.
+"""Data from the last build that kept no copies of segments gives the right answers in this one.
 
-In test/previous_data, T is the records r0, r1 and so on, and F has x in place of r0. Ann owns:
+In test/data_before_copies, T is the records r0, r1 and so on, and F has x in place of r0. Ann owns:
 - audit, which was pinned at T(5) and then T(10).
 - missed, which was pinned at T(4), and then sent all of F(9).
 - open, which has public segments, and the seven uploads of `post_old_news` in src/history.tests.
@@ -35,7 +35,7 @@ def check_heads():
         assert check_tree("audit", size, first=b"x") == {"standing": "forked", "fork": number}
 
 
-shutil.copytree(os.path.join(os.path.dirname(__file__), "previous_data"), "data")
+shutil.copytree(os.path.join(os.path.dirname(__file__), "data_before_copies"), "data")
 for start in range(2):
     with running_server("512M"):
         ann = field("token", "POST", "/login", {"name": "ann", "password": "ann password"})

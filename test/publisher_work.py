@@ -34,7 +34,7 @@ def run_publisher(log_url, records):
     return [json.loads(line) for line in printed.getvalue().splitlines()], hashes
 
 
-def check_drawn_backlogs(draw):
+def check_drawn_logs(draw):
     """Whatever is pinned and however the rest is cut, the uploads are the RFC's, and cheap."""
     for case in range(12):
         os.environ["LOG_API_KEY"] = new_log(f"drawn-{case}", public_key)
@@ -71,7 +71,7 @@ def publish_seq(name, count, root):
 
 public_key = new_openssl_key("key.pem")
 with running_server("512M"):
-    check_drawn_backlogs(random.Random(1))
+    check_drawn_logs(random.Random(1))
     one = publish_seq(
         "one", 1_000_000, "95d054f91407de8e8a2f801cbcb53b38f44f60b6085284d960eec835ba486458"
     )
