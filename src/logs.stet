@@ -8,8 +8,7 @@ import server/saved_state
 import server/verbs { Verbs }
 import ./ed25519 { PublicKey }
 import ./hex
-import ./log_keys
-import ./state { database, AuditLog, LogName }
+import ./state { database, AuditLog, LogName, State }
 import ./views { LogView, PageSize, PinView }
 
 const max_logs_per_owner = 100
@@ -53,6 +52,13 @@ fn register(caller: SignedIn<Text>, request: Request, new: NewLog) -> Response {
   })
 }
 
+// Only a log's owner may replace its public key, or manage its API keys.
+pub fn check_owner(state: State, name: Str, member_id: Str) {
+  if error.found(state.logs.get(name)).owner != member_id {
+    fail error.forbidden("only the log's owner may manage its keys")
+  }
+}
+
 data NewPublicKey is Json { public_key: Text, password: account.Password }
 
 // This takes the password, so that a stolen session can't take over a log.
@@ -61,13 +67,13 @@ fn replace_key(caller: SignedIn<Text>, request: Request, name: Str, new: NewPubl
     members.confirm_password(by: caller, password: new.password) returned _
   }
 
-  database.read(request, state => log_keys.check_owner(state, name, caller.id))
+  database.read(request, state => check_owner(state, name, caller.id))
   members.confirm_password(request, caller, new.password, database)
   public_key = public_key_of(new.public_key)
 
   // An upload is judged inside its own change, so it either comes before this or meets the new key.
   database.write(request, caller, (state, tx) => {
-    log_keys.check_owner(state, name, tx.user_id)
+    check_owner(state, name, tx.user_id)
     if state.is_key_in_use(name) {
       fail error.conflict("the log already has a head that its key signed", code: "key_in_use")
     }

@@ -16,11 +16,11 @@ import server/saved_state
 import server/slots
 import ./accounts
 import ./admission { Admission }
+import ./api_key_routes
 import ./backlog { Backlog }
 import ./checks
 import ./copies
 import ./history
-import ./log_keys
 import ./logs
 import ./merkle
 import ./pinning
@@ -53,7 +53,7 @@ claim before attachments.send(_, _, _, _, _, _) inside history.download { true }
 fn add_routes(edit router: http.Router<Text>) {
   accounts.add_routes(edit router)
   logs.add_routes(edit router)
-  log_keys.add_routes(edit router)
+  api_key_routes.add_routes(edit router)
   uploads.add_routes(edit router)
   history.add_routes(edit router)
   checks.add_routes(edit router)
