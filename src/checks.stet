@@ -6,11 +6,12 @@ import server/rules
 import server/saved_state
 import server/slots
 import server/verbs { Verbs }
-import ./backlog
 import ./consistency { Head }
 import ./ed25519 { Signature }
+import ./fork_list
 import ./hex
 import ./judging
+import ./old_forks
 import ./segments
 import ./settling { Standing }
 import ./state { database, AuditLog, Fork, State, max_checked_forks }
@@ -82,7 +83,7 @@ fn examine(request: Request, name: Str, head: Head, signature: Signature) -> Fin
     else panic("it was given the pinned tree's head")
   if finding.standing != :forked or finding.fork is not none { return finding }
 
-  backlog.save(name)
+  old_forks.save(name)
 
   // Once a log has no room, a check doesn't even wait among the store's writers.
   fork = if has_room(database.state(), name) {
@@ -90,7 +91,7 @@ fn examine(request: Request, name: Str, head: Head, signature: Signature) -> Fin
       list(edit state, name, Fork { head, signature, upload: none, found_at: tx.now })
     })
   } else {
-    database.state().fork_number(name, head)
+    database.state().saved_fork_number(name, head)
   }
 
   Finding { standing: :forked, fork }
@@ -122,7 +123,7 @@ fn verify(request: Request, name: Str, head: Head, signature: Signature) -> Audi
 
 fn look_up(request: Request, name: Str, head: Head, stored: Head?) -> Finding? {
   database.read(request, state => {
-    fork = backlog.fork_number(state, name, head)
+    fork = fork_list.number_of(state, name, head)
     standing = settling.standing_of(state, name, head, fork is not none, stored) else return none
     Finding { standing, fork }
   })
@@ -141,5 +142,5 @@ fn list(edit state: State, name: Str, fork: Fork) -> Int? {
 
   _ = error.found(state.logs.get(name))
   if has_room(state, name) { state.list_fork(name, fork) }
-  state.fork_number(name, fork.head)
+  state.saved_fork_number(name, fork.head)
 }

@@ -22,14 +22,15 @@ ForkIndexes is store.Indexes<ForkKey, Fork> {
   }
 }
 
-pub fn State.fork_number(self, name: Str, head: Head) -> Int? {
+// An older log's forks may not be saved yet. `fork_list.number_of` finds those too.
+pub fn State.saved_fork_number(self, name: Str, head: Head) -> Int? {
   ((_, number), _) = try @forks.find(it => it.head, (name, head.size, head.root))
   number
 }
 
 // Gives the fork the log's next number, unless its head is listed already.
 pub fn State.list_fork(edit self, name: Str, fork: Fork) {
-  if @fork_number(name, fork.head) is none {
+  if @saved_fork_number(name, fork.head) is none {
     @forks.insert((name, @forks.count_under(name) + 1), fork)
   }
 }

@@ -4,7 +4,7 @@ import json { Json }
 import server/attachments
 import server/http { Anyone, IfSignedIn, Request }
 import server/verbs { Verbs }
-import ./backlog
+import ./fork_list
 import ./state { database, State }
 import ./views { ForkView, PageSize, UploadView }
 
@@ -54,7 +54,7 @@ fn list_forks(_: Anyone, request: Request, name: Str, wanted: WantedForks) -> Fo
   database.read(request, state => {
     if not state.logs.has(name) { fail error.not_found() }
     forks = ForkView.after(state, name, last, wanted.limit)
-    has_more = last + forks.size < backlog.count_forks(state, name)
+    has_more = last + forks.size < fork_list.count(state, name)
     ForkPage { forks, next: if has_more { "{last + forks.size}" } else { none } }
   })
 }

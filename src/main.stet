@@ -17,12 +17,12 @@ import server/slots
 import ./accounts
 import ./admission { Admission }
 import ./api_key_routes
-import ./backlog { Backlog }
 import ./checks
 import ./copies
 import ./history
 import ./logs
 import ./merkle
+import ./old_forks { OldForks }
 import ./pinning
 import ./quotas { Quotas }
 import ./segments
@@ -58,7 +58,7 @@ fn add_routes(edit router: http.Router<Text>) {
   history.add_routes(edit router)
   checks.add_routes(edit router)
   watching.add_routes(edit router)
-  router.background(backlog.save_all)
+  router.background(old_forks.save_all)
   router.health("/healthz", () => true)
 }
 
@@ -97,7 +97,7 @@ pub fn main() {
       settings.Given = settings.give(quotas) {
     with settings.Given = settings.give(database.state().count_old_news()),
         settings.Given = settings.give(copies.make_missing()),
-        settings.Given = settings.give(Backlog.find()) {
+        settings.Given = settings.give(OldForks.find()) {
       cores.each(config.core_count(port), _ => {
         http.serve(
           host,

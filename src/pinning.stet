@@ -162,7 +162,7 @@ fn forks_shown(
   // No rewrite is missed that the segment shows, whatever the proof and the pinned size are.
   claim every whole: Tree {
     if follows(state, name, whole) and reveals_rewrite(state, name, upload, leaves, whole) {
-      state.fork_number(name, upload.head) is not none
+      state.saved_fork_number(name, upload.head) is not none
         or (result is some(found) and not found.is_empty())
     }
   }
@@ -173,7 +173,7 @@ fn forks_shown(
     return settling.contradicted(state, name, upload, base, leaves)
   }
 
-  if not upload.is_signed() or state.fork_number(name, upload.head) is not none { return [] }
+  if not upload.is_signed() or state.saved_fork_number(name, upload.head) is not none { return [] }
   is_forked = settling.proof_shows_fork(upload)
     or (before_segment is some(base) and settling.segment_shows_fork(upload, base, leaves))
     or (try settling.standing_of(state, name, upload.head, is_listed: false, stored)) == :forked

@@ -25,7 +25,7 @@ pub data AuditLog {
   public_key: PublicKey,
   has_public_segments: Bool = false,
   pin: Pin? = none,
-  has_saved_forks: Bool = false,  // false for an older log, until src/backlog.stet has saved them
+  has_saved_forks: Bool = false,  // false for an older log, until src/old_forks.stet saves them
 }
 
 // What was sent, what was pinned when it arrived, and what became of it.

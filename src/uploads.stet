@@ -12,10 +12,10 @@ import server/rules
 import server/saved_state
 import server/slots
 import server/verbs { Verbs }
-import ./backlog
 import ./consistency { Head }
 import ./copies
 import ./judging { Refusal, Submission }
+import ./old_forks
 import ./pinning { Fate }
 import ./quotas { Quotas }
 import ./segments
@@ -58,7 +58,7 @@ fn receive(
   }
 
   recall_old_news(name)
-  backlog.save(name)
+  old_forks.save(name)
   (fate, upload) = slots.run_when_free("uploads", () => max_uploads_at_once, 30s, () => {
     save(caller, request, name, body.read())
   }) else fail error.new(503, "too many uploads are waiting", code: "busy")

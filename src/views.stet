@@ -1,7 +1,7 @@
 // The JSON that clients are sent.
 import codec
 import json { Json }
-import ./backlog
+import ./fork_list
 import ./judging { Refusal }
 import ./settling { Standing }
 import ./state { AuditLog, Fork, Pin, State, Upload, UploadKey }
@@ -40,7 +40,7 @@ pub fn LogView.of(state: State, name: Str, log: AuditLog) -> LogView {
     head: log.pin.map(pin => PinView.of(pin)),
     uploads: state.uploads.count_under(name),
     rewinds: state.uploads.count_by(it => it.rewind, name),
-    forks: backlog.count_forks(state, name),
+    forks: fork_list.count(state, name),
   }
 }
 
@@ -57,7 +57,7 @@ pub ForkView is Json { writes_null = true }
 
 // Up to `limit` of a log's forks, starting with the one after number `last`.
 pub fn ForkView.after(state: State, name: Str, last: Size, limit: Size) -> List<ForkView> {
-  forks = backlog.forks_after(state, name, last, limit)
+  forks = fork_list.after(state, name, last, limit)
   List.filled_by(forks.size, at => ForkView.of(last + at + 1, forks[at]))
 }
 
@@ -96,7 +96,7 @@ pub UploadView is Json { writes_null = true }
 pub fn UploadView.at(state: State, key: UploadKey, upload: Upload) -> UploadView {
   (name, number) = key
   if not upload.is_signed() { return UploadView.of(number, upload, none) }
-  is_listed = backlog.fork_number(state, name, upload.head) is not none
+  is_listed = fork_list.number_of(state, name, upload.head) is not none
   standing = settling.standing_of(state, name, upload.head, is_listed, none)
     else panic("a record's standing is known")
   UploadView.of(number, upload, standing)

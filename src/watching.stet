@@ -4,7 +4,7 @@ import json { Json }
 import server/http { Anyone, Request }
 import server/updates
 import server/verbs { Verbs }
-import ./backlog
+import ./fork_list
 import ./state { database, State }
 import ./views { ForkView, PinView }
 
@@ -29,7 +29,7 @@ fn watch(_: Anyone, edit out: http.Stream, request: Request, name: Str, seen: Se
   _ = updates.long_poll(request, "", updates.PollOptions {}, edit out, () => {
     state = database.state()
     (state.logs.get(name)?.pin is some(pin) and pin.head.size >= first_size)
-      or (seen.forks_after is some(last) and backlog.count_forks(state, name) > last)
+      or (seen.forks_after is some(last) and fork_list.count(state, name) > last)
   })
 
   news = database.read(request, state => News {

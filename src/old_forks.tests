@@ -11,6 +11,8 @@ import server/scenarios {
   TestClient, anonymous, becomes_true, read_file, write_file, as_user, checkpoint, kill, power_loss,
   set_disk_fault, start, stored_rows, wait,
 }
+import ./consistency { Head }
+import ./fork_list
 import ./main
 import ./samples { altered, numbered }
 import ./scenes { check_head, counts_of, forks_of, form_for, post_form, standings_of }
@@ -147,7 +149,7 @@ test "a first start that finds no room gives up the store's reserve, and loses n
   })
 }
 
-test "a backlog is saved in batches, and reads the same after each" {
+test "old forks are saved in batches, and read the same after each" {
   count = each(batch_size, batch_size + 1)
   var state = State()
   state.logs.insert("audit", AuditLog { owner: "ann", public_key: [1; 32] })
@@ -164,16 +166,16 @@ test "a backlog is saved in batches, and reads the same after each" {
     })
   }
 
-  found = Backlog { by_log: Map.of_pairs([("audit", List.filled_by(count, at => at + 1))]) }
+  found = OldForks { by_log: Map.of_pairs([("audit", List.filled_by(count, at => at + 1))]) }
   with settings.Given = settings.give(found) {
-    unsaved = forks_after(state, "audit", 0, 2 * batch_size)
+    unsaved = fork_list.after(state, "audit", 0, 2 * batch_size)
     for is_last in [false, true] {
       save_batch(edit state, "audit")
       expect state.logs.get("audit")?.has_saved_forks == is_last
-      expect forks_after(state, "audit", 0, 2 * batch_size) == unsaved
-      expect count_forks(state, "audit") == count
-      expect fork_number(state, "audit", Head { size: count, root: [7; 32] }) == count
-      expect fork_number(state, "audit", Head { size: count, root: [8; 32] }) is none
+      expect fork_list.after(state, "audit", 0, 2 * batch_size) == unsaved
+      expect fork_list.count(state, "audit") == count
+      expect fork_list.number_of(state, "audit", Head { size: count, root: [7; 32] }) == count
+      expect fork_list.number_of(state, "audit", Head { size: count, root: [8; 32] }) is none
     }
   }
 }

@@ -2,31 +2,30 @@
 //
 // The store refuses changes while its memory or its disk is full, and the server has to start and
 // show them anyway. So they're worked out at each start until they're saved, and routes read a
-// log's forks through this module. A log gets no new record or fork before that, so they come out
-// the same each time, numbers and times included.
+// log's forks through src/fork_list.stet. A log gets no new record or fork before that, so they
+// come out the same each time, numbers and times included.
 import settings
 import server/rules
-import ./consistency { Head }
 import ./segments
 import ./settling
-import ./state { database, Fork, State }
+import ./state { database, State }
 
 // Other writers wait while a batch is saved.
 const batch_size = 5000
 
 // Each log whose forks weren't all saved at the start, with the number of each fork's first record,
 // in order of size and then root. Memory may have no room for more than those numbers.
-pub type Backlog { by_log: Map<Text, List<Int>> = Map() }
+pub type OldForks { by_log: Map<Text, List<Int>> = Map() }
 
 // Fails if a segment that it needs can't be read.
-pub fn Backlog.find() -> Backlog {
-  var backlog = Backlog {}
+pub fn OldForks.find() -> OldForks {
+  var unsaved = OldForks {}
   state = database.state()
   for row in state.logs.all() {
-    if not row.value().has_saved_forks { backlog.by_log[row.key()] = find_in(state, row.key()) }
+    if not row.value().has_saved_forks { unsaved.by_log[row.key()] = find_in(state, row.key()) }
   }
 
-  backlog
+  unsaved
 }
 
 fn find_in(state: State, name: Str) -> List<Int> {
@@ -51,44 +50,21 @@ fn find_in(state: State, name: Str) -> List<Int> {
 }
 
 // Passes `f` the first records of a log's forks. Returns none if its forks are all in the store.
-fn with_unsaved<R: Owned>(state: State, name: Str, f: fn([Int]) -> R) -> R? {
+pub fn with_unsaved<R: Owned>(state: State, name: Str, f: fn([Int]) -> R) -> R? {
   if try state.logs.get(name)?.has_saved_forks { return none }
-  backlog = settings.Given<Backlog>.get()
-  f(backlog.by_log.get(name) else panic("a log that's registered now has no backlog"))
+  unsaved = settings.Given<OldForks>.get()
+  f(unsaved.by_log.get(name) else panic("a log that's registered now has no old forks"))
 }
 
 // A log's old forks count as found when its last upload came.
-fn found_at(state: State, name: Str) -> Moment {
+pub fn found_at(state: State, name: Str) -> Moment {
   state.uploads.get((name, state.uploads.count_under(name)))?.received_at
     else panic("a log with an old fork has a record")
 }
 
-pub fn count_forks(state: State, name: Str) -> Int {
-  with_unsaved(state, name, records => records.size) else state.forks.count_under(name)
-}
-
-pub fn fork_number(state: State, name: Str, head: Head) -> Int? {
-  with_unsaved(state, name, records => {
-    at = records.partition_point(record => {
-      listed = state.uploads.get((name, record))?.head else panic("it was found in the records")
-      (listed.size, listed.root) < (head.size, head.root)
-    })
-
-    if state.uploads.get((name, try records.get(at)))?.head == head { at + 1 } else { none }
-  }) else state.fork_number(name, head)
-}
-
-// Up to `limit` of a log's forks, starting with the one after number `last`.
-pub fn forks_after(state: State, name: Str, last: Size, limit: Size) -> List<Fork> {
-  with_unsaved(state, name, records => {
-    records[min(last, records.size)..].first_items(limit)
-      .map(record => state.fork_of(name, record, found_at(state, name)))
-  }) else state.forks.all().under(name).after((name, last)).limit(limit).values()
-}
-
 // If this fails, the server runs it again later.
 pub fn save_all() {
-  for name, _ in settings.Given<Backlog>.get().by_log { save(name) }
+  for name, _ in settings.Given<OldForks>.get().by_log { save(name) }
 }
 
 // Call this before adding a record or a fork to a log.
