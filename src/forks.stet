@@ -60,9 +60,3 @@ pub fn State.fork_of(self, name: Str, first_record: Int, found_at: Moment) -> Fo
   upload = @uploads.get((name, first_record)) else panic("a fork's record is saved")
   Fork { head: upload.head, signature: upload.signature, upload: first_record, found_at }
 }
-
-// The number of the log's first record of this head with a good signature.
-pub fn State.first_signed(self, name: Str, head: Head) -> Int? {
-  alike = @uploads.all_with_key(it => it.signed_head, (name, head.size, head.root))
-  alike.limit(1).keys().first()?.1
-}

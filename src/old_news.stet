@@ -32,8 +32,6 @@ pub fn State.spent(self, allowance: AllowanceKey) -> Spent {
   @old_news.get(allowance) else Spent {}
 }
 
-pub fn Upload.is_signed(self) -> Bool { @verdict != :refused(:bad_signature) }
-
 // `key` is where the upload is recorded, or would be.
 pub fn State.is_old_news(self, key: UploadKey, upload: Upload) -> Bool {
   claim result
@@ -48,12 +46,7 @@ pub fn State.is_old_news(self, key: UploadKey, upload: Upload) -> Bool {
   (name, number) = key
   if upload.pin(number) is not none { return false }
   if not upload.is_signed() { return true }
-  alike = @uploads.all_with_key(it => it.signed_head, (name, upload.head.size, upload.head.root))
-  for row in alike {
-    if row.key().1 < number { return true }
-  }
-
-  false
+  @first_signed(name, upload.head) is some(first) and first < number
 }
 
 // What the saved records have spent. It's worked out at each start, so records from before there

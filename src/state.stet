@@ -48,6 +48,8 @@ pub fn Upload.refusal(self) -> Refusal? {
   if @verdict is :refused(reason) { reason } else { none }
 }
 
+pub fn Upload.is_signed(self) -> Bool { @verdict != :refused(:bad_signature) }
+
 pub fn Upload.is_rewind(self) -> Bool { @refusal()?.is_rewind == true }
 
 // The pin that this upload set, if any. One that repeats the pinned head sets none.
@@ -104,6 +106,12 @@ pub fn State.add_upload(edit self, key: UploadKey, take upload: Upload) {
   }
 
   @uploads.insert(key, upload)
+}
+
+// The number of the log's first record of this head with a good signature.
+pub fn State.first_signed(self, name: Str, head: Head) -> Int? {
+  alike = @uploads.all_with_key(it => it.signed_head, (name, head.size, head.root))
+  alike.limit(1).keys().first()?.1
 }
 
 // A key is final once it has signed a record, even a refused one that pinned nothing. That record's
