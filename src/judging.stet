@@ -3,12 +3,10 @@ import codec
 import ./consistency { Head }
 import ./ed25519 { PublicKey, Signature }
 import ./merkle { Frontier, Hash, Tree, tree_hash }
+import ./spans { Span }
 
 // What an upload says. `leaves` are its segment's, which are the last ones in the tree of `head`.
 pub data Submission { head: Head, signature: Signature, path: List<Hash>, leaves: List<Hash> }
-
-// Where the segment starts in the tree. It's negative if the tree is too small to hold it.
-pub fn Submission.first_leaf(self) -> Int { @head.size - @leaves.size }
 
 pub table Refusal | is_rewind: Bool | explanation: Str {
   bad_signature   | false           | "the log's key didn't sign this size and root"
@@ -27,14 +25,15 @@ pub fn is_signed(log_name: Str, key: PublicKey, head: Head, signature: Signature
   ed25519.verify(key, message, signature)
 }
 
-// `base` is the frontier of the leaves that come before the segment, or none if the log was never
-// pinned at that size.
+// `span` is the segment's place in the tree, or none if the log was never pinned where it starts.
 //
 // The proof and the segment each show whether the tree extends the pinned one. An upload needs both
 // to be accepted, but either is enough to clear its publisher of a rewind.
-pub fn judge(upload: Submission, has_signature: Bool, pinned: Head?, base: Frontier?) -> Verdict {
+pub fn judge(upload: Submission, has_signature: Bool, pinned: Head?, span: Span?) -> Verdict {
   spec is_rewind = result is :refused(reason) and reason.is_rewind
   spec has_proof = proves(upload, pinned)
+
+  proved require if span is some(place) { place.is_of(upload.head, upload.leaves) }
 
   // Nobody moves a pin, or gets a log blamed, without its signature.
   claim (result == :refused(:bad_signature)) == not has_signature
@@ -50,9 +49,9 @@ pub fn judge(upload: Submission, has_signature: Bool, pinned: Head?, base: Front
   }
 
   // The rest is in terms of all the tree's leaves, whatever the earlier ones were.
-  claim if result is :accepted(_) { base is not none }
+  claim if result is :accepted(_) { span is not none }
   claim every earlier: Tree {
-    if precedes(base, earlier, upload) {
+    if span is some(place) and place.comes_after(earlier) {
       is_honest = extends_pin(earlier, upload, pinned)
       (result is :accepted(_)) == (has_signature and has_proof and is_honest)
         and is_rewind == (has_signature and not has_proof and not is_honest)
@@ -60,7 +59,7 @@ pub fn judge(upload: Submission, has_signature: Bool, pinned: Head?, base: Front
   }
 
   claim every earlier: Tree {
-    if precedes(base, earlier, upload) and result is :accepted(frontier) {
+    if span is some(place) and place.comes_after(earlier) and result is :accepted(frontier) {
       frontier.stands_for(earlier.plus(upload.leaves))
     }
   }
@@ -72,7 +71,7 @@ pub fn judge(upload: Submission, has_signature: Bool, pinned: Head?, base: Front
     none => true
   }
 
-  match (is_proved, grown(base, upload, pinned)) {
+  match (is_proved, grown(span, pinned, upload.head)) {
     (true, some(frontier)) => :accepted(frontier)
     (true, none) => :refused(:bad_segment)
     (false, some(_)) => :refused(:bad_proof)
@@ -80,26 +79,13 @@ pub fn judge(upload: Submission, has_signature: Bool, pinned: Head?, base: Front
   }
 }
 
-// Adds the segment to `base`. Returns none unless that passes through the pinned root and ends at
-// the signed one. A segment repeats pinned leaves if its publisher missed an earlier reply.
-fn grown(base: Frontier?, upload: Submission, pinned: Head?) -> Frontier? {
-  var frontier = try base, repeated = 0
-  if pinned is some(pin) {
-    repeated = pin.size - upload.first_leaf()
-    if not (0 <= repeated <= upload.leaves.size) { return none }
-    frontier = frontier.extended(upload.leaves[..repeated])
-    if frontier.root() != pin.root { return none }
-  }
-
-  frontier = frontier.extended(upload.leaves[repeated..])
-  if frontier.root() == upload.head.root { frontier } else { none }
-}
-
-// Whether `base` stands for `earlier`, and that has all of the leaves before the segment.
-spec fn precedes(base: Frontier?, earlier: Tree, upload: Submission) -> Bool {
-  base is some(frontier)
-    and frontier.stands_for(earlier)
-    and earlier.leaves.size == upload.first_leaf()
+// Returns the frontier that the segment ends at, or none unless it passes through the pinned root
+// and ends at the signed one. It repeats pinned leaves if its publisher missed an earlier reply.
+fn grown(span: Span?, pinned: Head?, signed: Head) -> Frontier? {
+  var rest = try span
+  if pinned is some(pin) and rest.advance_to(pin.size) != pin.root { return none }
+  frontier = rest.end()
+  if frontier.root() == signed.root { frontier } else { none }
 }
 
 spec fn proves(upload: Submission, pinned: Head?) -> Bool {

@@ -4,10 +4,14 @@ import ./samples { altered, hashed, head_of, numbered, upload_of }
 
 // Why a signed upload is refused by a log that has been pinned at 3 and then 5 numbered records.
 fn refusal_of(upload: Submission) -> Refusal? {
-  start = upload.first_leaf()
-  base = if start is 0 | 3 | 5 { Frontier.empty().extended(hashed(numbered(start))) } else { none }
+  start = upload.head.size - upload.leaves.size
+  span = if start is 0 | 3 | 5 {
+    Span { base: Frontier.empty().extended(hashed(numbered(start))), start, leaves: upload.leaves }
+  } else {
+    none
+  }
 
-  match judge(upload, true, head_of(numbered(5)), base) {
+  match judge(upload, true, head_of(numbered(5)), span) {
     :accepted(_) => none
     :refused(reason) => reason
   }
@@ -50,9 +54,10 @@ test "a good proof doesn't excuse a segment that's wrong, short or long" {
 
 test "a first upload needs no proof, but its segment has to give its root" {
   first = upload_of(numbered(each(0..5)), from: 0)
-  expect judge(first, true, none, Frontier.empty()) is :accepted(_)
+  span = Span { base: Frontier.empty(), start: 0, leaves: first.leaves }
+  expect judge(first, true, none, span) is :accepted(_)
   wrong = Submission { ..first, head: Head { ..first.head, root: [7; 32] } }
-  expect judge(wrong, true, none, Frontier.empty()) == :refused(:bad_segment)
+  expect judge(wrong, true, none, span) == :refused(:bad_segment)
 }
 
 // OpenSSL made this signature.

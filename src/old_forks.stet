@@ -34,8 +34,9 @@ fn find_in(state: State, name: Str) -> List<Int> {
   for row in state.uploads.all_by(it => it.pin).under(name) {
     upload = row.value()
     if settling.reaches_other_heads(state, name, upload) {
-      span = segments.span_of(name, upload)
-      found.append(settling.contradicted(state, name, upload, span.base, span.leaves))
+      segments.with_span(name, upload, span => {
+        found.append(settling.contradicted(state, name, upload, span))
+      })
     }
   }
 

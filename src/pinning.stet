@@ -8,6 +8,7 @@ import ./judging { Refusal, Submission }
 import ./merkle { Frontier, Hash, Tree }
 import ./quotas { Quota }
 import ./settling
+import ./spans { Span, first_leaf }
 import ./state { State, Upload, max_rewinds_past_quota }
 
 // What became of an upload once it was judged. Only `recorded` saves anything.
@@ -167,15 +168,15 @@ fn forks_shown(
     }
   }
 
-  before_segment = frontier_at(state, name, upload.head.size - leaves.size)
+  span = span_of(state, name, upload.head, leaves)
   if upload.pin(number) is not none {
-    base = before_segment else panic("an accepted segment starts at a pin")
-    return settling.contradicted(state, name, upload, base, leaves)
+    place = span else panic("an accepted segment starts at a pin")
+    return settling.contradicted(state, name, upload, place)
   }
 
   if not upload.is_signed() or state.saved_fork_number(name, upload.head) is not none { return [] }
   is_forked = settling.proof_shows_fork(upload)
-    or (before_segment is some(base) and settling.segment_shows_fork(upload, base, leaves))
+    or (span is some(place) and settling.segment_shows_fork(upload, place))
     or (try settling.standing_of(state, name, upload.head, is_listed: false, stored)) == :forked
   if is_forked { [state.first_signed(name, upload.head) else number] } else { [] }
 }
@@ -261,6 +262,7 @@ fn judged(
   log = error.found(state.logs.get(name))
   pinned = log.pin?.head
   has_signature = judging.is_signed(name, log.public_key, sent.head, sent.signature)
+  span = span_of(state, name, sent.head, sent.leaves)
   Upload {
     head: sent.head,
     signature: sent.signature,
@@ -268,19 +270,21 @@ fn judged(
     segment,
     leaf_count: sent.leaves.size,
     pinned_before: pinned,
-    verdict: judging.judge(
-      sent,
-      has_signature,
-      pinned,
-      frontier_at(state, name, sent.first_leaf()),
-    ),
+    verdict: judging.judge(sent, has_signature, pinned, span),
     received_at: now,
     is_past_quota: passed is not none,
   }
 }
 
+// Returns the place of a segment with these leaves, which are the last ones in the tree of `head`.
+// It has none unless it starts at 0, or at a size that the log was once pinned at.
+pub fn span_of(state: State, name: Str, head: Head, leaves: [Hash]) -> Span? {
+  start = head.size - leaves.size
+  Span { base: try frontier_at(state, name, start), start, leaves }
+}
+
 // Returns the frontier of a log's first `size` leaves, if it was ever pinned at that size.
-pub fn frontier_at(state: State, name: Str, size: Int) -> Frontier? {
+fn frontier_at(state: State, name: Str, size: Int) -> Frontier? {
   claim if size == 0 or was_pinned_at(state, name, size) { result is not none }
 
   // What it finds was saved by this log, at this size.

@@ -44,7 +44,7 @@ spec fn was_pinned_at(state: State, name: Str, size: Int) -> Bool {
 
 // Whether the head is that of the first leaves of `whole`, and the segment has the last of those.
 spec fn is_cut_from(sent: Submission, whole: Tree) -> Bool {
-  start = sent.head.size - sent.leaves.size
+  start = first_leaf(sent.head, sent.leaves)
   sent.head.is_of_start_of(whole.leaves)
     and start >= 0
     and sent.leaves == whole.leaves[start..sent.head.size]
@@ -52,7 +52,7 @@ spec fn is_cut_from(sent: Submission, whole: Tree) -> Bool {
 
 // The same, for a tree that's no smaller than the pin, and a segment that starts where one may.
 spec fn is_next_of(state: State, name: Str, sent: Submission, whole: Tree) -> Bool {
-  start = sent.head.size - sent.leaves.size
+  start = first_leaf(sent.head, sent.leaves)
   is_cut_from(sent, whole)
     and (state.logs.row(name)?.pin?.head.size else 0) <= sent.head.size
     and (start == 0 or was_pinned_at(state, name, start))
@@ -77,7 +77,7 @@ spec fn signs_only(state: State, name: Str, whole: Tree) -> Bool {
 // Whether an upload could come to a log that only signs heads of `whole`. Anyone may have sent it,
 // with any proof and any segment, so long as neither makes a collision in SHA-256.
 spec fn fits(upload: Upload, leaves: [Hash], whole: Tree) -> Bool {
-  (head, start) = (upload.head, upload.head.size - leaves.size)
+  (head, start) = (upload.head, first_leaf(upload.head, leaves))
   if not upload.is_signed() { return true }
   head.is_of_start_of(whole.leaves)
     and (if upload.verdict is :accepted(_) {
@@ -105,7 +105,7 @@ spec fn reveals_rewrite(
   leaves: [Hash],
   whole: Tree,
 ) -> Bool {
-  (head, start) = (upload.head, upload.head.size - leaves.size)
+  (head, start) = (upload.head, first_leaf(upload.head, leaves))
   pinned = state.logs.row(name)?.pin?.head else return false
   if not (start == 0 or was_pinned_at(state, name, start)) { return false }
   signed = Tree { leaves: whole.leaves[..start] }.plus(leaves)

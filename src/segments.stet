@@ -4,38 +4,37 @@ import io
 import tasks
 import ./consistency { Head }
 import ./copies
-import ./merkle { Frontier, Hash }
+import ./merkle { Hash }
 import ./pinning
-import ./state { database, Upload }
-
-// The leaves that one upload pinned. `base` stands for the `start` leaves before them.
-pub data Span { base: Frontier, start: Int, leaves: List<Hash> }
+import ./spans { Span }
+import ./state { database, State, Upload }
 
 // Returns the head of the first `size` records of a log whose pin has reached that size. No later
 // upload can change it.
 pub fn pinned_head(name: Str, size: Size) -> Head {
   pins = database.state().uploads.all_by(it => it.pin).under(name).from((name, size))
   [upload] = pins.limit(1).values() else panic("the pin has reached this size")
-  span = span_of(name, upload)
-  Head { size, root: span.base.extended(span.leaves[..size - span.start]).root() }
+  with_span(name, upload, span => {
+    var rest = copy span
+    Head { size, root: rest.advance_to(size) else panic("this upload took the pin past it") }
+  })
 }
 
-// Fails unless the stored segment still leads to the upload's root, so that a damaged file can't
-// get an honest head called a fork.
-pub fn span_of(name: Str, upload: Upload) -> Span {
-  claim if succeeds {
-    result.base.extended(result.leaves).root() == upload.head.root
-  }
-
-  start = upload.head.size - upload.leaf_count
-  base = pinning.frontier_at(database.state(), name, start)
-    else panic("an accepted segment starts at a pin")
+// Passes `f` the span of an upload that moved a pin. Fails unless the stored segment still leads to
+// the upload's root, so that a damaged file can't get an honest head called a fork.
+pub fn with_span<R: Owned>(name: Str, upload: Upload, f: fn(Span) -> R) -> R {
   leaves = leaves_of(name, upload)
-  if base.extended(leaves).root() != upload.head.root {
-    fail error.other("the segment that pinned {name} at size {upload.head.size} is damaged")
+  f(verified_span(database.state(), name, upload.head, leaves))
+}
+
+fn verified_span(state: State, name: Str, head: Head, leaves: [Hash]) -> Span {
+  claim if succeeds { result.base.extended(result.leaves).root() == head.root }
+
+  if pinning.span_of(state, name, head, leaves) is some(span) and span.end().root() == head.root {
+    return span
   }
 
-  Span { base, start, leaves }
+  fail error.other("the segment that pinned {name} at size {head.size} is damaged")
 }
 
 // One record may be as long as the segment, so each is hashed as its bytes arrive.

@@ -3,7 +3,8 @@
 // No standing is saved. The change that takes a pin to a recorded head's size, or records a head
 // that the pin has reached, also lists that head if it's forked. So the rest are consistent.
 import ./consistency { Head }
-import ./merkle { Frontier, Hash, Tree }
+import ./merkle { Tree }
+import ./spans { Span }
 import ./state { State, Upload }
 
 pub type Standing = consistent | forked | pending
@@ -52,23 +53,23 @@ pub fn proof_shows_fork(upload: Upload) -> Bool {
 }
 
 // Whether a segment leads to its upload's root, which is larger than the pin that it met, by way of
-// another root of the pinned size. `leaves` are the segment's, and `base` stands for those before.
-pub fn segment_shows_fork(upload: Upload, base: Frontier, leaves: [Hash]) -> Bool {
+// another root of the pinned size.
+pub fn segment_shows_fork(upload: Upload, span: Span) -> Bool {
   claim every earlier: Tree {
-    if base.stands_for(earlier) and earlier.leaves.size == upload.head.size - leaves.size {
+    if span.comes_after(earlier) and span.is_of(upload.head, span.leaves) {
       result
         == (upload.pinned_before is some(pinned)
           and earlier.leaves.size <= pinned.size < upload.head.size
-          and upload.head.is_of(earlier.plus(leaves).leaves)
-          and not pinned.is_of_start_of(earlier.plus(leaves).leaves))
+          and upload.head.is_of(earlier.plus(span.leaves).leaves)
+          and not pinned.is_of_start_of(earlier.plus(span.leaves).leaves))
     }
   }
 
   pinned = upload.pinned_before else return false
-  repeated = pinned.size - (upload.head.size - leaves.size)
-  if not (0 <= repeated < leaves.size) { return false }
-  at_pin = base.extended(leaves[..repeated])
-  at_pin.root() != pinned.root and at_pin.extended(leaves[repeated..]).root() == upload.head.root
+  if upload.head.size <= pinned.size { return false }
+  var rest = copy span
+  root_at_pin = rest.advance_to(pinned.size) else return false
+  root_at_pin != pinned.root and rest.end().root() == upload.head.root
 }
 
 // The smallest size that an upload takes the pin to, or past, for the first time.
@@ -88,50 +89,47 @@ pub fn reaches_other_heads(state: State, name: Str, pinning: Upload) -> Bool {
 }
 
 // Of the heads that an upload takes the pin to or past, returns the first signed record of each
-// that its tree contradicts, in order of size and then root. `leaves` are its segment's, and `base`
-// stands for those before them.
-pub fn contradicted(
-  state: State,
-  name: Str,
-  pinning: Upload,
-  base: Frontier,
-  leaves: [Hash],
-) -> List<Int> {
+// that its tree contradicts, in order of size and then root. `span` is its segment's.
+pub fn contradicted(state: State, name: Str, pinning: Upload, span: Span) -> List<Int> {
   claim every earlier: Tree {
-    if base.stands_for(earlier) and earlier.leaves.size == pinning.head.size - leaves.size {
-      every record in result { is_contradicted(state, name, record, earlier.plus(leaves)) }
+    if span.comes_after(earlier) {
+      every record in result {
+        is_contradicted(state, name, record, earlier.plus(span.leaves))
+      }
     }
   }
 
-  start = pinning.head.size - leaves.size
-  var frontier = copy base, added = 0, previous: Head? = none, found = List<Int>()
+  var rest = copy span, previous: Head? = none, found = List<Int>()
   rows =
     state.uploads.all_by(it => it.signed_head).under(name).from((name, first_size_reached(pinning)))
   for row in rows.through((name, pinning.head.size)) {
-    invariant 0 <= added <= leaves.size
+    invariant 0 <= rest.start - span.start <= span.leaves.size
+    invariant rest.leaves == span.leaves[rest.start - span.start..]
     invariant every earlier: Tree {
-      if base.stands_for(earlier) and earlier.leaves.size == start {
-        frontier.stands_for(earlier.plus(leaves[..added]))
-          and every record in found { is_contradicted(state, name, record, earlier.plus(leaves)) }
+      if span.comes_after(earlier) {
+        rest.comes_after(earlier.plus(span.leaves[..rest.start - span.start]))
+          and every record in found {
+            is_contradicted(state, name, record, earlier.plus(span.leaves))
+          }
       }
     }
 
     head = row.value().head
     if previous == head { continue }
-    frontier = frontier.extended(leaves[added..head.size - start])
-    added = head.size - start
     previous = head
-    if frontier.root() == head.root { continue }
+    root = rest.advance_to(head.size) else panic("the sizes come in order, and the span has them")
+    if root == head.root { continue }
 
     record = row.key().1
+    spec added = span.leaves[..head.size - span.start]
     prove state.uploads.row((name, record)) is some(upload)
       and upload.is_signed()
       and upload.head == head
     prove every earlier: Tree {
-      if base.stands_for(earlier) and earlier.leaves.size == start {
-        earlier.plus(leaves).leaves[..head.size] == earlier.plus(leaves[..added]).leaves
-          and frontier.stands_for(earlier.plus(leaves[..added]))
-          and is_contradicted(state, name, record, earlier.plus(leaves))
+      if span.comes_after(earlier) {
+        earlier.plus(span.leaves).leaves[..head.size] == earlier.plus(added).leaves
+          and rest.comes_after(earlier.plus(added))
+          and is_contradicted(state, name, record, earlier.plus(span.leaves))
       }
     }
 
