@@ -42,8 +42,9 @@ claim before pinning.record(_, _, _, _, _, _, _) inside attachments.create { tru
 
 // A form and its leaves take far more memory than the server sets aside for a request. So no route
 // reads a form, hashes a record or stores a segment until it has one of a limited number of slots.
+// `OldForks.find` needs none, since it runs before the server listens.
 claim before multipart.read_with_files(_, _) inside slots.run_when_free { true }
-claim before merkle.leaf_hash(_) inside slots.run_when_free { true }
+claim before merkle.leaf_hasher() inside slots.run_when_free, OldForks.find { true }
 claim before segments.pinned_head(_, _) inside slots.run_when_free { true }
 claim before attachments.create(_, _, _, _, _, _, _) inside slots.run_when_free { true }
 

@@ -8,8 +8,6 @@ pub type Hash = [u8; 32]
 
 pub const empty_root: Hash = sha256.sha256("")
 
-pub fn leaf_hash(record: [u8]) -> Hash { leaf_hasher().digest_with(record) }
-
 // Its digest is the leaf of the record that's added to it.
 pub fn leaf_hasher() -> sha256.Sha256 {
   var hash = sha256.Sha256.new()

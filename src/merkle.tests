@@ -2,6 +2,8 @@ import codec
 import ./plain_tree { largest_power_below, root_of }
 import ./samples { numbered }
 
+fn leaf_hash(record: [u8]) -> Hash { leaf_hasher().digest_with(record) }
+
 test "a tree splits at the largest power of two below its size" {
   for size in 2..1100 { expect split(size) == largest_power_below(size) }
   expect split(1 << 62) == 1 << 61 and split(Int.max_value()) == 1 << 62

@@ -6,6 +6,7 @@ import ./consistency { Head }
 import ./copies
 import ./merkle { Hash }
 import ./pinning
+import ./records
 import ./spans { Span }
 import ./state { database, State, Upload }
 
@@ -23,7 +24,7 @@ pub fn pinned_head(name: Str, size: Size) -> Head {
 // Passes `f` the span of an upload that moved a pin. Fails unless the stored segment still leads to
 // the upload's root, so that a damaged file can't get an honest head called a fork.
 pub fn with_span<R: Owned>(name: Str, upload: Upload, f: fn(Span) -> R) -> R {
-  leaves = leaves_of(name, upload)
+  leaves = leaves_of(name, upload) catch records.TooMany(_) { fail damaged(name, upload.head) }
   f(verified_span(database.state(), name, upload.head, leaves))
 }
 
@@ -34,28 +35,22 @@ fn verified_span(state: State, name: Str, head: Head, leaves: [Hash]) -> Span {
     return span
   }
 
-  fail error.other("the segment that pinned {name} at size {head.size} is damaged")
+  fail damaged(name, head)
 }
 
-// One record may be as long as the segment, so each is hashed as its bytes arrive.
 fn leaves_of(name: Str, upload: Upload) -> List<Hash> {
-  var leaves = List<Hash>(), record = merkle.leaf_hasher()
+  var reader = records.Reader(upload.leaf_count)
   io.open(copies.file_of(name, upload)).read_with(0, upload.segment.blob.size, chunk => {
-    var at: Size = 0
-    while chunk[at..].find('\n') is some(length) {
-      leaves.push(record.digest_with(chunk[at..at + length]))
-      record = merkle.leaf_hasher()
-      at += length + 1
-    }
-
-    record.add(chunk[at..])
+    reader.add(chunk)
     if not tasks.yield_now() { fail error.new(503, "the read was stopped") }
   }) catch io.Error(e) {
     Log.line("couldn't read a segment: {e}")
     fail error.new(503, "a stored segment can't be read")
   }
 
-  // The last line needs no line feed.
-  if leaves.size < upload.leaf_count { leaves.push(record.digest()) }
-  leaves
+  reader.finish()
+}
+
+fn damaged(name: Str, head: Head) -> error.Error {
+  error.other("the segment that pinned {name} at size {head.size} is damaged")
 }

@@ -5,6 +5,7 @@ import ./consistency { Head }
 import ./hex
 import ./judging { Submission }
 import ./merkle { Hash }
+import ./records
 
 pub const max_segment_bytes = 16 << 20
 
@@ -53,16 +54,14 @@ fn path_of(text: Str) -> List<Hash>? {
   path
 }
 
-// Each line is a record, and its bytes are hashed as they are, without the line feed that ends it.
 fn leaves_of(segment: [u8]) -> List<Hash> {
-  var leaves = List<Hash>()
-  if segment.is_empty() { return leaves }
-  for record in (segment.strip_suffix("\n") else segment).split('\n') {
-    if leaves.size == max_segment_leaves { fail too_large() }
-    leaves.push(merkle.leaf_hash(record))
+  var reader = records.Reader(max_segment_leaves)
+  {
+    reader.add(segment)
+    reader.finish()
+  } catch records.TooMany(_) {
+    fail too_large()
   }
-
-  leaves
 }
 
 fn too_large() -> error.Error {
