@@ -6,5 +6,5 @@ limits src/main.stet
   may read $BACKUP_SENT
   // `including` lets an operator link a subfolder to another disk, which they name in MORE_DATA.
   may edit ($DATA or data) including $MORE_DATA
-  only src/main, src/uploads, src/history, src/copies, src/originals, src/segments, test/signatures may use files
+  only src/main, src/uploads, src/history, src/copies, src/originals, src/segment_files, test/signatures may use files
   nobody may use saved_state.Tx.skip_proof

@@ -1,6 +1,5 @@
 // Keeps a copy of each segment that moved a pin, in DATA/copies, since server/attachments can only
 // send a file to a client.
-import error
 import io
 import settings
 import server/attachments
@@ -27,7 +26,8 @@ fn write(name: Str, upload: Upload, segment: [u8]) {
 // server has to answer on a full disk too, and a search may take longer than a request is given.
 pub type Uncopied { files: Map<Text, Text> = Map() }
 
-// Makes the copies that are missing, as on older data, or that a power cut left short.
+// Makes the copies that are missing, as on older data, or that a power cut left short. After one
+// has failed, it tries no more.
 pub fn make_missing() -> Uncopied {
   state = database.state()
   var keys = List<UploadKey>(), segments = List<attachments.File>()
@@ -39,39 +39,37 @@ pub fn make_missing() -> Uncopied {
     segments.push(upload.segment)
   }
 
-  files = originals.find(segments)
+  files = originals.search(segments)
+  var uncopied = Uncopied {}
   for key in keys {
     upload = state.uploads.get(key) else panic("it was just found")
     file = files.get(upload.segment.sha256) else continue
-    {
-      segment = io.open(originals.path_of(file)).read_all()
-      write(key.0, upload, segment.first_items(upload.segment.blob.size))
-    } catch e {
-      Log.line("stopped copying segments until the next start: {e}")
-      return Uncopied { files }
-    }
+    is_copied = uncopied.files.is_empty() and copy_original(file, key.0, upload)
+    if not is_copied { uncopied.files[upload.segment.sha256] = file }
   }
 
-  Uncopied {}
+  uncopied
 }
 
-// Returns a file that begins with the segment of an upload that moved a pin. That's its copy,
-// unless the copy is missing or damaged. Fails with 503 if the original is too.
-pub fn file_of(name: Str, upload: Upload) -> Path {
-  (segment, copied) = (upload.segment, path_of(name, upload))
-  if begins_with(copied, segment) { return copied }
+// Returns whether it made the copy.
+fn copy_original(file: Str, name: Str, upload: Upload) -> Bool {
+  {
+    contents = io.open(originals.path_of(file)).read_all()
+    write(name, upload, contents.first_items(upload.segment.blob.size))
+    true
+  } catch e {
+    Log.line("stopped copying segments until the next start: {e}")
+    false
+  }
+}
 
-  uncopied = settings.Given<Uncopied>.get()
-  if uncopied.files.get(segment.sha256) is some(file)
-      and begins_with(originals.path_of(file), segment) {
-    return originals.path_of(file)
+// The files that should hold the segment of an upload that moved a pin, and take no search to find:
+// its copy, and its original if the start couldn't copy that.
+pub fn known_files(name: Str, upload: Upload) -> List<Path> {
+  var paths: List<Path> = [path_of(name, upload)]
+  if settings.Given<Uncopied>.get().files.get(upload.segment.sha256) is some(file) {
+    paths.push(originals.path_of(file))
   }
 
-  file = originals.find([segment]).get(segment.sha256)
-    else fail error.new(503, "a stored segment is missing or damaged")
-  originals.path_of(file)
-}
-
-fn begins_with(path: Path, segment: attachments.File) -> Bool {
-  originals.sha256_of(path, segment.blob.size) == segment.sha256
+  paths
 }

@@ -123,3 +123,21 @@ test "where no copy can be written, an upload is accepted and its original is re
     }
   })
 }
+
+test "a start that stops copying partway answers from its copies and from the other originals" {
+  with_server(() => {
+    (ann, logs) = (sign_up("ann"), ["a", "b", "c"])
+    for log in logs {
+      _ = post_form(new_publisher(ann, log), form_for([log, "r1"], from: 0, log))
+    }
+
+    kill()
+    for log in logs { remove_file("data/copies/{log}-2") }
+    write_file("data/copies/b-2/in the way", "")
+    start([])
+    expect read_file("data/copies/a-2") == "a\nr1\n" and read_file("data/copies/c-2") is none
+    for log in logs {
+      expect check_head(form_for([log], from: 0, log)).text_at("standing") == "consistent"
+    }
+  })
+}

@@ -1,12 +1,16 @@
 // Reads a log's pinned tree back from its stored segments, since memory has none of its leaves.
+//
+// A read has three steps. `file_of` finds a file with the segment's SHA-256, `leaves_of` hashes its
+// records, and `verified_span` checks that they still lead to the root that was pinned.
 import error
 import io
-import tasks
 import ./consistency { Head }
 import ./copies
 import ./merkle { Hash }
+import ./originals
 import ./pinning
 import ./records
+import ./segment_files
 import ./spans { Span }
 import ./state { database, State, Upload }
 
@@ -40,15 +44,25 @@ fn verified_span(state: State, name: Str, head: Head, leaves: [Hash]) -> Span {
 
 fn leaves_of(name: Str, upload: Upload) -> List<Hash> {
   var reader = records.Reader(upload.leaf_count)
-  io.open(copies.file_of(name, upload)).read_with(0, upload.segment.blob.size, chunk => {
-    reader.add(chunk)
-    if not tasks.yield_now() { fail error.new(503, "the read was stopped") }
-  }) catch io.Error(e) {
+  (path, size) = (file_of(name, upload), upload.segment.blob.size)
+  segment_files.read_chunks(path, size, chunk => reader.add(chunk)) catch io.Error(e) {
     Log.line("couldn't read a segment: {e}")
     fail error.new(503, "a stored segment can't be read")
   }
 
   reader.finish()
+}
+
+// Returns a file that begins with the upload's segment. Fails with 503 if there's none.
+fn file_of(name: Str, upload: Upload) -> Path {
+  segment = upload.segment
+  for path in copies.known_files(name, upload) {
+    if segment_files.sha256_of(path, segment.blob.size) == segment.sha256 { return path }
+  }
+
+  file = originals.search([segment]).get(segment.sha256)
+    else fail error.new(503, "a stored segment is missing or damaged")
+  originals.path_of(file)
 }
 
 fn damaged(name: Str, head: Head) -> error.Error {
