@@ -79,8 +79,8 @@ fn examine(request: Request, name: Str, head: Head, signature: Signature) -> Fin
   if verified_by.pin is none { return Finding { standing: :pending, fork: none } }
 
   finding = look_up(request, name, head, none)
-    else look_up(request, name, head, segments.pinned_head(name, head.size))
-    else panic("it was given the pinned tree's head")
+    else look_up(request, name, head, segments.read_pinned_prefix(name, head.size))
+    else panic("it was given the pinned prefix")
   if finding.standing != :forked or finding.fork is not none { return finding }
 
   old_forks.save(name)
@@ -121,10 +121,11 @@ fn verify(request: Request, name: Str, head: Head, signature: Signature) -> Audi
   log
 }
 
-fn look_up(request: Request, name: Str, head: Head, stored: Head?) -> Finding? {
+fn look_up(request: Request, name: Str, head: Head, pinned_prefix: Head?) -> Finding? {
   database.read(request, state => {
     fork = fork_list.number_of(state, name, head)
-    standing = settling.standing_of(state, name, head, fork is not none, stored) else return none
+    standing =
+      settling.standing_of(state, name, head, fork is not none, pinned_prefix) else return none
     Finding { standing, fork }
   })
 }

@@ -45,7 +45,7 @@ claim before pinning.record(_, _, _, _, _, _, _) inside attachments.create { tru
 // `OldForks.find` needs none, since it runs before the server listens.
 claim before multipart.read_with_files(_, _) inside slots.run_when_free { true }
 claim before merkle.leaf_hasher() inside slots.run_when_free, OldForks.find { true }
-claim before segments.pinned_head(_, _) inside slots.run_when_free { true }
+claim before segments.read_pinned_prefix(_, _) inside slots.run_when_free { true }
 claim before attachments.create(_, _, _, _, _, _, _) inside slots.run_when_free { true }
 
 // Only one route sends a stored file.

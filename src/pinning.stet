@@ -17,11 +17,14 @@ pub type Fate =
   | repeats_pin(Int, Upload)  // old news past its allowance, with the record that pinned its head
   | dropped(Refusal)          // the same, but refused
   | over(Quota)
-  | unsettled  // its standing takes the pinned tree's head at its size, so try again with that
 
-// Returns the upload's fate, and the record that it has or would have had. `passed` is the quota
-// that it would pass, if any, and `stored` is as for `settling.standing_of`. Fails with 404 if
-// there's no such log.
+// What came of trying to record an upload. One that `needs_prefix` changed nothing, since its
+// standing takes the pinned tree's head at its size, and only a stored segment can give that.
+pub type Attempt = decided(Fate) | needs_prefix
+
+// Returns what came of the attempt, and the record that the upload has or would have had. `passed`
+// is the quota that it would pass, if any, and `pinned_prefix` is as for `settling.standing_of`.
+// Fails with 404 if there's no such log.
 pub fn record(
   edit state: State,
   name: Str,
@@ -29,8 +32,8 @@ pub fn record(
   segment: attachments.File,
   passed: Quota?,
   now: Moment,
-  stored: Head? = none,
-) -> (Fate, Upload) {
+  pinned_prefix: Head? = none,
+) -> (Attempt, Upload) {
   claim fails == ((old state).logs.row(name) is none)
   claim if succeeds {
     identical(result.1, judged(old state, name, sent, segment, passed, now))
@@ -38,7 +41,7 @@ pub fn record(
 
   // The segment goes in one new row, under this log, or else nothing changes.
   claim if succeeds {
-    if result.0 is :recorded(number) {
+    if result.0 is :decided(:recorded(number)) {
       (old state).uploads.row((name, number)) is none
         and state.uploads.differs_only_at((old state).uploads, (name, number))
         and state.uploads.row((name, number)) is some(row)
@@ -51,11 +54,12 @@ pub fn record(
 
   // An allowance only stops old news of its own outcome, and does so whatever the quotas are.
   claim if succeeds {
-    (result.0 is :repeats_pin(_, _) | :dropped(_)) == is_past_allowance(old state, name, result.1)
+    (result.0 is :decided(:repeats_pin(_, _) | :dropped(_)))
+      == is_past_allowance(old state, name, result.1)
   }
 
   // An upload only spends its own allowance, and only if it's old news.
-  claim if succeeds and result.0 is :recorded(number) {
+  claim if succeeds and result.0 is :decided(:recorded(number)) {
     if (old state).is_old_news((name, number), result.1) {
       state.old_news.differs_only_at((old state).old_news, result.1.allowance(name))
     } else {
@@ -66,15 +70,18 @@ pub fn record(
   // A quota stops any other upload, except a log's first 10 rewinds that aren't old news.
   claim if succeeds and not is_past_allowance(old state, name, result.1) {
     if passed is some(quota) and not is_spared_rewind(old state, name, result.1) {
-      result.0 is :over(named) and named == quota
+      result.0 is :decided(:over(named)) and named == quota
     } else {
-      result.0 is :recorded(_) or (result.0 is :unsettled and stored is none)
+      result.0 is :decided(:recorded(_)) or (result.0 is :needs_prefix and pinned_prefix is none)
     }
   }
 
   // Old news that isn't recorded is still told its verdict.
-  claim if succeeds and result.0 is :dropped(reason) { result.1.verdict == :refused(reason) }
-  claim if succeeds and result.0 is :repeats_pin(number, first) {
+  claim if succeeds and result.0 is :decided(:dropped(reason)) {
+    result.1.verdict == :refused(reason)
+  }
+
+  claim if succeeds and result.0 is :decided(:repeats_pin(number, first)) {
     result.1.verdict is :accepted(_)
       and state.logs.row(name)?.pin?.upload == number
       and state.uploads.row((name, number)) is some(row)
@@ -86,7 +93,7 @@ pub fn record(
   claim if succeeds {
     match result.1.verdict {
       :refused(_) => identical(state.logs, (old state).logs)
-      :accepted(_) => result.0 is :over(_) or state.logs.row(name)?.pin?.head == sent.head
+      :accepted(_) => result.0 is :decided(:over(_)) or state.logs.row(name)?.pin?.head == sent.head
     }
   }
 
@@ -103,7 +110,7 @@ pub fn record(
         and follows(old state, name, whole)
         and signs_only(old state, name, whole)
         and fits(result.1, sent.leaves, whole)
-        and was_read_from(stored, whole) {
+        and was_read_from(pinned_prefix, whole) {
       identical(state.forks, (old state).forks) and signs_only(state, name, whole)
     }
   }
@@ -115,46 +122,46 @@ pub fn record(
   number = state.uploads.count_under(name) + 1
   is_old_news = state.is_old_news((name, number), upload)
   if is_old_news and not state.spent(upload.allowance(name)).has_room() {
-    if upload.refusal() is some(reason) { return (:dropped(reason), upload) }
+    if upload.refusal() is some(reason) { return (:decided(:dropped(reason)), upload) }
     first = state.logs.get(name)?.pin?.upload
       else panic("an accepted upload that sets no pin repeats one")
     first_record = state.uploads.get((name, first)) else panic("a pin has its record")
-    return (:repeats_pin(first, first_record), upload)
+    return (:decided(:repeats_pin(first, first_record)), upload)
   }
 
   if passed is some(quota) {
     is_spared = upload.is_rewind()
       and not is_old_news
       and state.uploads.count_by(it => it.past_quota, name) < max_rewinds_past_quota
-    if not is_spared { return (:over(quota), upload) }
+    if not is_spared { return (:decided(:over(quota)), upload) }
   }
 
-  forks =
-    forks_shown(state, name, number, upload, sent.leaves, stored) else return (:unsettled, upload)
+  forks = forks_shown(state, name, number, upload, sent.leaves, pinned_prefix)
+    else return (:needs_prefix, upload)
   state.add_upload((name, number), upload)
   if upload.pin(number) is some(pin) { _ = state.logs.update(name, log => log.pin = pin) }
   state.list_records(name, forks, now)
 
-  (:recorded(number), upload)
+  (:decided(:recorded(number)), upload)
 }
 
 // Returns the first record of each fork that an upload shows, before it's recorded as `number`.
 // Some may be listed already. `leaves` are its segment's. Returns none if there's no telling
-// without `stored`.
+// without `pinned_prefix`.
 fn forks_shown(
   state: State,
   name: Str,
   number: Int,
   upload: Upload,
   leaves: [Hash],
-  stored: Head?,
+  pinned_prefix: Head?,
 ) -> List<Int>? {
-  claim if result is none { stored is none }
+  claim if result is none { pinned_prefix is none }
   claim every whole: Tree {
     if follows(state, name, whole)
         and signs_only(state, name, whole)
         and fits(upload, leaves, whole)
-        and was_read_from(stored, whole)
+        and was_read_from(pinned_prefix, whole)
         and upload.pinned_before == state.logs.row(name)?.pin?.head {
       if result is some(found) { found.is_empty() }
     }
@@ -177,7 +184,8 @@ fn forks_shown(
   if not upload.is_signed() or state.saved_fork_number(name, upload.head) is not none { return [] }
   is_forked = settling.proof_shows_fork(upload)
     or (span is some(place) and settling.segment_shows_fork(upload, place))
-    or (try settling.standing_of(state, name, upload.head, is_listed: false, stored)) == :forked
+    or (try settling.standing_of(state, name, upload.head, is_listed: false, pinned_prefix))
+      == :forked
   if is_forked { [state.first_signed(name, upload.head) else number] } else { [] }
 }
 

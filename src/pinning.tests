@@ -45,18 +45,18 @@ fn expect_plain_results(first: Few, steps: [Step]) {
     is_old_news = not moves_pin and (refusal == :bad_signature or was_signed)
     alike = history.count(entry => entry.is_old_news and entry.refusal == refusal)
 
-    stored = head_of(pinned.first_items(sent.head.size))
-    (fate, upload) =
-      record(edit state, "audit", sent, fake_file("{at}"), none, Moment.epoch(), stored)
+    pinned_prefix = head_of(pinned.first_items(sent.head.size))
+    (attempt, upload) =
+      record(edit state, "audit", sent, fake_file("{at}"), none, Moment.epoch(), pinned_prefix)
     expect upload.refusal() == refusal
     if not is_old_news or alike < 100 {
       history.push(Entry { head: sent.head, refusal, is_old_news })
-      expect fate == :recorded(history.size)
+      expect attempt == :decided(:recorded(history.size))
       expect state.uploads.get(("audit", history.size)) == upload
     } else if refusal is some(reason) {
-      expect fate == :dropped(reason)
+      expect attempt == :decided(:dropped(reason))
     } else {
-      expect fate is :repeats_pin(number, _)
+      expect attempt is :decided(:repeats_pin(number, _))
         and history.find_where(entry => entry.head == sent.head and entry.refusal is none)
           == number - 1
     }

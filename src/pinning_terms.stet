@@ -118,6 +118,6 @@ spec fn reveals_rewrite(
 }
 
 // Whether the head that was read from the log's segments, if any, is one of `whole`.
-spec fn was_read_from(stored: Head?, whole: Tree) -> Bool {
-  if stored is some(head) { head.is_of_start_of(whole.leaves) }
+spec fn was_read_from(pinned_prefix: Head?, whole: Tree) -> Bool {
+  if pinned_prefix is some(head) { head.is_of_start_of(whole.leaves) }
 }

@@ -16,7 +16,7 @@ import ./state { database, State, Upload }
 
 // Returns the head of the first `size` records of a log whose pin has reached that size. No later
 // upload can change it.
-pub fn pinned_head(name: Str, size: Size) -> Head {
+pub fn read_pinned_prefix(name: Str, size: Size) -> Head {
   pins = database.state().uploads.all_by(it => it.pin).under(name).from((name, size))
   [upload] = pins.limit(1).values() else panic("the pin has reached this size")
   with_span(name, upload, span => {

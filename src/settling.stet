@@ -10,24 +10,24 @@ import ./state { State, Upload }
 pub type Standing = consistent | forked | pending
 
 // The standing of a head that the log's key signed. `is_listed` is whether it's among the log's
-// forks, and `stored` is the pinned tree's head at that size, if that has been read from its
-// segments. Returns none if there's no telling without it.
+// forks. `pinned_prefix` is the head of the pinned tree's first `head.size` records, if that has
+// been read from its segments. Returns none if there's no telling without it.
 pub fn standing_of(
   state: State,
   name: Str,
   head: Head,
   is_listed: Bool,
-  stored: Head?,
+  pinned_prefix: Head?,
 ) -> Standing? {
   spec pin_size = state.logs.row(name)?.pin?.head.size
 
   claim (result == :pending)
     == (not is_listed and not (pin_size is some(size) and head.size <= size))
-  claim if result is none { stored is none }
+  claim if result is none { pinned_prefix is none }
 
   // An unlisted head is only forked if another root is pinned, or was read, at its size.
   claim if result == :forked and not is_listed {
-    (stored is some(other) and other.size == head.size and other.root != head.root)
+    (pinned_prefix is some(other) and other.size == head.size and other.root != head.root)
       or any number: Int {
         state.uploads.row((name, number)) is some(upload)
           and upload.verdict is :accepted(_)
@@ -40,7 +40,7 @@ pub fn standing_of(
   pin = state.logs.get(name)?.pin else return :pending
   if head.size > pin.head.size { return :pending }
   if state.first_signed(name, head) is not none { return :consistent }
-  pinned = try (state.uploads.find(it => it.pin, (name, head.size))?.1.head else stored)
+  pinned = try (state.uploads.find(it => it.pin, (name, head.size))?.1.head else pinned_prefix)
   if pinned.size != head.size { panic("it was read for this head") }
   if pinned.root == head.root { :consistent } else { :forked }
 }

@@ -16,7 +16,7 @@ import ./consistency { Head }
 import ./copies
 import ./judging { Refusal, Submission }
 import ./old_forks
-import ./pinning { Fate }
+import ./pinning { Attempt, Fate }
 import ./quotas { Quotas }
 import ./segments
 import ./state { database, SavedOldNews, State, Upload }
@@ -45,13 +45,13 @@ fn receive(
 ) -> Response {
   // No verdict is sent but that of a change that was saved.
   claim if succeeds {
-    any save(_, _, log_name, _) returned (fate, upload) {
+    any take_in(_, _, log_name, _) returned (fate, upload) {
       log_name == name and response_to(fate: fate, upload: upload) returned result
     }
   }
 
   // A restart doesn't renew an allowance.
-  claim before save(_, _, log_name, _) { recall_old_news(log_name) returned _ }
+  claim before take_in(_, _, log_name, _) { recall_old_news(log_name) returned _ }
 
   if api_keys.team_of(database.members(), caller) != name {
     fail error.forbidden("this key is for another log")
@@ -60,7 +60,7 @@ fn receive(
   recall_old_news(name)
   old_forks.save(name)
   (fate, upload) = slots.run_when_free("uploads", () => max_uploads_at_once, 30s, () => {
-    save(caller, request, name, body.read())
+    take_in(caller, request, name, body.read())
   }) else fail error.new(503, "too many uploads are waiting", code: "busy")
 
   response_to(database.state(), name, fate, upload)
@@ -78,8 +78,8 @@ fn recall_old_news(name: Str) {
   })
 }
 
-// Reads the form, and returns what `pinning.record` made of it.
-fn save(
+// Reads the form, has the upload recorded, and copies its segment if it moved the pin.
+fn take_in(
   caller: SignedIn<Text>,
   request: Request,
   name: Str,
@@ -90,36 +90,54 @@ fn save(
     upload_form.segment_in failed
       or Request.compute failed
       or saved_state.Database.read failed
-      or store failed
-      or segments.pinned_head failed
+      or try_to_record failed
+      or segments.read_pinned_prefix failed
   }
 
-  claim if succeeds { store returned _ }
+  claim if succeeds { try_to_record returned _ }
 
   segment = upload_form.segment_in(form)
   sent = request.compute(() => upload_form.submission_in(form))
   owner = database.read(request, state => error.found(state.logs.get(name)).owner)
-  (fate, upload) = store(caller, name, owner, segment, sent, none)
+  (fate, upload) = record_with_retry(caller, name, owner, segment, sent)
   if fate is :recorded(number) and upload.pin(number) is not none {
     copies.save(name, upload, segment)
   }
 
-  if fate is not :unsettled { return (fate, upload) }
-
-  // A change can't read a file. Reading it beforehand wouldn't always do, since the pin may pass
-  // this size at any moment, and would let an API key alone set off a read with each request.
-  store(caller, name, owner, segment, sent, segments.pinned_head(name, sent.head.size))
+  (fate, upload)
 }
 
-// Stores the segment, and has the upload judged. A segment that gets no record is deleted again.
-fn store(
+// A change can't read a file, so if the first try needs the pinned prefix, this reads it and tries
+// again. Reading it beforehand wouldn't always do, since the pin may pass this size at any moment,
+// and would let an API key alone set off a read with each request.
+//
+// Only a head that the pin has passed gets a second try. So that never moves the pin, and its
+// segment never needs a copy.
+fn record_with_retry(
   caller: SignedIn<Text>,
   name: Str,
   owner: Str,
   segment: [u8],
   sent: Submission,
-  stored: Head?,
 ) -> (Fate, Upload) {
+  first_try = try_to_record(caller, name, owner, segment, sent, pinned_prefix: none)
+  if first_try is (:decided(fate), upload) { return (fate, upload) }
+
+  pinned_prefix = segments.read_pinned_prefix(name, sent.head.size)
+  second_try = try_to_record(caller, name, owner, segment, sent, pinned_prefix)
+  (:decided(fate), upload) = second_try else panic("it was given the pinned prefix")
+  (fate, upload)
+}
+
+// Stores the segment, and has the upload judged. A segment that gets no record is deleted again.
+fn try_to_record(
+  caller: SignedIn<Text>,
+  name: Str,
+  owner: Str,
+  segment: [u8],
+  sent: Submission,
+  pinned_prefix: Head?,
+) -> (Attempt, Upload) {
   claim if fails { attachments.create failed }
   claim if succeeds { attachments.create returned _ }
 
@@ -146,17 +164,17 @@ fn store(
 
       claim fails == ((old state).logs.row(name) is none)
       claim if succeeds {
-        if result.0 is :recorded(number) {
+        if result.0 is :decided(:recorded(number)) {
           state.uploads.row((name, number)) is some(row) and identical(row, result.1)
         } else {
           pinning.is_past_allowance(old state, name, result.1)
             or (result.1.is_past_quota and not pinning.is_spared_rewind(old state, name, result.1))
-            or (result.0 is :unsettled and stored is none)
+            or (result.0 is :needs_prefix and pinned_prefix is none)
         }
       }
 
       passed = settings.Given<Quotas>.get().passed_by(state, tx, owner, file.blob.size)
-      pinning.record(edit state, name, sent, file, passed, tx.now, stored)
+      pinning.record(edit state, name, sent, file, passed, tx.now, pinned_prefix)
     },
   )
 }
@@ -181,7 +199,6 @@ fn response_to(state: State, name: Str, fate: Fate, upload: Upload) -> Response 
     :repeats_pin(number, first) => http.json_of(200, UploadView.at(state, (name, number), first))
     :dropped(reason) => refusal(reason, none)
     :over(quota) => fail quota.failure()
-    :unsettled => panic("`save` tries again with what was missing")
   }
 }
 
