@@ -1,5 +1,5 @@
 // The stored data, and the rules that every change to it has to pass.
-part forks, old_news, validity
+part forks, old_news, state_rules, validity
 
 import server/attachments
 import server/saved_state { Tx }
@@ -126,19 +126,6 @@ pub fn State.is_key_in_use(self, name: Str) -> Bool {
   @logs.get(name)?.pin is not none
 }
 
-// A File has no id to index by, and can only be compared with those that have its contents. An idle
-// publisher sends the empty segment again and again, so only the latest of those are looked at.
-const max_compared_segments = 8
-
-fn State.shares_segment(self, key: UploadKey, segment: attachments.File) -> Bool {
-  alike = @uploads.all_by(it => it.contents).under(segment.sha256)
-  for row in alike.reversed().limit(max_compared_segments) {
-    if row.key() != key and row.value().segment == segment { return true }
-  }
-
-  false
-}
-
 pub const database = saved_state.Database<State>.new()
 
 pub State is saved_state.Stored {
@@ -146,163 +133,14 @@ pub State is saved_state.Stored {
   keeps_files = true
 
   fn rules(before: State, after: State, edit tx: Tx) {
-    State { logs, uploads, old_news, forks } = after
+    key_rules(before, after, edit tx)
+    record_and_segment_rules(before, after, edit tx)
+    pin_rules(before, after, edit tx)
+    allowance_and_quota_rules(before, after, edit tx)
+    fork_rules(before, after, edit tx)
 
-    logs_last = logs.all_changes(before.logs, (_, old_log, new_log) => {
-      was = old_log else return true
-      new_log is some(log) and log.owner == was.owner
-    })
-
-    kept_logs = tx.keeps_rule("a log keeps its name and its owner", logs_last)
-    proved require kept_logs
-
-    keys_last = logs.all_changes(before.logs, (name, old_log, new_log) => {
-      was = old_log else return true
-      new_log?.public_key == was.public_key
-        or not (before.is_key_in_use(name) or after.is_key_in_use(name))
-    })
-
-    kept_keys = tx.keeps_rule("a key that's in use never changes", keys_last)
-    proved require kept_keys
-
-    owners_set_keys = logs.all_changes(before.logs, (_, old_log, new_log) => {
-      was = old_log else return true
-      new_log?.public_key == was.public_key or was.owner == tx.user_id
-    })
-
-    kept_owners = tx.keeps_rule("only its owner replaces a log's key", owners_set_keys)
-    proved require kept_owners
-
-    secrets_last = logs.all_changes(before.logs, (_, old_log, new_log) => {
-      not (old_log?.has_public_segments == false and new_log?.has_public_segments == true)
-    })
-
-    kept_secrets = tx.keeps_rule("private segments stay private", secrets_last)
-    proved require kept_secrets
-
-    pins_grow = logs.all_changes(before.logs, (_, old_log, new_log) => {
-      was = old_log?.pin else return true
-      new_log?.pin is some(pin) and (was.head.size < pin.head.size or pin == was)
-    })
-
-    kept_growth = tx.keeps_rule("a pin is only replaced by a larger one", pins_grow)
-    proved require kept_growth
-
-    pins_are_accepted = logs.all_changes(before.logs, (name, old_log, new_log) => {
-      pin = new_log?.pin else return true
-      key = (name, pin.upload)
-      old_log?.pin == pin
-        or (not before.uploads.has(key)
-          and uploads.get(key) is some(upload)
-          and upload.verdict is :accepted(_)
-          and upload.head == pin.head
-          and upload.signature == pin.signature)
-    })
-
-    kept_sources = tx.keeps_rule("only an accepted upload moves a pin", pins_are_accepted)
-    proved require kept_sources
-
-    history_grows = uploads.all_changes(before.uploads, ((name, _), old_upload, _) => {
-      old_upload is none and logs.has(name)
-    })
-
-    kept_history = tx.keeps_rule("an upload belongs to a log, and never changes", history_grows)
-    proved require kept_history
-
-    pins_are_met = uploads.all_changes(before.uploads, ((name, _), _, new_upload) => {
-      upload = new_upload else return true
-      upload.pinned_before == before.logs.get(name)?.pin?.head
-        and (upload.verdict is :refused(_) or logs.get(name)?.pin?.head == upload.head)
-    })
-
-    kept_meetings = tx.keeps_rule("an upload records the pin that it met and left", pins_are_met)
-    proved require kept_meetings
-
-    // An auditor can repeat this check from the history.
-    pins_are_proved = uploads.all_changes(before.uploads, (_, _, new_upload) => {
-      upload = new_upload else return true
-      pinned = upload.pinned_before else return true
-      upload.verdict is :refused(_) or consistency.is_proved(pinned, upload.head, upload.path)
-    })
-
-    kept_proofs = tx.keeps_rule("an accepted upload has a proof from the pin", pins_are_proved)
-    proved require kept_proofs
-
-    old_news_fits = uploads.all_changes(before.uploads, (key, _, new_upload) => {
-      upload = new_upload else return true
-      if not before.is_old_news(key, upload) { return true }
-      allowance = upload.allowance(key.0)
-      spent = before.spent(allowance)
-      spent.has_room() and after.spent(allowance) == spent.plus(upload)
-    })
-
-    kept_allowances = tx.keeps_rule("old news is counted, and fits its allowance", old_news_fits)
-    proved require kept_allowances
-
-    spending_lasts = old_news.all_changes(before.old_news, (_, old_spent, new_spent) => {
-      was = old_spent else return true
-      new_spent is some(spent) and was.records <= spent.records and was.bytes <= spent.bytes
-    })
-
-    kept_spending = tx.keeps_rule("an allowance is never renewed", spending_lasts)
-    proved require kept_spending
-
-    excess_is_evidence = uploads.all_changes(before.uploads, (key, _, new_upload) => {
-      upload = new_upload else return true
-      not upload.is_past_quota
-        or (upload.is_rewind()
-          and not before.is_old_news(key, upload)
-          and uploads.count_by(it => it.past_quota, key.0) <= max_rewinds_past_quota)
-    })
-
-    kept_excess = tx.keeps_rule("only a few new rewinds pass a quota", excess_is_evidence)
-    proved require kept_excess
-
-    forks_last = forks.all_changes(before.forks, ((name, _), old_fork, _) => {
-      old_fork is none and logs.has(name)
-    })
-
-    kept_forks = tx.keeps_rule("a fork belongs to a log, and never changes", forks_last)
-    proved require kept_forks
-
-    forks_are_signed = forks.all_changes(before.forks, ((name, _), _, new_fork) => {
-      fork = new_fork else return true
-      after.first_signed(name, fork.head) == fork.upload
-        and if fork.upload is some(number) {
-          uploads.get((name, number))?.signature == fork.signature
-        } else {
-          true
-        }
-    })
-
-    tx.guard_rule("a fork names the first signed record of its head", forks_are_signed)
-
-    checks_are_few = forks.all_changes(before.forks, ((name, _), _, new_fork) => {
-      fork = new_fork else return true
-      fork.upload is not none or forks.count_by(it => it.checked, name) <= max_checked_forks
-    })
-
-    kept_checks = tx.keeps_rule("checks only add a few forks", checks_are_few)
-    proved require kept_checks
-
-    backlog_goes_first = uploads.all_changes(before.uploads, ((name, _), _, _) => {
-      logs.get(name)?.has_saved_forks == true
-    })
-      and forks.all_changes(before.forks, ((name, _), _, new_fork) => {
-        new_fork?.upload is not none or logs.get(name)?.has_saved_forks == true
-      })
-
-    tx.guard_rule("a log's old forks are saved before it gets anything new", backlog_goes_first)
-
-    // This is only checked, since a proof doesn't know that a file which was just stored is new.
-    segments_are_apart = uploads.all_changes(before.uploads, (key, _, new_upload) => {
-      upload = new_upload else return true
-      not after.shares_segment(key, upload.segment)
-    })
-
-    tx.guard_rule("no two uploads hold the same segment", segments_are_apart)
-
-    // These are only proved. The server never holds a whole tree, and a signature is slow to check.
+    // These two, on pins and on keys, are only proved. The server never holds a whole tree, and a
+    // signature is slow to check.
     if not tx.skips_proof {
       proved require if before.has_true_trees() { after.has_true_trees() }
       proved require if before.has_true_signatures() { after.has_true_signatures() }
