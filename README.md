@@ -1,85 +1,79 @@
 # Log Root Pinning Verifier
 
-An HTTP service that lets outsiders notice if an append-only log is rewritten. Publishers upload
-each new segment with a signed Merkle root. The service pins a log's first root, and replaces it
-only with one that's shown to extend it. An upload that shrinks the tree or alters earlier leaves is
-refused as a rewind, and kept as evidence that anyone can fetch. The service lists the signed heads
-that contradict the pinned tree, and anyone can ask it about one that they were shown.
+This HTTP service lets outsiders notice if an append-only log, such as an audit log, is rewritten.
 
-## Running it
+A log's *publisher* uploads each new *segment* of its records with a signed *head*, which is the
+size and root of the log's Merkle tree. The service *pins* a log's first head, and replaces it only
+with one that's shown to extend it. An upload that shrinks the tree or alters earlier records is
+refused as a *rewind*, and kept as evidence. A signed head that contradicts the pinned tree is
+listed as a *fork*. An *auditor* needs no account to read all of that, to watch for new heads, or to
+ask about a head that they were shown.
+
+The rules about pins are proved, and much of the rest is only tested. The last section says which.
+
+## Publishing and auditing a log
+
+The examples need Python 3, curl and OpenSSL 3. Run them in order, from the top of this project.
+First build the server and start it:
 
     stet build
     tmp/main
 
-It listens on `HOST` and `PORT` (127.0.0.1:8080), and keeps its data in the folder `DATA` (data).
-Its memory limit is `STET_MEMORY`, as in `2G`, or else the container's or the machine's.
-
-`MAX_BYTES_PER_OWNER` (10 GiB) and `MAX_UPLOADS_PER_OWNER` limit what one account stores. Unless
-it's set, the second is 64 for each whole MiB of the memory limit, and at most 200,000. So it's
-32,768 with 512 MiB. An account that's already past it keeps its records, but its pins stay put
-until the quota is raised.
-
-**Raising `MAX_UPLOADS_PER_OWNER` lets one account stop the others,** so add memory first. At about
-four times the default, its records can fill the memory, and then everyone's uploads get 507, even
-after a restart. Well past 200,000, it can leave more pending heads than one upload can settle, and
-hold up every other log each time that it tries. Even at the default, **several accounts can still
-fill the memory,** and four may be enough.
-
 **Set `JOIN_CODE` before others can reach the server.** Without it anyone can sign up as often as it
-takes to fill the memory for good. With it, `POST /join` needs the same text in a field `code`, or
-gets 403 `bad_join_code`. The server doesn't start with a code of under 16 characters. Guesses
-aren't limited, so use a random one, as from `openssl rand -hex 16`.
-
-Give it at least 512 MB of memory, and 1 to 3 KB more for each upload that it will ever keep, and
-0.5 KB for each fork. While memory is full, uploads fail, and some may leave a file with no record
-until the next restart.
-
-**Give it twice the disk that the segments take.** Each segment that moves a pin is also copied to
-`DATA/copies`, and read from there to settle a head. The quotas don't count those copies, and a
-backup needn't include them, since each start makes any that are missing:
-- The first start on older data copies them all. For 100,000 segments and 1.3 GB, that took 12 to 18
-  seconds and 65 MB more memory. Later starts took about a second more than they used to. A start
-  that fills the disk stops copying, and answers from the originals, but uploads get 507 until
-  there's room.
-- A segment whose copy is damaged, or isn't written yet, is searched for each time that it's read.
-  That took about half a second among 100,000 files, and among several times that many, the request
-  may run out of time. Delete a damaged copy, and the next start replaces it.
-
-The first start on data from before there were forks reads the segments that it takes to settle the
-old records, and stops if one is missing or damaged. That start also adds a few KB to the store. On
-a full disk it takes them from the store's reserve, the file `state.room`, and only fails if that
-frees no room. Old forks are shown at once, and saved when there's room. An older build refuses the
-data from then on, so take a backup first.
+takes to fill the memory for good. "For operators" explains that and the other settings.
 
 In another shell, sign up, register a log with its public key, and get an API key for its script:
 
     url=http://127.0.0.1:8080
     field() { python3 -c "import json, sys; print(json.load(sys.stdin)['$1'])"; }
-    openssl genpkey -algorithm ed25519 -out key.pem
-    public=$(openssl pkey -in key.pem -pubout -outform DER | tail -c 32 | od -An -v -tx1 | tr -d ' \n')
+    openssl genpkey -algorithm ed25519 -out tmp/key.pem
+    public=$(openssl pkey -in tmp/key.pem -pubout -outform DER |
+      tail -c 32 | od -An -v -tx1 | tr -d ' \n')
     token=$(curl -s $url/join --json '{"name": "ann", "password": "a long password"}' | field token)
     curl -s $url/logs --oauth2-bearer $token --json '{"name": "audit", "public_key": "'$public'"}'
     export LOG_API_KEY=$(curl -s $url/logs/audit/keys --oauth2-bearer $token \
       --json '{"label": "cron", "password": "a long password"}' | field key)
 
-Then publish two records, try to rewrite one, and look as an auditor would:
+Write two records, and publish them. Each line ends with 16 random bytes, so that nobody can guess
+it from the hashes that the service shows:
 
-    printf 'ann logged in\nann paid bo\n' > audit.log
-    examples/publish.py $url/logs/audit key.pem audit.log
-    printf 'ann logged in\nnothing happened\n' > audit.log
-    examples/publish.py $url/logs/audit key.pem audit.log    # 409, a rewind
+    record() { echo "$1 $(openssl rand -hex 16)"; }
+    record 'ann logged in' > tmp/audit.log
+    record 'ann paid bo' >> tmp/audit.log
+    examples/publish.py $url/logs/audit tmp/key.pem tmp/audit.log
+
+An auditor who watches the log hears of the next head as soon as it's pinned:
+
+    curl -s "$url/logs/audit/watch?after=2" &
+    record 'ann logged out' >> tmp/audit.log
+    examples/publish.py $url/logs/audit tmp/key.pem tmp/audit.log
+    wait $!
+
+Now try to rewrite a record. The upload gets 409 `rewind`, the pinned head stays as it was, and
+anyone can see the attempt:
+
+    sed 's/ann paid bo/nothing happened/' tmp/audit.log > tmp/rewritten.log
+    examples/publish.py $url/logs/audit tmp/key.pem tmp/rewritten.log
     curl -s $url/logs/audit/head
     curl -s "$url/logs/audit/uploads?only_rewinds=true"
-    curl -s "$url/logs/audit/watch?after=2"    # waits for a larger head
 
 ### Correcting a public key
 
-If a log's first upload gets 422 `bad_signature`, it may have been registered with the wrong key.
-Its owner can replace that, and then send the upload again:
+If a log's first upload gets 422 `bad_signature`, it may have been registered with the wrong key, as
+this second log is:
 
-    curl -s -X PUT $url/logs/audit/public_key --oauth2-bearer $token \
+    wrong=3d4017c3e843895a92b70aa74d1b7ebc9c982ccf2ec4968cc0cd55f12af4660c
+    curl -s $url/logs --oauth2-bearer $token --json '{"name": "billing", "public_key": "'$wrong'"}'
+    billing_key=$(curl -s $url/logs/billing/keys --oauth2-bearer $token \
+      --json '{"label": "cron", "password": "a long password"}' | field key)
+    record 'bo was billed' > tmp/billing.log
+    LOG_API_KEY=$billing_key examples/publish.py $url/logs/billing tmp/key.pem tmp/billing.log
+
+Its owner can replace the key, and then send the upload again:
+
+    curl -s -X PUT $url/logs/billing/public_key --oauth2-bearer $token \
       --json '{"public_key": "'$public'", "password": "a long password"}'
-    examples/publish.py $url/logs/audit key.pem audit.log
+    LOG_API_KEY=$billing_key examples/publish.py $url/logs/billing tmp/key.pem tmp/billing.log
 
 From then on, uploads and checks are judged by the new key. The log keeps its API keys, its records
 and what it has spent of its allowances, and an upload that was refused stays refused.
@@ -206,12 +200,35 @@ fork that neither shows stays `pending`** until the pin reaches it.
 Each forked head of a record is listed once as a *fork*, whatever its verdict or the quotas. A fork
 has its `number`, `size`, `root`, `signature` and `found_at`, and `upload`, which is the first
 record of that head with a good signature. Forks are numbered from 1, and those that are found
-together go by size and then root.
+together go by size and then root. You can list a log's forks, or watch for a larger head or a new
+fork. This watch returns at once, since the first example left a fork:
+
+    curl -s $url/logs/audit/forks
+    curl -s "$url/logs/audit/watch?after=3&forks_after=0"
 
 Only the quotas limit a log's pending heads, since only its key can sign them. One upload settles
 all that it reaches in one change, and **other writers wait meanwhile,** about 4 seconds for 200,000
 forks. If the quota is raised to several times that, the upload may be too large to save. It then
 gets 413, and the pin stays put.
+
+### Checking a head
+
+A publisher could show you a forked head, and never upload it. So send the service each signed head
+that you're shown. You don't need an account. This checks the rewritten head of the first example,
+which was upload 3:
+
+    shown() { curl -s $url/logs/audit/uploads/3 | field $1; }
+    curl -s $url/logs/audit/checks \
+      --json '{"size": 3, "root": "'$(shown root)'", "signature": "'$(shown signature)'"}'
+
+The reply has the head's `standing`, and `fork`, which is its number in the list or null. A bad
+signature gets 422 `bad_signature`, whatever the root is. A busy server may answer 503, so try
+again.
+
+A forked head that isn't listed yet becomes a fork, with `upload` null. Checks may add 100 forks to
+a log in all. After that a new one is still called `forked`, but isn't listed, so keep its
+signature. Nothing else is kept, so **if you hear `pending`, ask again** once the pin has reached
+that size.
 
 ### What an auditor can miss
 
@@ -227,24 +244,6 @@ that name, and nobody else can move the pin. So ask the publisher whether they r
 together they show that the publisher signed two histories. The service only compares a head with
 the pinned tree.
 
-### Checking a head
-
-A publisher could show you a forked head, and never upload it. So send the service each signed head
-that you're shown. You don't need an account:
-
-    curl -s $url/logs/audit/checks --json '{"size": 2, "root": "ROOT", "signature": "SIGNATURE"}'
-    curl -s $url/logs/audit/forks
-    curl -s "$url/logs/audit/watch?after=2&forks_after=0"    # waits for a larger head or a fork
-
-The reply has the head's `standing`, and `fork`, which is its number in the list or null. A bad
-signature gets 422 `bad_signature`, whatever the root is. A busy server may answer 503, so try
-again.
-
-A forked head that isn't listed yet becomes a fork, with `upload` null. Checks may add 100 forks to
-a log in all. After that a new one is still called `forked`, but isn't listed, so keep its
-signature. Nothing else is kept, so **if you hear `pending`, ask again** once the pin has reached
-that size.
-
 ## What a private log shows
 
 Unless a log was registered with `public_segments`, only its owner can download its segments. Anyone
@@ -259,7 +258,61 @@ They can also see its forks, and learn the standing of any head that its key sig
 the root and the proof, and a hash in a proof may cover just one record. If a record could be
 guessed, as `ann logged in` could, have the log's writer put 16 random bytes, in hex, on each line.
 
+## For operators
+
+The server listens on `HOST` and `PORT` (127.0.0.1:8080), and keeps its data in the folder `DATA`
+(data). Its memory limit is `STET_MEMORY`, as in `2G`, or else the container's or the machine's.
+
+### Who may sign up
+
+With `JOIN_CODE` set, `POST /join` needs the same text in a field `code`, or gets 403
+`bad_join_code`. The server doesn't start with a code of under 16 characters. Guesses aren't
+limited, so use a random one, as from `openssl rand -hex 16`.
+
+### Memory and quotas
+
+Give the server at least 512 MB of memory, and 1 to 3 KB more for each upload that it will ever
+keep, and 0.5 KB for each fork. While memory is full, uploads fail, and some may leave a file with
+no record until the next restart.
+
+`MAX_BYTES_PER_OWNER` (10 GiB) and `MAX_UPLOADS_PER_OWNER` limit what one account stores. Unless
+it's set, the second is 64 for each whole MiB of the memory limit, and at most 200,000. So it's
+32,768 with 512 MiB. An account that's already past it keeps its records, but its pins stay put
+until the quota is raised.
+
+**Raising `MAX_UPLOADS_PER_OWNER` lets one account stop the others,** so add memory first. At about
+four times the default, its records can fill the memory, and then everyone's uploads get 507, even
+after a restart. Well past 200,000, it can leave more pending heads than one upload can settle, and
+hold up every other log each time that it tries. Even at the default, **several accounts can still
+fill the memory,** and four may be enough.
+
+### Disk
+
+**Give it twice the disk that the segments take.** Each segment that moves a pin is also copied to
+`DATA/copies`, and read from there to settle a head. The quotas don't count those copies, and a
+backup needn't include them, since each start makes any that are missing:
+- The first start on older data copies them all. For 100,000 segments and 1.3 GB, that took 12 to 18
+  seconds and 65 MB more memory. Later starts took about a second more than they used to. A start
+  that fills the disk stops copying, and answers from the originals, but uploads get 507 until
+  there's room.
+- A segment whose copy is damaged, or isn't written yet, is searched for each time that it's read.
+  That took about half a second among 100,000 files, and among several times that many, the request
+  may run out of time. Delete a damaged copy, and the next start replaces it.
+
+### Upgrading
+
+The first start on data from before there were forks reads the segments that it takes to settle the
+old records, and stops if one is missing or damaged. That start also adds a few KB to the store. On
+a full disk it takes them from the store's reserve, the file `state.room`, and only fails if that
+frees no room. Old forks are shown at once, and saved when there's room. An older build refuses the
+data from then on, so take a backup first.
+
 ## What's proved, and what's tested
+
+In short, it's proved that a pin never shrinks, that a refused upload leaves it alone, and that an
+accepted one is signed and extends the pinned tree. It's also proved that an upload's record and a
+saved fork never change. The hashes and the signature check themselves are only tested. So are
+signing in, finding every fork, the answers to checks, and surviving a crash or a full disk.
 
 The proofs take the server's libraries on trust, and most don't rule out a crash or a hang. They're
 about what the server decides and saves. **That a reply reports it correctly is only tested.** Here
